@@ -1,0 +1,18 @@
+# Notes
+
+## Open questions about the spec
+- **What is "simply redrawing the screen"?** It's taken to be the shorter of two things: wiping the
+  screen and writing each row as far as its last character, or writing over every cell.
+- **How are a command's lengths listed?** A stream needs the bytes themselves, so the terminal's
+  file spells each command out, and that gives its length. `length N` makes a slow one longer.
+- **What if the terminal can't show a frame?** "Cell for cell" is taken strictly, so a banner that's
+  too large, or has a color or a character that the terminal lacks, is refused.
+
+## Rules that must always hold
+1. Playing the stream on the described terminal shows every frame, cell for cell, whatever was on
+   the screen before.
+2. The stream has nothing in it but text and the commands that the terminal declares.
+3. No frame costs more bytes than simply redrawing the screen would.
+4. A frame is flagged exactly when the line can't carry it in one frame's time.
+5. Nobody's banner can slip a control character to the terminal of whoever views it.
+6. A banner that can't be compiled is refused with the reason, and no part of a stream is written.
