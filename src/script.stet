@@ -1,0 +1,127 @@
+// Reads a script. README.md describes the language.
+import unicode
+import ./frame { Color, Glyph, Side }
+import ./source { Line, Mistake }
+
+// Keeps the product of a distance and a number of frames inside an Int.
+pub const max_number = 1_000_000_000
+
+pub type Coordinate = Int where -max_number <= it <= max_number
+pub type Count = Int where 1 <= it <= max_number
+
+// The top left cell is at 1, 1.
+pub data Point { x: Coordinate, y: Coordinate }
+
+// A sprite hides what's behind it from the first character of each row to the last.
+pub data ArtRow { indent: Size, glyphs: List<Glyph> }
+pub data Sprite { name: Text, color: Color, rows: List<ArtRow> = [] }
+
+pub type Change = place(Point) | recolor(Color) | hide
+
+pub type Step = change(sprite: Size, Change) | wait(frames: Count)
+
+pub data Statement { line: Int, step: Step }
+
+pub data Script {
+  width: Side,
+  height: Side,
+  frames_per_second: Count,
+  sprites: List<Sprite>,
+  statements: List<Statement>,
+}
+
+const default_frames_per_second = 10
+
+type Parser {
+  size: (Side, Side)? = none,
+  frames_per_second: Count? = none,
+  sprites: List<Sprite> = [],
+  sprite_numbers: Map<Text, Size> = Map(),
+  statements: List<Statement> = [],
+  is_reading_art: Bool = false,
+}
+
+pub fn parse(text: Str) -> Script {
+  var parser = Parser {}, lines = source.lines(text)
+  for edit line in lines {
+    if line.text.trim_start().strip_prefix("|") is some(art) {
+      parser.read_art(line, art)
+    } else {
+      parser.read_statement(edit line)
+    }
+  }
+
+  (width, height) = parser.size else fail Mistake { line: none, message: "`size` is missing" }
+  Script {
+    width,
+    height,
+    frames_per_second: parser.frames_per_second else default_frames_per_second,
+    sprites: parser.sprites,
+    statements: parser.statements,
+  }
+}
+
+fn Parser.read_art(edit self, line: Line, art: Str) {
+  if not @is_reading_art { fail line.mistake("a row of art has to follow `sprite`") }
+
+  var glyphs = List<Glyph>()
+  for char in art.trim_chars(" ").chars {
+    glyph = as_glyph(char) else fail line.mistake(
+      "the character U+{Int(char).hex(4).upper_ascii()} doesn't fill one cell"
+    )
+
+    glyphs.push(glyph)
+  }
+
+  @sprites[@sprites.size - 1].rows.push(ArtRow { indent: art.skip(0, " "), glyphs })
+}
+
+fn as_glyph(char: Char) -> Glyph? {
+  if char.is_unsafe_to_print() or unicode.char_width(char) != 1 { return none }
+  Glyph.of(char)
+}
+
+fn Parser.read_statement(edit self, edit line: Line) {
+  keyword = line.word("a statement")
+  @is_reading_art = keyword == "sprite"
+  match keyword {
+    "size" => line.set_once(edit @size, line.size())
+    "fps" => line.set_once(edit @frames_per_second, read_count(edit line))
+    "sprite" => @read_sprite(edit line)
+    else => @statements.push(Statement { line: line.number, step: @read_step(keyword, edit line) })
+  }
+
+  line.finish()
+}
+
+fn Parser.read_sprite(edit self, edit line: Line) {
+  name = line.word("a name")
+  if @sprite_numbers.has(name) { fail line.mistake("there's already a sprite named `{name}`") }
+
+  color = if line.is_finished() { Color.default } else { line.color() }
+  @sprite_numbers[name] = @sprites.size
+  @sprites.push(Sprite { name, color })
+}
+
+fn Parser.read_step(self, keyword: Str, edit line: Line) -> Step {
+  match keyword {
+    "place" => :change(@read_sprite_name(edit line), :place(read_point(edit line)))
+    "color" => :change(@read_sprite_name(edit line), :recolor(line.color()))
+    "hide" => :change(@read_sprite_name(edit line), :hide)
+    "wait" => :wait(read_count(edit line))
+    else => fail line.mistake("`{keyword}` isn't a statement")
+  }
+}
+
+fn Parser.read_sprite_name(self, edit line: Line) -> Size {
+  name = line.word("a sprite's name")
+  @sprite_numbers.get(name) else fail line.mistake("no sprite named `{name}` comes before this")
+}
+
+fn read_point(edit line: Line) -> Point {
+  x = line.integer("a column", -max_number, max_number)
+  y = line.integer("a row", -max_number, max_number)
+  Point { x, y }
+}
+
+fn read_count(edit line: Line) -> Count { line.integer("a number", 1, max_number) }
