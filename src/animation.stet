@@ -1,41 +1,94 @@
 // Runs a script, and renders its frames.
 import ./frame { Cell, Color, Frame }
-import ./script { Change, Point, Script, Sprite }
+import ./script { Change, Coordinate, Count, Point, Script, Sprite }
+import ./source { Mistake }
+
+// A move in a straight line, of which `done` frames have been shown.
+data Glide { from: Point, to: Point, frames: Count, done: Int = 0 } where 0 <= done < frames
 
 // What the script has done with one sprite so far. It has no position while it's hidden.
-type Actor { color: Color, position: Point? = none }
+type Actor { color: Color, position: Point? = none, glide: Glide? = none }
+
+// A `repeat` that's running.
+data Repeat { first_statement: Size, times_left: Int }
 
 // Calls `show` with each frame in turn. There's always at least one.
-pub fn each_frame<E>(script: Script, show: fn(Frame) fails E) {
+pub fn each_frame<E>(script: Script, show: fn(Frame) fails E) fails E | Mistake {
   var actors = script.sprites.map(sprite => Actor { color: sprite.color })
-  var is_shown = false
-  for statement in script.statements {
+  var repeats = List<Repeat>(), next = 0, is_shown = false
+  while script.statements.get(next) is some(statement) {
+    next += 1
     match statement.step {
       :change(sprite, change) => {
-        actors[sprite].apply(change)
+        actors[sprite].apply(change, statement.line)
         is_shown = false
       }
       :wait(frames) => {
-        for _ in 0..frames { show(render(script, actors)) }
+        for _ in 0..frames { show(next_frame(script, edit actors)) }
         is_shown = true
+      }
+      :repeat(times) => repeats.push(Repeat { first_statement: next, times_left: times })
+      :end_repeat => {
+        edit running = repeats[repeats.size - 1]
+        running.times_left -= 1
+        if running.times_left > 0 { next = running.first_statement } else { repeats.pop() }
       }
     }
   }
 
-  if not is_shown { show(render(script, actors)) }
-}
-
-fn Actor.apply(edit self, change: Change) {
-  match change {
-    :place(point) => @position = point
-    :recolor(color) => @color = color
-    :hide => @position = none
+  while not is_shown or actors.any(actor => actor.glide is not none) {
+    show(next_frame(script, edit actors))
+    is_shown = true
   }
 }
 
-fn render(script: Script, actors: [Actor]) -> Frame {
+fn Actor.apply(edit self, change: Change, line: Int) {
+  match change {
+    :place(point) => self = Actor { color: @color, position: point }
+    :move_to(to, frames) => @glide = Glide { from: @start_of_move(line), to, frames }
+    :move_by(offset, frames) => {
+      from = @start_of_move(line)
+      to = moved(from, offset) else fail Mistake { line, message: "this moves the sprite too far" }
+      @glide = Glide { from, to, frames }
+    }
+    :recolor(color) => @color = color
+    :hide => self = Actor { color: @color }
+  }
+}
+
+fn Actor.start_of_move(self, line: Int) -> Point {
+  @position else fail Mistake { line, message: "a sprite has to be placed before it can move" }
+}
+
+fn moved(point: Point, offset: Point) -> Point? {
+  Point { x: try Coordinate.of(point.x + offset.x), y: try Coordinate.of(point.y + offset.y) }
+}
+
+fn Actor.advance(edit self) {
+  glide = @glide else return
+  done = glide.done + 1
+  @position = Point {
+    x: part_way(glide.from.x, glide.to.x, done, glide.frames),
+    y: part_way(glide.from.y, glide.to.y, done, glide.frames),
+  }
+
+  @glide = if done < glide.frames { Glide { ..glide, done } } else { none }
+}
+
+// Returns the nearest cell to where a move is after `done` of its frames.
+fn part_way(from: Coordinate, to: Coordinate, done: Count, frames: Count) -> Coordinate {
+  require done <= frames
+  claim min(from, to) <= result <= max(from, to)
+  claim if done == frames { result == to }
+
+  distance = ((to - from).abs() * done + frames / 2) / frames
+  if to < from { from - distance } else { from + distance }
+}
+
+fn next_frame(script: Script, edit actors: [Actor]) -> Frame {
   var picture = Frame.empty(script.width, script.height)
-  for number, actor in actors {
+  for number, edit actor in actors {
+    actor.advance()
     if actor.position is some(corner) {
       draw(edit picture, script.sprites[number], corner, actor.color)
     }

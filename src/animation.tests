@@ -34,3 +34,44 @@ test "a color applies to all of a sprite but its spaces" {
   expect frames[0].cells == [Cell('a', :red), frame.blank, Cell('b', :red)]
   expect frames[1].cells == [Cell('a', :blue), frame.blank, Cell('b', :blue)]
 }
+
+test "a move is spread evenly over its frames" {
+  expect film("place o 1 1; move o to 5 1 over 4") == "| o   |  o  |   o |    o|"
+  expect film("place o 5 1; move o by -4 0 over 2") == "|  o  |o    |"
+  expect film("place o 1 1; move o by 1 0 over 3") == "|o    | o   | o   |"
+  expect film("place o 1 1; move o to 4 1") == "|   o |"
+}
+
+test "sprites move at the same time" {
+  expect film("sprite x; |x; place o 1 1; place x 5 1; move o by 2 0 over 2; move x by -1 0")
+    == "| o x |  ox |"
+}
+
+test "a later statement takes over from a move that's under way" {
+  moving = "place o 1 1; move o to 5 1 over 4; wait 1"
+  expect film("{moving}; move o by -1 0") == "| o   |o    |"
+  expect film("{moving}; place o 4 1") == "| o   |   o |"
+  expect film("{moving}; hide o") == "| o   |     |"
+}
+
+test "repeats nest" {
+  expect film("place o 0 1; repeat 2; repeat 2; move o by 1 0; wait 1; end; wait 1; end")
+    == "|o    | o   | o   |  o  |   o |   o |"
+}
+
+test "the longest move doesn't overflow" {
+  expect film("place o -1000000000 1; move o to 1000000000 1 over 2") == "|     |     |"
+  expect part_way(-1_000_000_000, 1_000_000_000, 999_999_999, 1_000_000_000) == 999_999_998
+}
+
+test "a move that can't be made is a mistake" {
+  expect film("move o to 1 1") fails Mistake {
+    line: 4,
+    message: "a sprite has to be placed before it can move",
+  }
+
+  expect film("place o 1 1; move o by 1000000000 0") fails Mistake {
+    line: 5,
+    message: "this moves the sprite too far",
+  }
+}

@@ -34,7 +34,9 @@ fn print_frames(script_file: cli.File) {
   io.with_stdout(add => animation.each_frame(banner, picture => {
     number += 1
     add("frame {number}\n{picture.sketch()}")
-  }))
+  })) catch Mistake(mistake) {
+    fail refusal(script_file, mistake)
+  }
 }
 
 fn run(command: Command) {

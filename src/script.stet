@@ -16,9 +16,18 @@ pub data Point { x: Coordinate, y: Coordinate }
 pub data ArtRow { indent: Size, glyphs: List<Glyph> }
 pub data Sprite { name: Text, color: Color, rows: List<ArtRow> = [] }
 
-pub type Change = place(Point) | recolor(Color) | hide
+pub type Change =
+  | place(Point)
+  | move_to(Point, frames: Count)
+  | move_by(Point, frames: Count)
+  | recolor(Color)
+  | hide
 
-pub type Step = change(sprite: Size, Change) | wait(frames: Count)
+pub type Step =
+  | change(sprite: Size, Change)
+  | wait(frames: Count)
+  | repeat(times: Count)
+  | end_repeat
 
 pub data Statement { line: Int, step: Step }
 
@@ -32,12 +41,15 @@ pub data Script {
 
 const default_frames_per_second = 10
 
+data OpenRepeat { line: Int, has_wait: Bool = false }
+
 type Parser {
   size: (Side, Side)? = none,
   frames_per_second: Count? = none,
   sprites: List<Sprite> = [],
   sprite_numbers: Map<Text, Size> = Map(),
   statements: List<Statement> = [],
+  open_repeats: List<OpenRepeat> = [],
   is_reading_art: Bool = false,
 }
 
@@ -49,6 +61,10 @@ pub fn parse(text: Str) -> Script {
     } else {
       parser.read_statement(edit line)
     }
+  }
+
+  if parser.open_repeats.last() is some(open) {
+    fail Mistake { line: open.line, message: "this `repeat` has no `end`" }
   }
 
   (width, height) = parser.size else fail Mistake { line: none, message: "`size` is missing" }
@@ -88,7 +104,10 @@ fn Parser.read_statement(edit self, edit line: Line) {
     "size" => line.set_once(edit @size, line.size())
     "fps" => line.set_once(edit @frames_per_second, read_count(edit line))
     "sprite" => @read_sprite(edit line)
-    else => @statements.push(Statement { line: line.number, step: @read_step(keyword, edit line) })
+    else => {
+      step = @read_step(keyword, edit line)
+      @add_step(line, step)
+    }
   }
 
   line.finish()
@@ -106,16 +125,50 @@ fn Parser.read_sprite(edit self, edit line: Line) {
 fn Parser.read_step(self, keyword: Str, edit line: Line) -> Step {
   match keyword {
     "place" => :change(@read_sprite_name(edit line), :place(read_point(edit line)))
+    "move" => :change(@read_sprite_name(edit line), read_move(edit line))
     "color" => :change(@read_sprite_name(edit line), :recolor(line.color()))
     "hide" => :change(@read_sprite_name(edit line), :hide)
     "wait" => :wait(read_count(edit line))
+    "repeat" => :repeat(read_count(edit line))
+    "end" => :end_repeat
     else => fail line.mistake("`{keyword}` isn't a statement")
   }
+}
+
+fn Parser.add_step(edit self, line: Line, step: Step) {
+  match step {
+    :change(_, _) => {}
+    :wait(_) => @note_wait()
+    :repeat(_) => @open_repeats.push(OpenRepeat { line: line.number })
+    :end_repeat => {
+      closed = @open_repeats.pop() else fail line.mistake("this `end` has no `repeat`")
+      if not closed.has_wait {
+        fail line.mistake("a `repeat` needs a `wait` before its `end`")
+      }
+
+      @note_wait()
+    }
+  }
+
+  @statements.push(Statement { line: line.number, step })
+}
+
+fn Parser.note_wait(edit self) {
+  if edit @open_repeats.last() is some(open) { open.has_wait = true }
 }
 
 fn Parser.read_sprite_name(self, edit line: Line) -> Size {
   name = line.word("a sprite's name")
   @sprite_numbers.get(name) else fail line.mistake("no sprite named `{name}` comes before this")
+}
+
+fn read_move(edit line: Line) -> Change {
+  is_relative = line.eat("by")
+  if not is_relative and not line.eat("to") { fail line.mistake("expected `to` or `by`") }
+
+  point = read_point(edit line)
+  frames: Count = if line.eat("over") { read_count(edit line) } else { 1 }
+  if is_relative { :move_by(point, frames) } else { :move_to(point, frames) }
 }
 
 fn read_point(edit line: Line) -> Point {

@@ -15,6 +15,10 @@ test complaint {
   "hide a now"               => "3: didn't expect `now`"
   "color a pink"             => "3: `pink` isn't a color"
   "wait 0"                   => "3: expected a number from 1 to 1000000000, but found `0`"
+  "move a 1 1"               => "3: expected `to` or `by`"
+  "repeat 2\nwait 1"         => "3: this `repeat` has no `end`"
+  "end"                      => "3: this `end` has no `repeat`"
+  "repeat 2\nhide a\nend"    => "5: a `repeat` needs a `wait` before its `end`"
   "sprite a"                 => "3: there's already a sprite named `a`"
   "size 4 2"                 => "3: `size` was already given"
   "wait 1\n\n|x"             => "5: a row of art has to follow `sprite`"

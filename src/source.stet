@@ -35,6 +35,13 @@ pub fn Line.word(edit self, what: Str) -> Text {
   word
 }
 
+// Reads the next word only if it's this one.
+pub fn Line.eat(edit self, word: Str) -> Bool {
+  if @is_finished() or @words[@words_read] != word { return false }
+  @words_read += 1
+  true
+}
+
 pub fn Line.integer(edit self, what: Str, low: Int, high: Int) -> Int {
   claim if succeeds { low <= result <= high }
 
