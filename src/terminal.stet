@@ -1,0 +1,172 @@
+// A terminal's abilities, and the bytes that each one takes.
+import ./frame { Color, Glyph, Side }
+import ./template { Arguments, Template }
+
+// What a command has to be told. `rows` and `columns` are counts.
+pub type Operands = nothing | rows | columns | row | column | position
+
+// README.md says what each of these does.
+pub table Action   | operands: Operands {
+  home             | :nothing
+  goto             | :position
+  goto_row         | :row
+  goto_column      | :column
+  carriage_return  | :nothing
+  up               | :rows
+  down             | :rows
+  left             | :columns
+  right            | :columns
+  linefeed         | :rows
+  newline          | :rows
+  reverse_linefeed | :rows
+  clear            | :nothing
+  erase_all        | :nothing
+  erase_below      | :nothing
+  erase_right      | :nothing
+  erase_left       | :nothing
+  erase_chars      | :columns
+  scroll_up        | :rows
+  scroll_down      | :rows
+  insert_lines     | :rows
+  delete_lines     | :rows
+  insert_chars     | :columns
+  delete_chars     | :columns
+  repeat           | :columns
+  color            | :nothing
+  fill             | :nothing
+}
+
+// One thing that a terminal is told to do.
+pub type Op = print(Glyph) | command(Command)
+pub data Command { action: Action, arguments: Arguments = Arguments {}, color: Color = :default }
+
+// One line of a terminal's file: a way to spell an action. If the action takes a count and the
+// template has no field for it, the form is sent that many times.
+pub data Form {
+  action: Action,
+  color: Color,
+  template: Template,
+  has_count: Bool,
+  min_length: Size,
+}
+
+// What the cursor does after a character is written in the last column.
+pub type Margin =
+  | stay      // It stays there.
+  | wrap      // It goes to the next row at once, which scrolls the screen in the last row.
+  | deferred  // It goes to the next row only if another character follows.
+
+pub type Charset = ascii | utf8
+
+pub const max_baud = 1_000_000_000
+
+pub type Baud = Int where 1 <= it <= max_baud
+
+pub data Terminal {
+  width: Side,
+  height: Side,
+  baud: Baud,
+  margin: Margin,
+  charset: Charset,
+  forms: List<Form>,
+}
+
+pub fn plain(action: Action) -> Op { :command(Command { action }) }
+
+pub fn counted(action: Action, count: Int) -> Op {
+  :command(Command { action, arguments: Arguments { count } })
+}
+
+pub fn addressed(action: Action, row: Int, column: Int) -> Op {
+  :command(Command { action, arguments: Arguments { row, column } })
+}
+
+pub fn colored(color: Color) -> Op { :command(Command { action: :color, color }) }
+
+pub fn Form.does(self, command: Command) -> Bool {
+  @action == command.action and @color == command.color
+}
+
+fn Form.times(self, command: Command) -> Int {
+  if @has_count { 1 } else { command.arguments.count }
+}
+
+fn Form.cost(self, command: Command) -> Int {
+  max(@template.length(command.arguments), @min_length) * @times(command)
+}
+
+pub fn Terminal.has(self, action: Action) -> Bool { @forms.any(form => form.action == action) }
+
+pub fn Terminal.shows(self, glyph: Glyph) -> Bool { @charset == :utf8 or Int(glyph) < 0x80 }
+
+// Returns the byte that the terminal ignores.
+pub fn Terminal.filler(self) -> u8? {
+  form = try @forms.first_where(each_form => each_form.action == :fill)
+  form.template.first_byte()
+}
+
+fn Terminal.cheapest_form(self, command: Command) -> read Form? {
+  var best: Size? = none
+  for index, form in @forms {
+    if not form.does(command) { continue }
+    if best is some(rival) and @forms[rival].cost(command) <= form.cost(command) { continue }
+    best = index
+  }
+
+  @forms[try best]
+}
+
+// Returns the number of bytes that `spell` gives, or none if the terminal can't do this.
+pub fn Terminal.cost(self, op: Op) -> Int? {
+  match op {
+    :print(glyph) => if @shows(glyph) { glyph.utf8_size() } else { none }
+    :command(command) => (try @cheapest_form(command)).cost(command)
+  }
+}
+
+pub fn Terminal.spell(self, ops: [Op]) -> List<u8> {
+  var bytes = List<u8>()
+  for op in ops {
+    match op {
+      :print(glyph) => bytes.extend("{glyph}")
+      :command(command) => bytes.append(@spell_command(command))
+    }
+  }
+
+  bytes
+}
+
+fn Terminal.spell_command(self, command: Command) -> List<u8> {
+  form = @cheapest_form(command) else panic("only commands that have a cost are chosen")
+  var bytes = form.template.spell(command.arguments)
+  if bytes.size < form.min_length {
+    bytes.grow_to(form.min_length, @filler() else panic("a `length` needs a `fill`"))
+  }
+
+  bytes.repeat(form.times(command))
+}
+
+// Returns what the terminal takes the first bytes to mean, and how many those are.
+pub fn Terminal.read(self, bytes: [u8]) -> (Op, Size)? {
+  claim if result is some((_, size)) { size <= bytes.size }
+  claim if result is some((:print(glyph), _)) { @shows(glyph) }
+  claim if result is some((:command(command), size)) {
+    any form in @forms {
+      form.does(command) and bytes[..size] == form.template.spell(command.arguments)
+    }
+  }
+
+  if bytes.decode_char(0) is some((char, size))
+      and Glyph.of(char) is some(glyph)
+      and @shows(glyph) {
+    return (:print(glyph), size)
+  }
+
+  for form in @forms {
+    if form.template.read(bytes) is some((arguments, size)) {
+      return (:command(Command { action: form.action, arguments, color: form.color }), size)
+    }
+  }
+
+  none
+}
