@@ -1,0 +1,210 @@
+// What a terminal shows as it's sent a stream. Where real terminals differ, as when the cursor is
+// moved off the edge, the result is undefined, so that no stream can rely on it.
+import ./frame { Cell, Color, Frame, Glyph, Side, blank }
+import ./terminal { Command, Margin, Op, Terminal }
+
+pub data Spot { row: Int, column: Int }
+
+pub type Cursor =
+  | unknown
+  | at(Spot)
+  | past_end(row: Int)  // It's waiting at a deferred margin.
+
+// A cell or the pen is none while it still holds whatever came before the stream.
+pub data Screen {
+  width: Side,
+  height: Side,
+  margin: Margin,
+  cells: List<Cell?>,
+  cursor: Cursor,
+  pen: Color?,
+  repeatable: Glyph?,
+} where cells.size == width * height
+
+pub data Undefined {}
+
+pub fn Screen.new(described: Terminal) -> Screen {
+  Screen {
+    width: described.width,
+    height: described.height,
+    margin: described.margin,
+    cells: List<Cell?>.filled(described.width * described.height, none),
+    cursor: :unknown,
+    pen: if described.has(:color) { none } else { Color.default },
+    repeatable: none,
+  }
+}
+
+pub fn cursor_at(row: Int, column: Int) -> Cursor { :at(Spot { row, column }) }
+
+// Returns where the next character would go.
+pub fn Cursor.next_spot(self) -> Spot? {
+  match self {
+    :unknown => none
+    :at(spot) => spot
+    :past_end(row) => Spot { row: row + 1, column: 0 }
+  }
+}
+
+pub fn Screen.index(self, spot: Spot) -> Int { spot.row * @width + spot.column }
+
+pub fn Screen.spot(self, index: Int) -> Spot {
+  Spot { row: index / @width, column: index % @width }
+}
+
+pub fn Screen.shows(self, picture: Frame) -> Bool {
+  claim result
+    == (@width == picture.width
+      and @height == picture.height
+      and every index in 0..@cells.size { @cells[index] == picture.cells[index] })
+
+  if @width != picture.width or @height != picture.height { return false }
+  for index, cell in picture.cells {
+    if @cells[index] != cell { return false }
+  }
+
+  true
+}
+
+// Returns the screen after it's been sent these bytes. Returns none if they hold anything that the
+// terminal doesn't declare, or whose result is undefined.
+pub fn Screen.played(self, described: Terminal, bytes: [u8]) -> Screen? {
+  var after = self, at = 0
+  while at < bytes.size {
+    (op, size) = try described.read(bytes[at..])
+    after.apply(op) catch _ { return none }
+    at += size
+  }
+
+  after
+}
+
+pub fn Screen.apply(edit self, op: Op) {
+  match op {
+    :print(glyph) => @print(glyph)
+    :command(command) => {
+      if command.arguments.count < 1 { fail Undefined {} }
+      @obey(command)
+      if command.action != :fill { @repeatable = none }
+    }
+  }
+}
+
+// Returns where the cursor is after a character is written at `spot`. The row below the last
+// stands for a scroll.
+pub fn Screen.cursor_after(self, spot: Spot) -> Cursor {
+  if spot.column + 1 < @width { return cursor_at(spot.row, spot.column + 1) }
+  match @margin {
+    :stay => :at(spot)
+    :wrap => cursor_at(spot.row + 1, 0)
+    :deferred => :past_end(spot.row)
+  }
+}
+
+fn Screen.print(edit self, glyph: Glyph) {
+  pen = @pen else fail Undefined {}
+  if @cursor is :past_end(row) { @feed(row + 1, 0) }
+
+  spot = @here()
+  @cells[@index(spot)] = Cell(glyph, pen)
+  @cursor = @cursor_after(spot)
+  if @cursor is :at(next) { @feed(next.row, next.column) }
+  @repeatable = if spot.column + 1 < @width { glyph } else { none }
+}
+
+fn Screen.obey(edit self, command: Command) {
+  count = command.arguments.count
+  match command.action {
+    :home => @jump(0, 0)
+    :goto => @jump(command.arguments.row, command.arguments.column)
+    :goto_row => @jump(command.arguments.row, @here().column)
+    :goto_column => @jump(@current_row(), command.arguments.column)
+    :carriage_return => @jump(@current_row(), 0)
+    :up => @jump(@here().row - count, @here().column)
+    :down => @jump(@here().row + count, @here().column)
+    :left => @jump(@here().row, @here().column - count)
+    :right => @jump(@here().row, @here().column + count)
+    :linefeed => @feed(@here().row + count, @here().column)
+    :newline => @feed(@current_row() + count, 0)
+    :reverse_linefeed => @feed(@here().row - count, @here().column)
+    :clear => {
+      @cells.fill(blank)
+      @jump(0, 0)
+    }
+    :erase_all => {
+      @cells.fill(blank)
+      if @cursor is :past_end(_) { @cursor = :unknown }
+    }
+    :erase_below => @erase(@index(@here()), @cells.size)
+    :erase_right => @erase(@index(@here()), @row_end())
+    :erase_left => @erase(@row_end() - @width, @index(@here()) + 1)
+    :erase_chars => @erase(@index(@here()), @end_of_run(count))
+    :scroll_up | :scroll_down => {
+      _ = @here()
+      @scroll(0, if command.action == :scroll_up { -count } else { count })
+    }
+    :insert_lines | :delete_lines => {
+      // Some terminals also move the cursor to the first column.
+      if @here().column != 0 { fail Undefined {} }
+      @scroll(@here().row, if command.action == :delete_lines { -count } else { count })
+    }
+    :insert_chars => @shift(@index(@here()), @row_end(), count)
+    :delete_chars => @shift(@index(@here()), @row_end(), -count)
+    :repeat => {
+      _ = @end_of_run(count)
+      glyph = @repeatable else fail Undefined {}
+      for _ in 0..count { @print(glyph) }
+    }
+    :color => @pen = command.color
+    :fill => {}
+  }
+}
+
+fn Screen.here(self) -> Spot {
+  :at(spot) = @cursor else fail Undefined {}
+  spot
+}
+
+fn Screen.current_row(self) -> Int {
+  if @cursor is :past_end(row) { row } else { @here().row }
+}
+
+fn Screen.row_end(self) -> Int { (@here().row + 1) * @width }
+
+// Returns the end of `count` cells from the cursor, which have to be in one row.
+fn Screen.end_of_run(self, count: Int) -> Int {
+  if @here().column + count > @width { fail Undefined {} }
+  @index(@here()) + count
+}
+
+fn Screen.jump(edit self, row: Int, column: Int) {
+  if not (0 <= row < @height and 0 <= column < @width) { fail Undefined {} }
+  @cursor = cursor_at(row, column)
+}
+
+// Moves to a row, and scrolls it into view if it's above or below the screen.
+fn Screen.feed(edit self, row: Int, column: Int) {
+  visible_row = row.clamp(0, @height - 1)
+  if visible_row != row { @scroll(0, visible_row - row) }
+  @jump(visible_row, column)
+}
+
+fn Screen.erase(edit self, start: Int, end: Int) { @cells[start..end].fill(blank) }
+
+// Moves the rows from `top` to the bottom, down if `distance` is positive and otherwise up.
+fn Screen.scroll(edit self, top: Int, distance: Int) {
+  @shift(top * @width, @cells.size, distance * @width)
+}
+
+// Moves the cells inside a range. Those that leave it are lost, and blanks take their place.
+fn Screen.shift(edit self, start: Int, end: Int, distance: Int) {
+  lost = distance.abs()
+  if lost > end - start { fail Undefined {} }
+  if distance > 0 {
+    @cells.copy_items(start, start + lost, end - start - lost)
+    @erase(start, start + lost)
+  } else {
+    @cells.copy_items(start + lost, start, end - start - lost)
+    @erase(end - lost, end)
+  }
+}
