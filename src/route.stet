@@ -1,0 +1,72 @@
+// Finds the cheapest way to move the cursor, without changing what's on the screen.
+import ./screen { Cursor, Spot }
+import ./terminal { Action, Op, Terminal, addressed, counted, plain }
+
+pub data Route { ops: List<Op> = [], cost: Int = 0 }
+
+// Returns none if the terminal's commands can't get there.
+pub fn find(described: Terminal, from: Cursor, to: Spot) -> Route? {
+  if from == :at(to) { return Route {} }
+
+  direct = step(described, addressed(:goto, to.row, to.column))
+  by_home = then(step(described, plain(:home)), from_row(described, 0, 0, to))
+  relative = match from {
+    :unknown => none
+    :at(spot) => from_row(described, spot.row, spot.column, to)
+    :past_end(row) => from_row(described, row, none, to)
+  }
+
+  cheaper(cheaper(direct, by_home), relative)
+}
+
+// It changes column first, because that's what brings the cursor back from past the end.
+fn from_row(described: Terminal, row: Int, column: Int?, to: Spot) -> Route? {
+  straight = then(change_column(described, column, to.column), change_row(described, row, to.row))
+  if to.row <= row { return straight }
+
+  by_newline = then(travel(described, :newline, to.row - row), along_row(described, 0, to.column))
+  cheaper(straight, by_newline)
+}
+
+fn change_column(described: Terminal, from: Int?, to: Int) -> Route? {
+  by_return = then(step(described, plain(:carriage_return)), travel(described, :right, to))
+  direct = if from is some(column) {
+    along_row(described, column, to)
+  } else {
+    step(described, addressed(:goto_column, 0, to))
+  }
+
+  cheaper(direct, by_return)
+}
+
+fn along_row(described: Terminal, from: Int, to: Int) -> Route? {
+  relative = travel(described, if to < from { :left } else { :right }, (to - from).abs())
+  cheaper(relative, step(described, addressed(:goto_column, 0, to)))
+}
+
+// A line feed is safe here, since it only scrolls when it would leave the screen.
+fn change_row(described: Terminal, from: Int, to: Int) -> Route? {
+  distance = (to - from).abs()
+  moving = travel(described, if to < from { :up } else { :down }, distance)
+  feeding = travel(described, if to < from { :reverse_linefeed } else { :linefeed }, distance)
+  cheaper(cheaper(moving, feeding), step(described, addressed(:goto_row, to, 0)))
+}
+
+fn travel(described: Terminal, action: Action, distance: Int) -> Route? {
+  if distance == 0 { Route {} } else { step(described, counted(action, distance)) }
+}
+
+fn step(described: Terminal, op: Op) -> Route? { Route { cost: try described.cost(op), ops: [op] } }
+
+fn then(take first: Route?, take second: Route?) -> Route? {
+  var route = try first
+  rest = try second
+  route.cost += rest.cost
+  route.ops.append(rest.ops)
+  route
+}
+
+fn cheaper(take first: Route?, take second: Route?) -> Route? {
+  if first is some(a) and second is some(b) and b.cost < a.cost { return second }
+  first else second
+}
