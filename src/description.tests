@@ -36,3 +36,9 @@ test "the settings are required" {
   expect parse("size 1 1\nmargin wrap") fails missing("baud")
   expect parse("baud 300\nmargin wrap") fails missing("size")
 }
+
+const bundled = embed "../terminals/"
+
+test "the bundled terminals are valid" {
+  for (_, text) in bundled { expect parse(text.utf8_lossy()).width == 80 }
+}

@@ -45,6 +45,18 @@ pub fn Frame.empty(width: Side, height: Side) -> Frame {
 
 pub fn Frame.row(self, row: Int) -> [Cell] { @cells[row * @width..(row + 1) * @width] }
 
+// Returns a larger frame that has this one in its top left corner, and is otherwise blank.
+pub fn Frame.padded(self, width: Side, height: Side) -> Frame {
+  require @width <= width, @height <= height
+
+  cells = List.filled_by(width * height, index => {
+    (row, column) = (index / width, index % width)
+    if row < @height and column < @width { @cells[row * @width + column] } else { blank }
+  })
+
+  Frame { width, height, cells }
+}
+
 // Returns the frame's characters, with a bar on each side of each row.
 pub fn Frame.sketch(self) -> Text {
   var sketch = ""

@@ -3,14 +3,23 @@ import cli
 import io
 import system
 import ./animation
+import ./compiler { Stream, Unshowable }
+import ./description
 import ./script { Script }
 import ./source { Mistake }
+import ./terminal { Terminal }
 
 // Compiles text animations into short streams of terminal commands.
 type Command =
+  | compile(script: cli.File, terminal: cli.File, CompileOptions)  // write the stream
   | frames(script: cli.File)  // print a script's frames as plain text
 
+data CompileOptions {
+  out: cli.File?,  // write to FILE, and not to standard output
+}
+
 Command is cli.Cli
+CompileOptions is cli.Cli { out as "-o --out FILE" }
 
 // An input that was read, and can't be used.
 data Refusal { message: Text }
@@ -28,6 +37,37 @@ fn read_script(file: cli.File) -> Script {
   script.parse(text) catch mistake { fail refusal(file, mistake) }
 }
 
+fn read_terminal(file: cli.File) -> Terminal {
+  text = io.read_text(file.path())
+  description.parse(text) catch mistake { fail refusal(file, mistake) }
+}
+
+fn compile(script_file: cli.File, banner: Script, described: Terminal) -> Stream {
+  compiler.compile(banner, described) catch failure {
+    fail match failure {
+      Mistake(mistake) => refusal(script_file, mistake)
+      Unshowable(e) => Refusal {
+        message: "can't show frame {e.frame}: {e.obstacle.explain(described)}",
+      }
+    }
+  }
+}
+
+fn write_stream(script_file: cli.File, terminal_file: cli.File, options: CompileOptions) {
+  if options.out is some(out)
+      and [script_file, terminal_file].any(input => io.is_same_file(input.path(), out.path())) {
+    fail Refusal { message: "--out would overwrite an input" }
+  }
+
+  banner = read_script(script_file)
+  described = read_terminal(terminal_file)
+  stream = compile(script_file, banner, described)
+  io.save_or_print(options.out?.path(), add => {
+    for update in stream.updates { add(update.bytes) }
+    add(stream.ending)
+  })
+}
+
 fn print_frames(script_file: cli.File) {
   banner = read_script(script_file)
   var number = 0
@@ -41,6 +81,8 @@ fn print_frames(script_file: cli.File) {
 
 fn run(command: Command) {
   match command {
+    :compile(script_file, terminal_file, options) =>
+      write_stream(script_file, terminal_file, options)
     :frames(script_file) => print_frames(script_file)
   }
 }

@@ -1,4 +1,4 @@
-import server/scenarios { CommandResult, run_command, write_file }
+import server/scenarios { CommandResult, read_file, run_command, write_file }
 
 const hello = """
   size 4 1
@@ -9,15 +9,52 @@ const hello = """
   place hi 2 1
   """
 
+const tiny = """
+  size 4 2
+  baud 1200
+  margin stay
+  clear \\eZ
+  newline \\n
+  """
+
 // Runs a test's commands on a machine that has the sample files.
 fn with_tool(scene: fn()) {
-  scenarios.run(main, autostart: false, files: [("hello.anim", hello)], scene)
+  scenarios.run(main, autostart: false, files: [("hello.anim", hello), ("tiny.term", tiny)], scene)
 }
 
 test "frames prints each frame" with scenarios {
   with_tool(() => {
     expect run_command("frames hello.anim")
       == CommandResult { stdout: "frame 1\n|hi  |\nframe 2\n| hi |\n" }
+  })
+}
+
+const hello_stream = "\u{1b}Zhi\u{1b}Z hi\n"
+
+test "compile prints the stream, or saves it" with scenarios {
+  with_tool(() => {
+    expect run_command("compile hello.anim tiny.term").stdout == hello_stream
+    expect run_command("compile hello.anim tiny.term -o out").stdout == ""
+    expect read_file("out") == hello_stream
+  })
+}
+
+test "nothing is written if a later frame can't be shown" with scenarios {
+  with_tool(() => {
+    write_file("red.anim", "{hello}\ncolor hi red")
+    write_file("out", "old")
+    stderr = "marquee: can't show frame 2: the terminal has no `color red`\n"
+    expect run_command("compile red.anim tiny.term") == CommandResult { exit_code: 1, stderr }
+    expect run_command("compile red.anim tiny.term -o out")
+      == CommandResult { exit_code: 1, stderr }
+    expect read_file("out") == "old"
+  })
+}
+
+test "the stream never overwrites an input" with scenarios {
+  with_tool(() => {
+    expect run_command("compile hello.anim tiny.term -o {each("hello.anim", "./tiny.term")}")
+      == CommandResult { exit_code: 1, stderr: "marquee: --out would overwrite an input\n" }
   })
 }
 

@@ -97,6 +97,10 @@ fn Form.cost(self, command: Command) -> Int {
 
 pub fn Terminal.has(self, action: Action) -> Bool { @forms.any(form => form.action == action) }
 
+pub fn Terminal.has_color(self, color: Color) -> Bool {
+  color == :default or @forms.any(form => form.color == color)
+}
+
 pub fn Terminal.shows(self, glyph: Glyph) -> Bool { @charset == :utf8 or Int(glyph) < 0x80 }
 
 // Returns the byte that the terminal ignores.

@@ -1,0 +1,91 @@
+// Turns frames into bytes. Nothing that chooses commands is trusted: each frame's bytes are played
+// back before they're accepted.
+import ./animation
+import ./draft { Draft }
+import ./frame { Color, Frame, Glyph, Side }
+import ./redraw { redraw }
+import ./screen { Screen, Spot }
+import ./script { Script }
+import ./terminal { Terminal, colored }
+
+// The bytes that lead to a frame from the one before it.
+pub data Update { bytes: List<u8>, redraw_size: Size }
+
+// The ending leaves the terminal ready for whatever comes next, and changes no cell.
+pub data Stream { updates: List<Update>, ending: List<u8> }
+
+pub type Obstacle =
+  | too_large(width: Side, height: Side)
+  | lacks_color(Color)
+  | lacks_glyph(Glyph)
+  | lacks_commands
+  | corner_scrolls
+
+// The terminal can't show the frame that has this number, counting from 1.
+pub data Unshowable { frame: Int, obstacle: Obstacle }
+
+pub fn compile(banner: Script, described: Terminal) -> Stream {
+  var shown = Screen(described), updates = List<Update>()
+  animation.each_frame(banner, picture => {
+    update = advance(edit shown, described, picture) catch obstacle {
+      fail Unshowable { frame: updates.size + 1, obstacle }
+    }
+
+    updates.push(update)
+  })
+
+  Stream { updates, ending: ending(described, shown, banner.height) }
+}
+
+// Returns the bytes that make a screen show a picture in its top left corner, and applies them.
+pub fn advance(edit shown: Screen, described: Terminal, picture: Frame) -> Update {
+  if misfit(described, picture) is some(obstacle) { fail obstacle }
+
+  target = picture.padded(described.width, described.height)
+  bytes = redraw(described, shown, target) else fail why_undrawable(described, shown, target)
+  after = shown.played(described, bytes) else panic("a frame's bytes are all declared")
+  if not after.shows(target) { panic("a frame's bytes draw that frame") }
+
+  shown = after
+  Update { redraw_size: bytes.size, bytes }
+}
+
+fn misfit(described: Terminal, picture: Frame) -> Obstacle? {
+  if picture.width > described.width or picture.height > described.height {
+    return :too_large(picture.width, picture.height)
+  }
+
+  for cell in picture.cells {
+    if not described.shows(cell.glyph) { return :lacks_glyph(cell.glyph) }
+    if not described.has_color(cell.color) { return :lacks_color(cell.color) }
+  }
+
+  none
+}
+
+fn why_undrawable(described: Terminal, shown: Screen, take target: Frame) -> Obstacle {
+  target.cells[target.cells.size - 1] = frame.blank
+  if redraw(described, shown, target) is none { :lacks_commands } else { :corner_scrolls }
+}
+
+// Resets the color, and moves the cursor below the banner, or as near as the terminal allows.
+fn ending(described: Terminal, shown: Screen, banner_height: Side) -> List<u8> {
+  var reset = Draft(described, shown)
+  if shown.pen != Color.default {
+    reset.send(colored(:default)) catch _ { panic("a terminal with colors has a default one") }
+  }
+
+  below = Spot { row: min(banner_height, described.height - 1), column: 0 }
+  described.spell((reset.attempt((edit next) => next.move_to(below)) else reset).ops)
+}
+
+pub fn Obstacle.explain(self, described: Terminal) -> Text {
+  match self {
+    :too_large(width, height) =>
+      "it's {width} by {height}, and the screen is {described.width} by {described.height}"
+    :lacks_color(color) => "the terminal has no `color {color.name}`"
+    :lacks_glyph(glyph) => "the terminal only shows ASCII, and not `{glyph}`"
+    :lacks_commands => "the terminal's commands aren't enough to redraw its screen"
+    :corner_scrolls => "writing in the bottom right corner would scroll the screen"
+  }
+}
