@@ -1,3 +1,8 @@
+import random { Rng }
+import ./description
+import ./emulator { Emulator }
+import ./frame { Cell }
+import ./terminal { Margin }
 import ./helpers { picture, readable, terminal_for }
 
 fn obstacle_to(lines: Str, rows: Str) -> Obstacle? {
@@ -23,4 +28,133 @@ test "a stream ends in the default color, below the banner" {
   stream = compile(script.parse("size 1 2\nsprite a red\n|a\nplace a 1 1"), described)
   expect stream.updates.map(update => readable(update.bytes)) == ["^0^Z^1a"]
   expect readable(stream.ending) == "^0\n\n"
+}
+
+// A made-up terminal, whose commands are listed with the length that each is padded to.
+data Machine { width: Side, height: Side, margin: Margin, lengths: Map<Text, Int> }
+
+fn random_machine(edit rng: Rng) -> Machine {
+  var lengths = Map<Text, Int>()
+  richness = 2 + rng.below(9)
+  for command in emulator.commands {
+    if rng.below(10) < richness {
+      lengths[command] = if rng.below(6) == 0 { 1 + rng.below(30) } else { 1 }
+    }
+  }
+
+  if rng.below(2) == 0 {
+    for color in emulator.colors { lengths[color] = 1 }
+  }
+
+  Machine {
+    width: 1 + rng.below(24),
+    height: 1 + rng.below(7),
+    margin: Margin.all[rng.below(3)],
+    lengths,
+  }
+}
+
+fn Machine.has(self, action: Str) -> Bool {
+  @lengths.any((command, _) => command.starts_with("{action} "))
+}
+
+fn Machine.terminal(self) -> Terminal {
+  settings = "size {@width} {@height}\nbaud 300\nmargin {@margin.name}\ncharset utf8\nfill \\0\n"
+  description.parse(
+    settings + @lengths.map((command, length) => "{command} length {length}").join("\n")
+  )
+}
+
+// Changes a frame as an animation might: it paints a run, or moves a band of rows or of columns.
+fn Machine.disturb(self, edit cells: List<Cell>, edit rng: Rng) {
+  start = rng.below(cells.size)
+  (top, row_end) = (start / @width * @width, (start / @width + 1) * @width)
+  match rng.below(7) {
+    0 => cells[start..start + 1 + rng.below(cells.size - start)].fill(frame.blank)
+    1 => cells[start..start + 1 + rng.below(row_end - start)].fill(@random_cell(edit rng))
+    2 => rotate(edit cells, @width, edit rng)
+    3 => rotate(
+      edit cells[top..top + (1 + rng.below(@height - top / @width)) * @width],
+      @width,
+      edit rng,
+    )
+    4 => rotate(
+      edit cells[top + rng.below(start - top + 1)..start + 1 + rng.below(row_end - start)],
+      1,
+      edit rng,
+    )
+    else => for index in start..start + 1 + rng.below(cells.size - start) {
+      cells[index] = @random_cell(edit rng)
+    }
+  }
+}
+
+fn rotate(edit cells: [Cell], unit: Int, edit rng: Rng) {
+  distance = min((1 + rng.below(3)) * unit, cells.size)
+  if rng.below(2) == 0 { cells.rotate_left(distance) } else { cells.rotate_right(distance) }
+}
+
+fn Machine.random_cell(self, edit rng: Rng) -> Cell {
+  color = if @has("color") { [Color.default, :red, :blue][rng.below(3)] } else { Color.default }
+  Cell(['a', 'b', 'c', '1', '█', ' '][rng.below(6)], color)
+}
+
+// Counts the bytes of the plainest redraw: go home and write every cell, with newlines if needed.
+fn Machine.plain_redraw_size(self, cells: [Cell], take pen: Color?) -> Int? {
+  if @margin == :wrap { return none }
+
+  var size = max(try @lengths.get(`home \e[H`), 3)
+  if @margin == :stay {
+    size += (@height - 1) * max(try @lengths.get(`newline \eE`), 2)
+  }
+
+  if pen is none { (size, pen) = (size + 3, Color.default) }
+  for cell in cells {
+    if cell.glyph != ' ' and cell.color != pen {
+      size += if cell.color == :default { 3 } else { 5 }
+      pen = cell.color
+    }
+
+    size += cell.glyph.utf8_size()
+  }
+
+  size
+}
+
+// Compiles random frames for a random terminal, and returns the commands that were used.
+fn check_random_animation(seed: u64) -> Set<Text> {
+  var rng = random.new(seed)
+  machine = random_machine(edit rng)
+  described = machine.terminal()
+  var viewer = Emulator(
+    machine.width,
+    machine.height,
+    machine.margin,
+    if machine.has("color") { :blue } else { :default },
+  )
+  var shown = Screen(described), cells = Frame.empty(machine.width, machine.height).cells
+  for _ in 0..12 {
+    for _ in 0..=rng.below(2) { machine.disturb(edit cells, edit rng) }
+    target = Frame { width: machine.width, height: machine.height, cells }
+    plain_size = machine.plain_redraw_size(cells, shown.pen)
+    update = advance(edit shown, described, target) catch obstacle {
+      can_reach_corner =
+        machine.margin != :wrap or (machine.has("insert_chars") and machine.width > 1)
+      expect obstacle is :lacks_commands | :corner_scrolls
+      expect plain_size is none and not (machine.has("goto") and can_reach_corner)
+      continue
+    }
+
+    viewer.receive(update.bytes)
+    expect viewer.shows(target)
+    expect update.bytes.size <= update.redraw_size
+    if plain_size is some(limit) { expect update.redraw_size <= limit }
+  }
+
+  expect viewer.used.all(command => machine.lengths.has(command))
+  viewer.used
+}
+
+test "any terminal shows every frame, by its own commands, for no more than a redraw" (seed: u64) {
+  _ = check_random_animation(seed)
 }
