@@ -3,6 +3,7 @@
 import ./animation
 import ./draft { Draft }
 import ./frame { Color, Frame, Glyph, Side }
+import ./plan
 import ./redraw { redraw }
 import ./screen { Screen, Spot }
 import ./script { Script }
@@ -42,12 +43,18 @@ pub fn advance(edit shown: Screen, described: Terminal, picture: Frame) -> Updat
   if misfit(described, picture) is some(obstacle) { fail obstacle }
 
   target = picture.padded(described.width, described.height)
-  bytes = redraw(described, shown, target) else fail why_undrawable(described, shown, target)
+  simple = redraw(described, shown, target) else fail why_undrawable(described, shown, target)
+  redraw_size = simple.size
+  bytes = shorter(simple, plan.shortcut(described, shown, target, redraw_size))
   after = shown.played(described, bytes) else panic("a frame's bytes are all declared")
   if not after.shows(target) { panic("a frame's bytes draw that frame") }
 
   shown = after
-  Update { redraw_size: bytes.size, bytes }
+  Update { bytes, redraw_size }
+}
+
+fn shorter(take simple: List<u8>, take clever: List<u8>?) -> List<u8> {
+  if clever is some(bytes) and bytes.size < simple.size { bytes } else { simple }
 }
 
 fn misfit(described: Terminal, picture: Frame) -> Obstacle? {

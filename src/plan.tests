@@ -1,0 +1,42 @@
+import ./helpers { picture, readable, showing, terminal_for }
+
+// Returns the bytes that change one frame into another, starting with the cursor at the top left.
+fn change(lines: Str, from: Str, to: Str) -> Text {
+  target = picture(to)
+  described = terminal_for(target, "margin stay; {lines}")
+  before = showing(described, picture(from))
+  bytes = shortcut(described, before, target, 1000) else return "unable"
+  expect before.played(described, bytes) is some(after) and after.shows(target)
+  readable(bytes)
+}
+
+const right = `right \e{count}R`
+
+test "a frame that hasn't changed is free" { expect change("", "ab/cd", "ab/cd") == "" }
+
+test "a short gap is overwritten, and a long one is jumped" {
+  expect change(right, "abcdefghij", "xbcyefghiz") == "xbcy^5Rz"
+  expect change("", "abcdefghij", "xbcyefghiz") == "xbcyefghiz"
+}
+
+test "a gap is jumped if overwriting it would take two changes of color" {
+  lines = right + `; color default \e[m; color red \e[31m`
+  expect change(lines, "aBc", "xBy") == "x^1Ry"
+}
+
+test "each kind of erase is used where it pays" {
+  expect change(`erase_right \eK`, "abcdefg", "ax     ") == "ax^K"
+  expect change(`erase_right \eK`, "abcdefg", "xycdef ") == "xycdef "
+  expect change(`erase_below \eJ`, "abcd/efgh", "a   /    ") == "a^J"
+  expect change(`erase_chars \eX{count};`, "abcdefg", "      g") == "^X6;"
+  expect change(right + `; erase_left \eB`, "abcdefgh", "       h") == "^6R^B"
+  expect change(`clear \eZ; newline \n`, "abcd/efgh", "    /x   ") == "^Z\nx"
+}
+
+test "a slow command is avoided" {
+  expect change(`erase_right \eK length 20; fill \0`, "abcdefg", "ax     ") == "ax     "
+}
+
+test "a run of one character is repeated" {
+  expect change(`repeat \eb{count};`, "abcdefghi", "--------i") == "-^b7;"
+}
