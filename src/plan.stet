@@ -4,14 +4,19 @@ import ./frame { Frame }
 import ./paint { paint }
 import ./redraw
 import ./screen { Screen }
+import ./scroll
 import ./terminal { Terminal }
 
 // Returns the cheapest bytes that it finds, or none if it finds nothing shorter than `limit`.
 pub fn shortcut(described: Terminal, before: Screen, target: Frame, limit: Int) -> List<u8>? {
   start = Draft(described, before)
-  var best = paint(start, target, limit)
-  if redraw.wiped(start) is some(empty) {
-    best = paint(empty, target, best?.cost else limit) else best
+  var openings: List<Draft> = [start]
+  openings.append(scroll.scrolled(start, target))
+  if redraw.wiped(start) is some(empty) { openings.push(empty) }
+
+  var best: Draft? = none
+  for opening in take openings {
+    if paint(opening, target, best?.cost else limit) is some(better) { best = better }
   }
 
   described.spell((try best).ops)

@@ -40,3 +40,26 @@ test "a slow command is avoided" {
 test "a run of one character is repeated" {
   expect change(`repeat \eb{count};`, "abcdefghi", "--------i") == "-^b7;"
 }
+
+const goto = `goto \e{row},{column};`
+
+test "the whole screen scrolls by whatever the terminal has" {
+  (poem, risen, sunk) = ("aaaa/bbbb/cccc", "bbbb/cccc/x   ", "x   /aaaa/bbbb")
+  expect change(`linefeed \n; carriage_return \r`, poem, risen) == "\n\n\nx"
+  expect change(`newline \n`, poem, risen) == "\n\n\nx"
+  expect change(`scroll_up \eS; down \eB`, poem, risen) == "^S^B^Bx"
+  expect change(`delete_lines \eD; down \eB`, poem, risen) == "^D^B^Bx"
+  expect change(`reverse_linefeed \eM`, poem, sunk) == "^Mx"
+  expect change(`scroll_down \eT`, poem, sunk) == "^Tx"
+  expect change(`insert_lines \eL`, poem, sunk) == "^Lx"
+}
+
+test "a band scrolls between a header and a footer" {
+  lines = goto + `; linefeed \n; insert_lines \eL; delete_lines \eD`
+  expect change(lines, "header/aaaaaa/bbbbbb/cccccc/footer", "header/bbbbbb/cccccc/x     /footer")
+    == "\n^D\n\n^Lx"
+}
+
+test "a scroll isn't used where overwriting is cheaper" {
+  expect change(goto + `; scroll_down \eT length 30; fill \0`, "ab/  ", "  /ab") == "  ^2,1;ab"
+}
