@@ -158,3 +158,9 @@ fn check_random_animation(seed: u64) -> Set<Text> {
 test "any terminal shows every frame, by its own commands, for no more than a redraw" (seed: u64) {
   _ = check_random_animation(seed)
 }
+
+test "the random animations use every command" {
+  var used = Set<Text>()
+  for seed in 0..300 { used.add_all(check_random_animation(u64(seed))) }
+  expect emulator.commands.filter(command => not used.has(command)).is_empty()
+}

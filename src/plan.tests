@@ -63,3 +63,20 @@ test "a band scrolls between a header and a footer" {
 test "a scroll isn't used where overwriting is cheaper" {
   expect change(goto + `; scroll_down \eT length 30; fill \0`, "ab/  ", "  /ab") == "  ^2,1;ab"
 }
+
+const sliding = goto + `; insert_chars \eI; delete_chars \eP; linefeed \n`
+
+test "a ticker slides along its row" {
+  expect change(sliding, "welcome to our", "elcome to our ") == "^P"
+  expect change(sliding, "welcome to our serve 12:30", "elcome to our server 12:30")
+    == "^P^1,20;^Ir"
+}
+
+test "each row of a sprite slides" {
+  expect change(sliding, "abcdef  /ghijkl  ", " abcdef / ghijkl ") == "^I\n^I"
+}
+
+test "a sprite that moves diagonally scrolls and slides" {
+  lines = sliding + `; scroll_up \eS`
+  expect change(lines, "         /abcdefgh ", " abcdefgh/         ") == "^S^I"
+}

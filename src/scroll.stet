@@ -1,4 +1,4 @@
-// Moves what's already on the screen to where the next frame has it.
+// Moves the rows that are already on the screen up or down, to where the next frame has them.
 import ./draft { Draft }
 import ./frame { Frame, blank }
 import ./screen { Screen, Spot }
