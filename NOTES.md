@@ -7,6 +7,8 @@
   file spells each command out, and that gives its length. `length N` makes a slow one longer.
 - **What if the terminal can't show a frame?** "Cell for cell" is taken strictly, so a banner that's
   too large, or has a color or a character that the terminal lacks, is refused.
+- **What is "too heavy"?** More bytes than the line carries in one frame's time, at ten bits a byte.
+  A pause after the frame doesn't excuse it. The stream is still written, and the exit code is 0.
 
 ## Rules that must always hold
 1. Playing the stream on the described terminal shows every frame, cell for cell, whatever was on

@@ -5,9 +5,11 @@ import system
 import ./animation
 import ./compiler { Stream, Unshowable }
 import ./description
+import ./pace { Pace }
+import ./report
 import ./script { Script }
 import ./source { Mistake }
-import ./terminal { Terminal }
+import ./terminal { Baud, Terminal }
 
 // Compiles text animations into short streams of terminal commands.
 type Command =
@@ -16,10 +18,12 @@ type Command =
 
 data CompileOptions {
   out: cli.File?,  // write to FILE, and not to standard output
+  baud: Baud?,     // use this line speed, and not the terminal's
+  verbose: Bool,   // list every frame's size, and not just the heavy ones
 }
 
 Command is cli.Cli
-CompileOptions is cli.Cli { out as "-o --out FILE" }
+CompileOptions is cli.Cli { out as "-o --out FILE", verbose as "-v --verbose" }
 
 // An input that was read, and can't be used.
 data Refusal { message: Text }
@@ -66,6 +70,13 @@ fn write_stream(script_file: cli.File, terminal_file: cli.File, options: Compile
     for update in stream.updates { add(update.bytes) }
     add(stream.ending)
   })
+
+  speed = Pace {
+    baud: options.baud else described.baud,
+    frames_per_second: banner.frames_per_second,
+  }
+
+  io.print_error(report.describe(stream, speed, options.verbose))
 }
 
 fn print_frames(script_file: cli.File) {

@@ -39,6 +39,21 @@ test "compile prints the stream, or saves it" with scenarios {
   })
 }
 
+test "heavy frames are flagged, and the stream is still written" with scenarios {
+  with_tool(() => {
+    expect run_command("compile hello.anim tiny.term").stderr.ends_with("no frame is too heavy.\n")
+    stderr = """
+      frame 2: 5 bytes, too heavy by 1
+      2 frames in 9 bytes. Redrawing each would take 9.
+      400 baud carries 4 bytes a frame, so 1 frame is too heavy. All would fit at 500 baud.
+
+      """
+    expect run_command("compile hello.anim tiny.term --baud 400")
+      == CommandResult { stdout: hello_stream, stderr }
+    expect run_command("compile hello.anim tiny.term --baud 0").exit_code == 2
+  })
+}
+
 test "nothing is written if a later frame can't be shown" with scenarios {
   with_tool(() => {
     write_file("red.anim", "{hello}\ncolor hi red")

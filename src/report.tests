@@ -1,0 +1,25 @@
+import ./compiler { Update }
+
+// At 10 frames a second, 1200 baud carries 12 bytes a frame.
+fn report_on(sizes: [Size], is_verbose: Bool) -> List<Text> {
+  updates = sizes.map(size => Update { bytes: List.filled(size, u8(0)), redraw_size: 20 })
+  speed = Pace { baud: 1200, frames_per_second: 10 }
+  describe(Stream { updates, ending: [] }, speed, is_verbose).lines().map(line => "{line}")
+}
+
+test "a frame is flagged from the first byte that doesn't fit" {
+  expect report_on([12, 13, 0, 20], false) == [
+    "frame 2: 13 bytes, too heavy by 1",
+    "frame 4: 20 bytes, too heavy by 8",
+    "4 frames in 45 bytes. Redrawing each would take 80.",
+    "1200 baud carries 12 bytes a frame, so 2 frames are too heavy. All would fit at 2000 baud.",
+  ]
+}
+
+test "a verbose report lists the light frames too" {
+  expect report_on([1], true) == [
+    "frame 1: 1 byte (a redraw takes 20)",
+    "1 frame in 1 byte. Redrawing each would take 20.",
+    "1200 baud carries 12 bytes a frame, so no frame is too heavy.",
+  ]
+}
