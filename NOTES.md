@@ -9,6 +9,9 @@
   too large, or has a color or a character that the terminal lacks, is refused.
 - **What is "too heavy"?** More bytes than the line carries in one frame's time, at ten bits a byte.
   A pause after the frame doesn't excuse it. The stream is still written, and the exit code is 0.
+- **How does a stream keep time?** Bytes have no clock, so a plain stream plays as fast as the line
+  goes, and its pauses vanish. `--pace` adds idle bytes between frames, which would break the limit
+  on a frame's cost if they were counted. So it's off unless asked for, and they aren't counted.
 
 ## Rules that must always hold
 1. Playing the stream on the described terminal shows every frame, cell for cell, whatever was on

@@ -6,6 +6,7 @@ import ./animation
 import ./compiler { Stream, Unshowable }
 import ./description
 import ./pace { Pace }
+import ./player
 import ./report
 import ./script { Script }
 import ./source { Mistake }
@@ -14,16 +15,23 @@ import ./terminal { Baud, Terminal }
 // Compiles text animations into short streams of terminal commands.
 type Command =
   | compile(script: cli.File, terminal: cli.File, CompileOptions)  // write the stream
+  | play(script: cli.File, terminal: cli.File, PlayOptions)  // show it here, at the line's speed
   | frames(script: cli.File)  // print a script's frames as plain text
 
 data CompileOptions {
   out: cli.File?,  // write to FILE, and not to standard output
   baud: Baud?,     // use this line speed, and not the terminal's
   verbose: Bool,   // list every frame's size, and not just the heavy ones
+  pace: Bool,      // keep time, by sending `fill` while the line would be idle
+}
+
+data PlayOptions {
+  baud: Baud?,  // use this line speed, and not the terminal's
 }
 
 Command is cli.Cli
 CompileOptions is cli.Cli { out as "-o --out FILE", verbose as "-v --verbose" }
+PlayOptions is cli.Cli
 
 // An input that was read, and can't be used.
 data Refusal { message: Text }
@@ -46,8 +54,13 @@ fn read_terminal(file: cli.File) -> Terminal {
   description.parse(text) catch mistake { fail refusal(file, mistake) }
 }
 
-fn compile(script_file: cli.File, banner: Script, described: Terminal) -> Stream {
-  compiler.compile(banner, described) catch failure {
+// A script that's been compiled for a terminal and a line.
+data Compiled { terminal: Terminal, stream: Stream, speed: Pace }
+
+fn compile(script_file: cli.File, terminal_file: cli.File, baud: Baud?) -> Compiled {
+  banner = read_script(script_file)
+  described = read_terminal(terminal_file)
+  stream = compiler.compile(banner, described) catch failure {
     fail match failure {
       Mistake(mistake) => refusal(script_file, mistake)
       Unshowable(e) => Refusal {
@@ -55,6 +68,9 @@ fn compile(script_file: cli.File, banner: Script, described: Terminal) -> Stream
       }
     }
   }
+
+  speed = Pace { baud: baud else described.baud, frames_per_second: banner.frames_per_second }
+  Compiled { terminal: described, stream, speed }
 }
 
 fn write_stream(script_file: cli.File, terminal_file: cli.File, options: CompileOptions) {
@@ -63,20 +79,30 @@ fn write_stream(script_file: cli.File, terminal_file: cli.File, options: Compile
     fail Refusal { message: "--out would overwrite an input" }
   }
 
-  banner = read_script(script_file)
-  described = read_terminal(terminal_file)
-  stream = compile(script_file, banner, described)
-  io.save_or_print(options.out?.path(), add => {
-    for update in stream.updates { add(update.bytes) }
-    add(stream.ending)
-  })
-
-  speed = Pace {
-    baud: options.baud else described.baud,
-    frames_per_second: banner.frames_per_second,
+  compiled = compile(script_file, terminal_file, options.baud)
+  var filler: u8? = none
+  if options.pace {
+    filler = compiled.terminal.filler()
+      else fail Refusal { message: "--pace needs a terminal that has `fill`" }
   }
 
-  io.print_error(report.describe(stream, speed, options.verbose))
+  io.save_or_print(options.out?.path(), add => {
+    for index, update in compiled.stream.updates {
+      add(update.bytes)
+      if filler is some(byte) {
+        add(List.filled(compiled.speed.idle_bytes(index, update.bytes.size), byte))
+      }
+    }
+
+    add(compiled.stream.ending)
+  })
+
+  io.print_error(report.describe(compiled.stream, compiled.speed, options.verbose))
+}
+
+fn play(script_file: cli.File, terminal_file: cli.File, options: PlayOptions) {
+  compiled = compile(script_file, terminal_file, options.baud)
+  player.play(compiled.stream, compiled.speed)
 }
 
 fn print_frames(script_file: cli.File) {
@@ -94,6 +120,7 @@ fn run(command: Command) {
   match command {
     :compile(script_file, terminal_file, options) =>
       write_stream(script_file, terminal_file, options)
+    :play(script_file, terminal_file, options) => play(script_file, terminal_file, options)
     :frames(script_file) => print_frames(script_file)
   }
 }

@@ -54,6 +54,29 @@ test "heavy frames are flagged, and the stream is still written" with scenarios 
   })
 }
 
+test "--pace fills out each frame's time, if the terminal has a byte for that" with scenarios {
+  with_tool(() => {
+    expect run_command("compile hello.anim tiny.term --pace") == CommandResult {
+      exit_code: 1,
+      stderr: "marquee: --pace needs a terminal that has `fill`\n",
+    }
+
+    write_file("tiny.term", "{tiny}\nfill \\x7f")
+    expect run_command("compile hello.anim tiny.term --pace --baud 600").stdout
+      == "\u{1b}Zhi\u{7f}\u{7f}\u{1b}Z hi\u{7f}\n"
+  })
+}
+
+test "play takes a frame's time for each frame, or longer on a slow line" with scenarios {
+  (baud, expected) = each((1200, 200ms), (10, 9s))
+  with_tool(() => {
+    start = Clock.monotonic()
+    expect run_command("play hello.anim tiny.term --baud {baud}")
+      == CommandResult { stdout: hello_stream }
+    expect expected <= Clock.monotonic() - start < expected + 50ms
+  })
+}
+
 test "nothing is written if a later frame can't be shown" with scenarios {
   with_tool(() => {
     write_file("red.anim", "{hello}\ncolor hi red")

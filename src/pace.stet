@@ -3,7 +3,7 @@ import ./script { Count }
 import ./terminal { Baud }
 
 // Each byte takes a start bit and a stop bit.
-const bits_per_byte = 10
+pub const bits_per_byte = 10
 
 pub data Pace { baud: Baud, frames_per_second: Count }
 
@@ -19,3 +19,21 @@ pub fn Pace.is_heavy(self, size: Size) -> Bool {
 
 // Returns the slowest line on which a frame of this size isn't heavy.
 pub fn Pace.baud_needed(self, size: Size) -> Int { size * bits_per_byte * @frames_per_second }
+
+// Returns how many bytes the line could carry in the rest of a frame's time. A frame seldom lasts
+// a whole number of bytes, so some get one more than the budget, which keeps the clock from
+// drifting.
+pub fn Pace.idle_bytes(self, frame_index: Size, size: Size) -> Int {
+  claim result >= 0 and size + result >= @budget()
+  claim if @is_heavy(size) { result == 0 } else { size + result <= @budget() + 1 }
+
+  max(@bytes_during(frame_index + 1) - @bytes_during(frame_index) - size, 0)
+}
+
+fn Pace.bytes_during(self, frames: Int) -> Int {
+  frames * @baud / (bits_per_byte * @frames_per_second)
+}
+
+pub fn Pace.frame_time(self) -> Duration { 1s / @frames_per_second }
+
+pub fn Pace.time_to_send(self, size: Size) -> Duration { 1s * (size * bits_per_byte) / @baud }

@@ -1,0 +1,32 @@
+// Shows a stream as someone at the other end of the line would see it.
+import io
+import tasks
+import ./compiler { Stream }
+import ./pace { Pace }
+
+// A frame is sent in this many pieces a second, so that a slow line looks slow.
+const pieces_per_second = 100
+
+// A heavy frame makes the later ones late. None is skipped or hurried.
+pub fn play(stream: Stream, speed: Pace) {
+  piece_size = speed.baud.ceil_div(pace.bits_per_byte * pieces_per_second)
+  var start = Clock.monotonic()
+  for update in stream.updates {
+    var sent = 0
+    for piece in update.bytes.chunks(piece_size) {
+      io.write_stdout(piece)
+      sent += piece.size
+      sleep_until(start + speed.time_to_send(sent))
+    }
+
+    start += max(speed.frame_time(), speed.time_to_send(sent))
+    sleep_until(start)
+  }
+
+  io.write_stdout(stream.ending)
+}
+
+fn sleep_until(time: MonotonicTime) {
+  now = Clock.monotonic()
+  if time > now { _ = tasks.sleep(time - now) }
+}
