@@ -6,7 +6,8 @@
 - **How are a command's lengths listed?** A stream needs the bytes themselves, so the terminal's
   file spells each command out, and that gives its length. `length N` makes a slow one longer.
 - **What if the terminal can't show a frame?** "Cell for cell" is taken strictly, so a banner that's
-  too large, or has a color or a character that the terminal lacks, is refused.
+  too large, or has a color or a character that the terminal lacks, is refused. With
+  `--drop-colors`, the frames themselves are rendered without the missing colors.
 - **What is "too heavy"?** More bytes than the line carries in one frame's time, at ten bits a byte.
   A pause after the frame doesn't excuse it. The stream is still written, and the exit code is 0.
 - **How does a stream keep time?** Bytes have no clock, so a plain stream plays as fast as the line

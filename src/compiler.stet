@@ -90,7 +90,7 @@ pub fn Obstacle.explain(self, described: Terminal) -> Text {
   match self {
     :too_large(width, height) =>
       "it's {width} by {height}, and the screen is {described.width} by {described.height}"
-    :lacks_color(color) => "the terminal has no `color {color.name}`"
+    :lacks_color(color) => "the terminal has no `color {color.name}` (try --drop-colors)"
     :lacks_glyph(glyph) => "the terminal only shows ASCII, and not `{glyph}`"
     :lacks_commands => "the terminal's commands aren't enough to redraw its screen"
     :corner_scrolls => "writing in the bottom right corner would scroll the screen"

@@ -19,14 +19,16 @@ type Command =
   | frames(script: cli.File)  // print a script's frames as plain text
 
 data CompileOptions {
-  out: cli.File?,  // write to FILE, and not to standard output
-  baud: Baud?,     // use this line speed, and not the terminal's
-  verbose: Bool,   // list every frame's size, and not just the heavy ones
-  pace: Bool,      // keep time, by sending `fill` while the line would be idle
+  out: cli.File?,     // write to FILE, and not to standard output
+  baud: Baud?,        // use this line speed, and not the terminal's
+  drop_colors: Bool,  // show the colors that the terminal lacks in its default one
+  verbose: Bool,      // list every frame's size, and not just the heavy ones
+  pace: Bool,         // keep time, by sending `fill` while the line would be idle
 }
 
 data PlayOptions {
-  baud: Baud?,  // use this line speed, and not the terminal's
+  baud: Baud?,        // use this line speed, and not the terminal's
+  drop_colors: Bool,  // show the colors that the terminal lacks in its default one
 }
 
 Command is cli.Cli
@@ -57,9 +59,16 @@ fn read_terminal(file: cli.File) -> Terminal {
 // A script that's been compiled for a terminal and a line.
 data Compiled { terminal: Terminal, stream: Stream, speed: Pace }
 
-fn compile(script_file: cli.File, terminal_file: cli.File, baud: Baud?) -> Compiled {
-  banner = read_script(script_file)
+fn compile(
+  script_file: cli.File,
+  terminal_file: cli.File,
+  baud: Baud?,
+  drop_colors: Bool,
+) -> Compiled {
+  var banner = read_script(script_file)
   described = read_terminal(terminal_file)
+  if drop_colors { banner.keep_colors(color => described.has_color(color)) }
+
   stream = compiler.compile(banner, described) catch failure {
     fail match failure {
       Mistake(mistake) => refusal(script_file, mistake)
@@ -79,7 +88,7 @@ fn write_stream(script_file: cli.File, terminal_file: cli.File, options: Compile
     fail Refusal { message: "--out would overwrite an input" }
   }
 
-  compiled = compile(script_file, terminal_file, options.baud)
+  compiled = compile(script_file, terminal_file, options.baud, options.drop_colors)
   var filler: u8? = none
   if options.pace {
     filler = compiled.terminal.filler()
@@ -101,7 +110,7 @@ fn write_stream(script_file: cli.File, terminal_file: cli.File, options: Compile
 }
 
 fn play(script_file: cli.File, terminal_file: cli.File, options: PlayOptions) {
-  compiled = compile(script_file, terminal_file, options.baud)
+  compiled = compile(script_file, terminal_file, options.baud, options.drop_colors)
   player.play(compiled.stream, compiled.speed)
 }
 

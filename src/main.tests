@@ -81,11 +81,24 @@ test "nothing is written if a later frame can't be shown" with scenarios {
   with_tool(() => {
     write_file("red.anim", "{hello}\ncolor hi red")
     write_file("out", "old")
-    stderr = "marquee: can't show frame 2: the terminal has no `color red`\n"
+    stderr = "marquee: can't show frame 2: the terminal has no `color red` (try --drop-colors)\n"
     expect run_command("compile red.anim tiny.term") == CommandResult { exit_code: 1, stderr }
     expect run_command("compile red.anim tiny.term -o out")
       == CommandResult { exit_code: 1, stderr }
     expect read_file("out") == "old"
+  })
+}
+
+test "--drop-colors drops only the colors that the terminal lacks" with scenarios {
+  with_tool(() => {
+    write_file("tiny.term", "{tiny}\ncolor default \\e0\ncolor red \\e1")
+    write_file(
+      "x.anim",
+      "size 1 1\nsprite x blue\n|x\nplace x 1 1\nwait 1\ncolor x red\nwait 1\ncolor x cyan",
+    )
+    expect run_command("{each("compile", "play")} x.anim tiny.term --drop-colors").stdout
+        .replace("\u{1b}", "^")
+      == "^0^Zx^Z^1x^Z^0x\n"
   })
 }
 

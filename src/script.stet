@@ -39,6 +39,19 @@ pub data Script {
   statements: List<Statement>,
 }
 
+// Changes each color that isn't kept to the default one.
+pub fn Script.keep_colors(edit self, is_kept: fn(Color) -> Bool) {
+  for edit sprite in @sprites {
+    if not is_kept(sprite.color) { sprite.color = :default }
+  }
+
+  for edit statement in @statements {
+    if statement.step is :change(sprite, :recolor(color)) and not is_kept(color) {
+      statement.step = :change(sprite, :recolor(:default))
+    }
+  }
+}
+
 const default_frames_per_second = 10
 
 data OpenRepeat { line: Int, has_wait: Bool = false }
