@@ -21,13 +21,15 @@ pub fn parse(text: Str) -> Terminal {
   for edit line in lines { parser.read_line(edit line) }
 
   (width, height) = parser.size else fail missing("size")
+  forms = parser.declarations.map(declaration => declaration.form)
   described = Terminal {
     width,
     height,
     baud: parser.baud else fail missing("baud"),
     margin: parser.margin else fail missing("margin"),
     charset: parser.charset else :ascii,
-    forms: parser.declarations.map(declaration => declaration.form),
+    forms_by_action: terminal.by_action(forms),
+    forms,
   }
 
   for declaration in parser.declarations {

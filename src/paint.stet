@@ -22,6 +22,9 @@ data State {
   came_by: (Size, Step)?,  // The settled state before this one, and the step from there.
 }
 
+// The searches of one frame ask about the same jumps again and again.
+type JumpCosts = Map<(Cursor, Int), Int?>
+
 type Search {
   terminal: read Terminal,
   screen: read Screen,
@@ -40,17 +43,24 @@ type Search {
   settled: List<State> = [],
   best: Size? = none,
   cost_to_beat: Int,
+  jump_costs: JumpCosts = Map(),
 }
 
-// Finishes a draft so that it shows the target. It gives up once it would cost `limit` or more.
-pub fn paint(take start: Draft, target: Frame, limit: Int) -> Draft? {
-  steps = try cheapest_steps(start, target, limit)
-  finished = try start.attempt((edit next) => {
-    for step in steps { take_step(edit next, step) }
-    next.finish_corner(target)
-  })
+// Finishes each draft so that it shows the target, and returns the cheapest that's under `limit`.
+pub fn paint(take openings: List<Draft>, target: Frame, limit: Int) -> Draft? {
+  var best: Draft? = none, jump_costs = JumpCosts()
+  for opening in take openings {
+    cost_to_beat = best?.cost else limit
+    steps = cheapest_steps(opening, target, cost_to_beat, edit jump_costs) else continue
+    finished = opening.attempt((edit next) => {
+      for step in steps { take_step(edit next, step) }
+      next.finish_corner(target)
+    })
 
-  if finished.cost < limit { finished } else { none }
+    if (finished?.cost else cost_to_beat) < cost_to_beat { best = finished }
+  }
+
+  best
 }
 
 fn take_step(edit next: Draft, step: Step) {
@@ -67,8 +77,14 @@ fn take_step(edit next: Draft, step: Step) {
   }
 }
 
-fn cheapest_steps(start: Draft, target: Frame, limit: Int) -> List<Step>? {
+fn cheapest_steps(
+  start: Draft,
+  target: Frame,
+  limit: Int,
+  edit jump_costs: JumpCosts,
+) -> List<Step>? {
   var search = Search(start, target, limit)
+  swap(edit search.jump_costs, edit jump_costs)
   search.offer(State {
     position: 0,
     erased: :nothing,
@@ -84,8 +100,11 @@ fn cheapest_steps(start: Draft, target: Frame, limit: Int) -> List<Step>? {
       state = search.waiting[position].swap_remove(first)
       search.settle(state)
     }
+
+    search.waiting[position].shrink_to_fit()
   }
 
+  swap(edit search.jump_costs, edit jump_costs)
   var steps = List<Step>(), at = try search.best
   while search.settled[at].came_by is some((previous, step)) {
     steps.push(step)
@@ -189,8 +208,10 @@ fn Search.after(self, state: State, step: Step, position: Int, cost: Int) -> Sta
   }
 }
 
-fn Search.jump_cost(self, from: Cursor, to: Int) -> Int? {
-  route.find(@terminal, from, @screen.spot(to))?.cost
+fn Search.jump_cost(edit self, from: Cursor, to: Int) -> Int? {
+  spot = @screen.spot(to)
+  if from == :at(spot) { return 0 }
+  @jump_costs.get_or_insert_by((from, to), () => route.find(@terminal, from, spot)?.cost)
 }
 
 // It can be cheaper to land short of the task, and write over cells that are already right.
@@ -259,7 +280,7 @@ fn Search.offer_erase_left(edit self, state: State, task: Int) {
 
 // Returns the state after going to `at` and sending an erase, which puts the cells before `end`
 // right.
-fn Search.erasing(self, state: State, at: Int, op: Op, end: Int) -> State? {
+fn Search.erasing(edit self, state: State, at: Int, op: Op, end: Int) -> State? {
   cost = (try @terminal.cost(op)) + (try @jump_cost(state.cursor, at))
   spot = @screen.spot(at)
   State { ..@after(state, :erase(spot, op), end, cost), cursor: :at(spot) }

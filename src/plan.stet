@@ -20,10 +20,6 @@ pub fn shortcut(described: Terminal, before: Screen, target: Frame, limit: Int) 
   openings.append(scrolled)
   if redraw.wiped(start) is some(empty) { openings.push(empty) }
 
-  var best: Draft? = none
-  for opening in take openings {
-    if paint(opening, target, best?.cost else limit) is some(better) { best = better }
-  }
-
-  described.spell((try best).ops)
+  best = try paint(openings, target, limit)
+  described.spell(best.ops)
 }

@@ -69,6 +69,12 @@ pub data Terminal {
   margin: Margin,
   charset: Charset,
   forms: List<Form>,
+  forms_by_action: List<List<Form>>,  // This is `by_action(forms)`.
+}
+
+// Groups forms for the search, which prices commands far too often to look through them all.
+pub fn by_action(forms: [Form]) -> List<List<Form>> {
+  Action.all.map(action => forms.filter(form => form.action == action))
 }
 
 pub fn plain(action: Action) -> Op { :command(Command { action }) }
@@ -109,22 +115,25 @@ pub fn Terminal.filler(self) -> u8? {
   form.template.first_byte()
 }
 
-fn Terminal.cheapest_form(self, command: Command) -> read Form? {
-  var best: Size? = none
-  for index, form in @forms {
+// Returns the form's position among those for its action, and its cost.
+fn Terminal.cheapest_form(self, command: Command) -> (Size, Int)? {
+  var best: (Size, Int)? = none
+  for index, form in @forms_by_action[Int(command.action)] {
     if not form.does(command) { continue }
-    if best is some(rival) and @forms[rival].cost(command) <= form.cost(command) { continue }
-    best = index
+
+    cost = form.cost(command)
+    if best is some((_, least)) and least <= cost { continue }
+    best = (index, cost)
   }
 
-  @forms[try best]
+  best
 }
 
 // Returns the number of bytes that `spell` gives, or none if the terminal can't do this.
 pub fn Terminal.cost(self, op: Op) -> Int? {
   match op {
     :print(glyph) => if @shows(glyph) { glyph.utf8_size() } else { none }
-    :command(command) => (try @cheapest_form(command)).cost(command)
+    :command(command) => (try @cheapest_form(command)).1
   }
 }
 
@@ -141,7 +150,8 @@ pub fn Terminal.spell(self, ops: [Op]) -> List<u8> {
 }
 
 fn Terminal.spell_command(self, command: Command) -> List<u8> {
-  form = @cheapest_form(command) else panic("only commands that have a cost are chosen")
+  (index, _) = @cheapest_form(command) else panic("only commands that have a cost are chosen")
+  form = @forms_by_action[Int(command.action)][index]
   var bytes = form.template.spell(command.arguments)
   if bytes.size < form.min_length {
     bytes.grow_to(form.min_length, @filler() else panic("a `length` needs a `fill`"))
