@@ -79,4 +79,11 @@ test "each row of a sprite slides" {
 test "a sprite that moves diagonally scrolls and slides" {
   lines = sliding + `; scroll_up \eS`
   expect change(lines, "         /abcdefgh ", " abcdefgh/         ") == "^S^I"
+
+  // Neither the scroll nor the slides put any cell right alone.
+  expect change(
+    lines,
+    "abcdefghijklmnop/qrstuvwxyz012345/6789!#$%&()*+,-.",
+    " qrstuvwxyz01234/ 6789!#$%&()*+,-/xxxxxxxxxxxxxxxx",
+  ) == "^S^I\n^I\nxxxxxxxxxxxxxxxx"
 }

@@ -46,6 +46,7 @@ pub fn Cursor.next_spot(self) -> Spot? {
   }
 }
 
+pub fn Screen.row(self, row: Int) -> [Cell?] { @cells[row * @width..(row + 1) * @width] }
 pub fn Screen.index(self, spot: Spot) -> Int { spot.row * @width + spot.column }
 
 pub fn Screen.spot(self, index: Int) -> Spot {

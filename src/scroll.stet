@@ -1,16 +1,24 @@
 // Moves the rows that are already on the screen up or down, to where the next frame has them.
 import ./draft { Draft }
-import ./frame { Frame, blank }
+import ./frame { Cell, Frame, blank }
 import ./screen { Screen, Spot }
 import ./shift { Shift }
+import ./slide
 import ./terminal { Action, counted }
 
 // Counting cells is only a guess at the bytes saved, so this many are finished and compared.
 const shifts_to_try = 3
 
+// Rows that move diagonally only match once they've slid as well. This is how far to look for that,
+// and roughly the bytes that a slide takes.
+const max_drift = 2
+const slide_penalty = 5
+
 // Returns drafts that begin by scrolling some rows up or down, in each way that the terminal can.
 pub fn scrolled(start: Draft, target: Frame) -> List<Draft> {
-  shifts = shift.helpful(target.height, (to, from) => row_misses(start.screen, from, target, to))
+  drift = if slide.is_possible(start.terminal) { max_drift } else { 0 }
+  shifts =
+    shift.helpful(target.height, (to, from) => row_misses(start.screen, from, target, to, drift))
   var drafts = List<Draft>(), tried = 0
 
   // Fewer commands are needed for a range that reaches the edges.
@@ -24,14 +32,28 @@ pub fn scrolled(start: Draft, target: Frame) -> List<Draft> {
   drafts
 }
 
-fn row_misses(shown: Screen, from: Int?, target: Frame, to: Int) -> Int {
-  source = from else return target.row(to).count(cell => cell != blank)
-  var misses = 0
-  for column, cell in target.row(to) {
-    misses += Int(shown.cells[source * shown.width + column] != cell)
+// Counts the wrong cells if row `to` got what's in row `from`, and then slid by up to `drift`
+// cells.
+fn row_misses(shown: Screen, from: Int?, target: Frame, to: Int, drift: Int) -> Int {
+  wanted = target.row(to)
+  have = shown.row(from else return wanted.count(cell => cell != blank))
+  var fewest = differences(have, wanted)
+  for distance in 1..=min(drift, wanted.size) {
+    if fewest <= slide_penalty + distance { break }
+
+    kept = wanted.size - distance
+    going_left = differences(have[distance..], wanted[..kept])
+    going_right = differences(have[..kept], wanted[distance..])
+    fewest = min(fewest, min(going_left, going_right) + slide_penalty + distance)
   }
 
-  misses
+  fewest
+}
+
+fn differences(have: [Cell?], wanted: [Cell]) -> Int {
+  var count = 0
+  for column, cell in wanted { count += Int(have[column] != cell) }
+  count
 }
 
 fn ways_to_scroll(start: Draft, band: Shift) -> List<Draft> {

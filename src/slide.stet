@@ -11,9 +11,13 @@ data Slide { row: Int, shift: Shift, saving: Int }
 // The guess leaves out jumps and colors, so there's a draft for each of these minimum savings.
 const thresholds = [6, 1, -3]
 
+pub fn is_possible(described: Terminal) -> Bool {
+  described.has(:insert_chars) or described.has(:delete_chars)
+}
+
 // Returns drafts that go on to slide some of the rows.
 pub fn slid(start: Draft, target: Frame) -> List<Draft> {
-  if not start.terminal.has(:insert_chars) and not start.terminal.has(:delete_chars) { return [] }
+  if not is_possible(start.terminal) { return [] }
 
   var slides = List<Slide>()
   for row in 0..target.height {
@@ -36,7 +40,7 @@ pub fn slid(start: Draft, target: Frame) -> List<Draft> {
 
 fn best_slide(start: Draft, target: Frame, row: Int) -> Slide? {
   wanted = target.row(row)
-  shown = start.screen.cells[row * target.width..(row + 1) * target.width]
+  shown = start.screen.row(row)
   shifts = shift.helpful(target.width, (to, from) => {
     cell: Cell? = if from is some(column) { shown[column] } else { blank }
     Int(cell != wanted[to])
