@@ -40,6 +40,19 @@ pub fn compile(banner: Script, described: Terminal) -> Stream {
 
 // Returns the bytes that make a screen show a picture in its top left corner, and applies them.
 pub fn advance(edit shown: Screen, described: Terminal, picture: Frame) -> Update {
+  // The bytes play back as declared commands, and the screen then shows the picture and no more.
+  claim if succeeds {
+    (old shown).played(described, result.bytes) == some(shown)
+      and shown.shows(picture.padded(described.width, described.height))
+  }
+
+  // They cost no more than a redraw.
+  claim if succeeds {
+    redraw(described, old shown, picture.padded(described.width, described.height)) is some(simple)
+      and result.bytes.size <= simple.size
+      and result.redraw_size == simple.size
+  }
+
   if misfit(described, picture) is some(obstacle) { fail obstacle }
 
   target = picture.padded(described.width, described.height)

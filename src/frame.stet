@@ -48,6 +48,13 @@ pub fn Frame.row(self, row: Int) -> [Cell] { @cells[row * @width..(row + 1) * @w
 // Returns a larger frame that has this one in its top left corner, and is otherwise blank.
 pub fn Frame.padded(self, width: Side, height: Side) -> Frame {
   require @width <= width, @height <= height
+  claim result.width == width and result.height == height
+  claim every row in 0..height {
+    every column in 0..width {
+      result.cells[row * width + column]
+        == if row < @height and column < @width { @cells[row * @width + column] } else { blank }
+    }
+  }
 
   cells = List.filled_by(width * height, index => {
     (row, column) = (index / width, index % width)

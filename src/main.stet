@@ -83,6 +83,9 @@ fn compile(
 }
 
 fn write_stream(script_file: cli.File, terminal_file: cli.File, options: CompileOptions) {
+  // Nothing is written until every frame has compiled.
+  claim before io.save_or_print(_, _) { compile returned _ }
+
   if options.out is some(out)
       and [script_file, terminal_file].any(input => io.is_same_file(input.path(), out.path())) {
     fail Refusal { message: "--out would overwrite an input" }
@@ -110,6 +113,8 @@ fn write_stream(script_file: cli.File, terminal_file: cli.File, options: Compile
 }
 
 fn play(script_file: cli.File, terminal_file: cli.File, options: PlayOptions) {
+  claim before io.write_stdout(_) { compile returned _ }
+
   compiled = compile(script_file, terminal_file, options.baud, options.drop_colors)
   player.play(compiled.stream, compiled.speed)
 }

@@ -18,7 +18,11 @@ pub fn Pace.is_heavy(self, size: Size) -> Bool {
 }
 
 // Returns the slowest line on which a frame of this size isn't heavy.
-pub fn Pace.baud_needed(self, size: Size) -> Int { size * bits_per_byte * @frames_per_second }
+pub fn Pace.baud_needed(self, size: Size) -> Int {
+  claim @is_heavy(size) == (@baud < result)
+
+  size * bits_per_byte * @frames_per_second
+}
 
 // Returns how many bytes the line could carry in the rest of a frame's time. A frame seldom lasts
 // a whole number of bytes, so some get one more than the budget, which keeps the clock from
