@@ -84,6 +84,8 @@ fn misfit(described: Terminal, picture: Frame) -> Obstacle? {
 }
 
 fn why_undrawable(described: Terminal, shown: Screen, take target: Frame) -> Obstacle {
+  if described.margin != :wrap { return :lacks_commands }
+
   target.cells[target.cells.size - 1] = frame.blank
   if redraw(described, shown, target) is none { :lacks_commands } else { :corner_scrolls }
 }

@@ -20,6 +20,7 @@ test obstacle_to {
   `margin wrap; clear \eZ`, "é"     => Obstacle.lacks_glyph('é')
   `margin wrap; clear \eZ`, "ab/cd" => Obstacle.corner_scrolls
   `margin wrap; newline \n`, "a"    => Obstacle.lacks_commands
+  `margin stay; clear \eZ`, "  / a" => Obstacle.lacks_commands
 }
 
 test "a stream ends in the default color, below the banner" {
