@@ -152,6 +152,12 @@ fn check_random_animation(seed: u64) -> Set<Text> {
     if plain_size is some(limit) { expect update.redraw_size <= limit }
   }
 
+  if shown.cursor != :unknown {
+    before_ending = viewer
+    viewer.receive(ending(described, shown, 1 + rng.below(machine.height)))
+    expect viewer.has_same_cells(before_ending)
+  }
+
   expect viewer.used.all(command => machine.lengths.has(command))
   viewer.used
 }
@@ -164,4 +170,12 @@ test "the random animations use every command" {
   var used = Set<Text>()
   for seed in 0..300 { used.add_all(check_random_animation(u64(seed))) }
   expect emulator.commands.filter(command => not used.has(command)).is_empty()
+}
+
+const adm3a: [u8] = embed "../terminals/adm3a.term"
+
+test "an ADM-3A is addressed in its own way" {
+  banner = script.parse("size 80 24\nsprite a\n|hi\nplace a 34 11\nmove a by 2 0 over 2")
+  stream = compile(banner, description.parse(adm3a.utf8_lossy()))
+  expect stream.updates.map(update => readable(update.bytes)) == ["\u{1a}^=*Bhi", "\u{8}\u{8} hi"]
 }

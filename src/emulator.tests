@@ -71,6 +71,8 @@ pub fn Emulator.shows(self, picture: Frame) -> Bool {
   @rows.flatten() == marks
 }
 
+pub fn Emulator.has_same_cells(self, other: Emulator) -> Bool { @rows == other.rows }
+
 pub fn Emulator.receive(edit self, bytes: [u8]) {
   var rest = bytes.utf8() else panic("it isn't UTF-8")
   while rest.bytes.decode_char(0) is some((char, size)) {

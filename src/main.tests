@@ -124,3 +124,46 @@ test "a missing file exits with 2" with scenarios {
       == CommandResult { exit_code: 2, stderr: "marquee: \"x\": no such file or folder\n" }
   })
 }
+
+// A thorough run damages these files, so they have every part of both formats.
+const busy_script = """
+  size 8 3  # a comment
+  fps 5
+  sprite a red
+    | é█
+    |a b c d
+  place a 1 1
+  repeat 2
+    move a by 1 1 over 2
+    wait 2
+    color a default
+  end
+  move a to -1 0
+  wait 1
+  hide a
+  """
+
+const busy_terminal = [
+  `size 8 3`,
+  `baud 300`,
+  `margin wrap`,
+  `charset utf8`,
+  `goto \e={row+31:byte}{column+31:byte}`,
+  `right \e[{count-1}C`,
+  `left \b`,
+  `linefeed \n`,
+  `clear \x1a length 3`,
+  `fill \0`,
+  `insert_chars \eI`,
+  `repeat \e[{count}b`,
+  `color default \e0`,
+  `color red \e1`,
+]
+
+test "every part of both formats works together" with scenarios {
+  files = [("a.anim", busy_script), ("a.term", busy_terminal.join("\n")[..])]
+  scenarios.run(main, autostart: false, files: files.map(x => (x.0, x.1.bytes)), () => {
+    result = run_command("compile a.anim a.term --pace")
+    expect result.exit_code == 0 and result.stderr.contains("6 frames in ")
+  })
+}
