@@ -25,3 +25,13 @@
 
 ## Other rules
 - A screen or a banner is at most 1000 by 1000, since several copies of it are kept in memory.
+- A `place`, a `hide` or another `move` ends a move that's under way. Moving a hidden sprite is a
+  mistake, and so is moving one more than a billion cells from the banner.
+- Frames are numbered from 1, and each frame of a `wait` counts, though it costs nothing.
+- The first frame blanks all of the screen that's outside the banner.
+- A stream ends in the default color, with the cursor at the start of the row below the banner. If
+  the banner reaches the last row, the cursor goes to the start of that one, so nothing scrolls.
+- With `margin wrap`, a character in the screen's bottom right corner needs `insert_chars`, since
+  writing it there would scroll. Without that command, the banner is refused.
+- A command has to begin with a control byte, so that it can't be mistaken for text.
+- A heavy frame delays the later ones. None is skipped or hurried to catch up.
