@@ -54,6 +54,35 @@ test "heavy frames are flagged, and the stream is still written" with scenarios 
   })
 }
 
+const xterm: [u8] = embed "../terminals/xterm.term"
+
+// Compiles one row of text at a position, and returns the stream and the report's first line.
+fn compile_text(text: Str, column: Int, row: Int, terminal_lines: Str) -> (Text, Text) {
+  write_file("b.anim", "size 5 {row}\nsprite a\n|{text}\nplace a {column} {row}")
+  write_file("t.term", terminal_lines.replace("; ", "\n"))
+  result = run_command("compile b.anim t.term --verbose")
+  expect result.exit_code == 0
+  (result.stdout.replace("\u{1b}", "^"), result.stderr.lines()[0])
+}
+
+test "a frame and its redraw begin with the wipe that's shortest in the end" with scenarios {
+  ansi = `size 80 24; baud 300; margin deferred; clear \e[H\e[2J; erase_all \e[2J; `
+    + `goto \e[{row};{column}H; carriage_return \r; linefeed \n`
+  strip = `size 5 1; baud 300; margin wrap; home \x1e; `
+    + `erase_all \e[2J; erase_below \e[J; erase_right \e[K`
+  colored = `size 80 24; baud 9600; margin deferred; home \e[H; newline \eE; erase_all \e[2J; `
+    + `erase_below \e[J; color default \e[m`
+  with_tool(() => {
+    expect compile_text("hi", 1, 1, ansi)
+      == ("^[H^[2Jhi\r\n", "frame 1: 9 bytes (a redraw takes 9)")
+    expect compile_text("hi", 1, 20, ansi)
+      == ("^[2J^[20;1Hhi\r\n", "frame 1: 13 bytes (a redraw takes 13)")
+    expect compile_text("##", 2, 1, strip).1 == "frame 1: 7 bytes (a redraw takes 7)"
+    expect compile_text("hi", 1, 1, colored).1 == "frame 1: 11 bytes (a redraw takes 11)"
+    expect compile_text("hi", 1, 1, xterm.utf8_lossy()).1 == "frame 1: 11 bytes (a redraw takes 11)"
+  })
+}
+
 test "--pace fills out each frame's time, if the terminal has a byte for that" with scenarios {
   with_tool(() => {
     expect run_command("compile hello.anim tiny.term --pace") == CommandResult {

@@ -43,6 +43,14 @@ test "a run of one character is repeated" {
 
 const goto = `goto \e{row},{column};`
 
+test "a wipe is chosen by where it leaves the cursor, as well as by its length" {
+  lines = goto + `; margin stay; clear \eZZ; erase_all \eJ`
+  target = picture("a       x/         ")
+  described = terminal_for(target, lines)
+  bytes = shortcut(described, Screen(described), target, 1000) else []
+  expect readable(bytes) == "^ZZa^1,9;x"
+}
+
 test "the whole screen scrolls by whatever the terminal has" {
   (poem, risen, sunk) = ("aaaa/bbbb/cccc", "bbbb/cccc/x   ", "x   /aaaa/bbbb")
   expect change(`linefeed \n; carriage_return \r`, poem, risen) == "\n\n\nx"
