@@ -2,6 +2,7 @@ import random { Rng }
 import ./description
 import ./emulator { Emulator }
 import ./frame { Cell }
+import ./redraw_model
 import ./terminal { Margin }
 import ./helpers { picture, readable, terminal_for }
 
@@ -138,10 +139,12 @@ fn check_random_animation(seed: u64) -> Set<Text> {
     for _ in 0..=rng.below(2) { machine.disturb(edit cells, edit rng) }
     target = Frame { width: machine.width, height: machine.height, cells }
     plain_size = machine.plain_redraw_size(cells, shown.pen)
+    shortest = redraw_model.shortest(described, shown, target)
     update = advance(edit shown, described, target) catch obstacle {
       can_reach_corner =
         machine.margin != :wrap or (machine.has("insert_chars") and machine.width > 1)
       expect obstacle is :lacks_commands | :corner_scrolls
+      expect shortest is none
       expect plain_size is none and not (machine.has("goto") and can_reach_corner)
       continue
     }
@@ -149,6 +152,7 @@ fn check_random_animation(seed: u64) -> Set<Text> {
     viewer.receive(update.bytes)
     expect viewer.shows(target)
     expect update.bytes.size <= update.redraw_size
+    expect update.redraw_size == shortest
     if plain_size is some(limit) { expect update.redraw_size <= limit }
   }
 
@@ -170,6 +174,27 @@ test "the random animations use every command" {
   var used = Set<Text>()
   for seed in 0..300 { used.add_all(check_random_animation(u64(seed))) }
   expect emulator.commands.filter(command => not used.has(command)).is_empty()
+}
+
+fn Machine.first_frame_size(self, cells: List<Cell>) -> Int? {
+  described = @terminal()
+  var shown = Screen(described)
+  target = Frame { width: @width, height: @height, cells }
+  update = advance(edit shown, described, target) catch _ { return none }
+  update.bytes.size
+}
+
+test "declaring another wipe never makes a first frame dearer" (seed: u64) {
+  var rng = random.new(seed)
+  var machine = random_machine(edit rng)
+  var cells = Frame.empty(machine.width, machine.height).cells
+  for _ in 0..=rng.below(3) { machine.disturb(edit cells, edit rng) }
+
+  wipe = each(`clear \x0c`, `erase_all \e[2J`)
+  machine.lengths.swap_remove(wipe)
+  without = machine.first_frame_size(cells) else return
+  machine.lengths[wipe] = 1 + rng.below(8)
+  expect machine.first_frame_size(cells) is some(size) and size <= without
 }
 
 const adm3a: [u8] = embed "../terminals/adm3a.term"
