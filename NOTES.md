@@ -1,8 +1,6 @@
 # Notes
 
 ## Open questions about the spec
-- **What is "simply redrawing the screen"?** It's taken to be the shorter of two things: wiping the
-  screen and writing each row as far as its last character, or writing over every cell.
 - **How are a command's lengths listed?** A stream needs the bytes themselves, so the terminal's
   file spells each command out, and that gives its length. `length N` makes a slow one longer.
 - **What if the terminal can't show a frame?** "Cell for cell" is taken strictly, so a banner that's
@@ -18,7 +16,9 @@
 1. Playing the stream on the described terminal shows every frame, cell for cell, whatever was on
    the screen before.
 2. The stream has nothing in it but text and the commands that the terminal declares.
-3. No frame costs more bytes than simply redrawing the screen would.
+3. No frame costs more bytes than a simple redraw, and that's the figure in the report. It's the
+   shortest of these that the terminal can do: any one of its wipes, followed by writing each row as
+   far as its last character, or writing over every cell. Its moves and colors count too.
 4. A frame is flagged exactly when the line can't carry it in one frame's time.
 5. Nobody's banner can slip a control character to the terminal of whoever views it.
 6. A banner that can't be compiled is refused with the reason, and no part of a stream is written.
@@ -28,10 +28,13 @@
 - A `place`, a `hide` or another `move` ends a move that's under way. Moving a hidden sprite is a
   mistake, and so is moving one more than a billion cells from the banner.
 - Frames are numbered from 1, and each frame of a `wait` counts, though it costs nothing.
+- A terminal's wipes are `clear`, `erase_all`, and `erase_below` from the top left. If its moves
+  can't reach the rows after one, a simple redraw may write every cell after it, and so wrap to them.
 - The first frame blanks all of the screen that's outside the banner.
 - A stream ends in the default color, with the cursor at the start of the row below the banner. If
   the banner reaches the last row, the cursor goes to the start of that one, so nothing scrolls.
 - With `margin wrap`, a character in the screen's bottom right corner needs `insert_chars`, since
-  writing it there would scroll. Without that command, the banner is refused.
+  writing it there would scroll. Without that command, the banner is refused. A simple redraw that
+  has to blank that corner does so by an erase or by `insert_chars`, whichever is shortest.
 - A command has to begin with a control byte, so that it can't be mistaken for text.
 - A heavy frame delays the later ones. None is skipped or hurried to catch up.

@@ -51,17 +51,26 @@ pub fn Draft.finish_corner(edit self, target: Frame) {
   last = target.cells.size - 1
   if @screen.cells[last] == target.cells[last] { return }
 
-  corner = @screen.spot(last)
-  erasers = [plain(:erase_right), plain(:erase_below), counted(:erase_chars, 1)]
-  if target.cells[last] == blank
-      and erasers.first_where(op => @terminal.cost(op) is not none) is some(eraser) {
-    @move_to(corner)
-    @send(eraser)
-    return
-  }
+  if target.cells[last] != blank { return @push_into_corner(target) }
 
-  // Write the character one cell early, and push it into the corner.
-  if corner.column == 0 { fail Unable {} }
+  by_erasing = (copy self).attempt((edit next) => next.erase_corner())
+  by_pushing = (copy self).attempt((edit next) => next.push_into_corner(target))
+  self = cheaper(by_erasing, by_pushing) else fail Unable {}
+}
+
+fn Draft.erase_corner(edit self) {
+  erasers = [plain(:erase_right), plain(:erase_below), counted(:erase_chars, 1)]
+  priced = erasers.filter_map(op => (op, try @terminal.cost(op)))
+  (eraser, _) = priced.min_by(((_, cost)) => cost) else fail Unable {}
+  @move_to(@screen.spot(@screen.cells.size - 1))
+  @send(eraser)
+}
+
+// Writes the corner's character one cell early, and pushes it along.
+fn Draft.push_into_corner(edit self, target: Frame) {
+  if target.width == 1 { fail Unable {} }
+
+  last = target.cells.size - 1
   beside = @screen.spot(last - 1)
   @write(beside, target.cells[last])
   @move_to(beside)

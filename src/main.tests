@@ -74,10 +74,11 @@ test "a frame and its redraw begin with the wipe that's shortest in the end" wit
     + `erase_below \e[J; color default \e[m`
   with_tool(() => {
     expect compile_text("hi", 1, 1, ansi)
-      == ("^[H^[2Jhi\r\n", "frame 1: 9 bytes (a redraw takes 9)")
+      == ("^[H^[2Jhi\r\n", "frame 1: 9 bytes (a redraw takes 9), too heavy by 6")
     expect compile_text("hi", 1, 20, ansi)
-      == ("^[2J^[20;1Hhi\r\n", "frame 1: 13 bytes (a redraw takes 13)")
-    expect compile_text("##", 2, 1, strip).1 == "frame 1: 7 bytes (a redraw takes 7)"
+      == ("^[2J^[20;1Hhi\r\n", "frame 1: 13 bytes (a redraw takes 13), too heavy by 10")
+    expect compile_text("##", 2, 1, strip).1
+      == "frame 1: 7 bytes (a redraw takes 7), too heavy by 4"
     expect compile_text("hi", 1, 1, colored).1 == "frame 1: 11 bytes (a redraw takes 11)"
     expect compile_text("hi", 1, 1, xterm.utf8_lossy()).1 == "frame 1: 11 bytes (a redraw takes 11)"
   })

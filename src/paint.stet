@@ -51,6 +51,8 @@ pub fn paint(take openings: List<Draft>, target: Frame, limit: Int) -> Draft? {
   var best: Draft? = none, jump_costs = JumpCosts()
   for opening in take openings {
     cost_to_beat = best?.cost else limit
+    if opening.cost >= cost_to_beat { continue }
+
     steps = cheapest_steps(opening, target, cost_to_beat, edit jump_costs) else continue
     finished = opening.attempt((edit next) => {
       for step in steps { take_step(edit next, step) }

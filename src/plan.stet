@@ -18,7 +18,7 @@ pub fn shortcut(described: Terminal, before: Screen, target: Frame, limit: Int) 
   openings.append(slide.slid(start, target))
   if scrolled.first() is some(likeliest) { openings.append(slide.slid(likeliest, target)) }
   openings.append(scrolled)
-  if redraw.wiped(start) is some(empty) { openings.push(empty) }
+  openings.append(redraw.wipes(start))
 
   best = try paint(openings, target, limit)
   described.spell(best.ops)

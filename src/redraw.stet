@@ -4,11 +4,11 @@ import ./frame { Frame, blank }
 import ./screen { Screen, Spot }
 import ./terminal { Terminal, plain }
 
-// Returns none if the terminal's commands aren't enough to draw the frame.
+// Returns the shortest way, or none if the terminal's commands aren't enough to draw the frame.
 pub fn redraw(described: Terminal, before: Screen, target: Frame) -> List<u8>? {
   start = Draft(described, before)
   var best = start.attempt((edit next) => write_every_cell(edit next, target))
-  if wiped(start) is some(empty) {
+  for empty in wipes(start) {
     rows = empty.attempt((edit next) => write_rows(edit next, target))
 
     // A terminal that can't move down only reaches a row by wrapping into it.
@@ -19,8 +19,9 @@ pub fn redraw(described: Terminal, before: Screen, target: Frame) -> List<u8>? {
   described.spell((try best).ops)
 }
 
-// Blanks the whole screen in the cheapest way.
-pub fn wiped(take start: Draft) -> Draft? {
+// Blanks the whole screen in each way that the terminal can, cheapest first. They leave the cursor
+// in different places, so any of them may be the cheapest once the frame is finished.
+pub fn wipes(take start: Draft) -> List<Draft> {
   by_clearing = start.attempt((edit next) => next.send(plain(:clear)))
   by_erasing = start.attempt((edit next) => next.send(plain(:erase_all)))
   from_the_top = start.attempt((edit next) => {
@@ -28,7 +29,13 @@ pub fn wiped(take start: Draft) -> Draft? {
     next.send(plain(:erase_below))
   })
 
-  cheaper(cheaper(by_clearing, by_erasing), from_the_top)
+  var ways = List<Draft>()
+  for way in take [by_clearing, by_erasing, from_the_top] {
+    if take way is some(empty) { ways.push(empty) }
+  }
+
+  ways.sort_by(way => way.cost)
+  ways
 }
 
 // Writes each row of a blank screen as far as its last character.

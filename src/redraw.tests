@@ -32,6 +32,12 @@ test "the corner isn't written where that would scroll" {
   expect drawn(`margin wrap; clear \eZ; left \el`, "ab/cd") == "unable"
 }
 
+test "the corner is blanked in the cheapest way" {
+  slow = `margin wrap; home \eH; fill \0; erase_right \eK length 20`
+  expect drawn(slow + `; erase_chars \eX{count};`, "ab/c ") == "^Habc^X1;"
+  expect drawn(slow + `; left \el; insert_chars \eI`, "ab/c ") == "^Habc^l ^l^Ic"
+}
+
 test "a terminal that can't find the top can't be drawn on" {
   expect drawn(`margin stay; newline \n`, "a") == "unable"
 }
