@@ -16,6 +16,11 @@ test "a redraw wipes the screen or writes over it, whichever is shorter" {
   expect drawn(lines, "abcd/efg ") == "^Habcd\nefg "
 }
 
+test "a newline does for a carriage return on the way to a distant row" {
+  expect drawn(`margin stay; clear \eZ; newline \n; down \e{count}B`, "a /  /  /  /  /  /  /b ")
+    == "^Za\n^6Bb"
+}
+
 test "a color is reset at first, and then sent only when it changes" {
   expect drawn(`margin stay; home \eH; color default \e0; color red \e1`, "aB Cd")
     == "^0^Ha^1B C^0d"
