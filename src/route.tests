@@ -1,3 +1,4 @@
+import random { Rng }
 import ./description
 import ./screen { Screen, cursor_at }
 
@@ -66,4 +67,53 @@ test "a route arrives, costs what it says and changes no cell" (
   bytes = described.spell(found.ops)
   expect bytes.size == found.cost
   expect before.played(described, bytes) == Screen { ..before, cursor: cursor_at(to.0, to.1) }
+}
+
+type ShortSide = Int where 1 <= it <= 12
+
+// Makes a terminal that has some of the moves, of which some are slow.
+fn random_terminal(width: Int, height: Int, edit rng: Rng) -> Terminal {
+  var text = "size {width} {height}\nbaud 300\nmargin deferred\nfill \\0\n"
+  for command in moves {
+    if rng.below(2) == 0 {
+      text.add("{command} length {if rng.below(4) == 0 { 1 + rng.below(20) } else { 1 }}\n")
+    }
+  }
+
+  description.parse(text)
+}
+
+fn every_move(width: Int, height: Int) -> List<Op> {
+  var ops: List<Op> = [plain(:home), plain(:carriage_return)]
+  for row in 0..height {
+    ops.push(addressed(:goto_row, row, 0))
+    for column in 0..width { ops.push(addressed(:goto, row, column)) }
+  }
+
+  for column in 0..width { ops.push(addressed(:goto_column, 0, column)) }
+  for action in [Action.up, :down, :left, :right, :linefeed, :newline, :reverse_linefeed] {
+    for count in 1..max(width, height) { ops.push(counted(action, count)) }
+  }
+
+  ops
+}
+
+// If that holds from everywhere, then no series of moves beats a route either.
+test "no first move leads to a cheaper route" (width: ShortSide, height: ShortSide, seed: u64) {
+  var rng = random.new(seed)
+  described = random_terminal(width, height, edit rng)
+  for _ in 0..8 {
+    row = [0, height - 1, rng.below(height)][rng.below(3)]
+    from = [cursor_at(row, rng.below(width)), :past_end(row), :unknown][rng.below(3)]
+    to = Spot { row: rng.below(2) * rng.below(height), column: rng.below(2) * rng.below(width) }
+    before = Screen { ..Screen(described), cursor: from }
+    for op in every_move(width, height) {
+      cost = described.cost(op) else continue
+      var after = copy before
+      after.apply(op) catch _ { continue }
+      if after.cells == before.cells and find(described, after.cursor, to) is some(rest) {
+        expect find(described, from, to) is some(found) and found.cost <= cost + rest.cost
+      }
+    }
+  }
 }
