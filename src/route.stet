@@ -22,10 +22,39 @@ pub fn find(described: Terminal, from: Cursor, to: Spot) -> Route? {
 // It changes column first, because that's what brings the cursor back from past the end.
 fn from_row(described: Terminal, row: Int, column: Int?, to: Spot) -> Route? {
   straight = then(change_column(described, column, to.column), change_row(described, row, to.row))
-  if to.row <= row { return straight }
+  newline_cost = described.cost(plain(:newline)) else return straight
+  across = along_row(described, 0, to.column) else return straight
 
-  by_newline = then(travel(described, :newline, to.row - row), along_row(described, 0, to.column))
-  cheaper(straight, by_newline)
+  // Most jumps end here, and are spared the search below.
+  if straight is some(way) and way.cost <= newline_cost + across.cost { return straight }
+
+  cheaper(straight, then(by_newlines(described, row, column is none, to.row), across))
+}
+
+// Reaches the start of a row by newlines alone, or by one in place of a carriage return.
+fn by_newlines(described: Terminal, from: Int, is_past_end: Bool, to: Int) -> Route? {
+  alone = if to > from { travel(described, :newline, to - from) } else { none }
+  var best = cheaper(alone, with_newline(described, from, from, to))
+  if is_past_end { return best }
+
+  // It's best sent first or last, unless there's no room for it at either end.
+  if to > 0 {
+    return cheaper(best, with_newline(described, from, to - 1, to))
+  }
+
+  if from == described.height - 1 {
+    for at in 0..from { best = cheaper(best, with_newline(described, from, at, to)) }
+  }
+
+  best
+}
+
+// Changes row, and sends one newline from row `at` on the way. It would scroll in the last row.
+fn with_newline(described: Terminal, from: Int, at: Int, to: Int) -> Route? {
+  if at == described.height - 1 { return none }
+
+  there = then(change_row(described, from, at), step(described, plain(:newline)))
+  then(there, change_row(described, at + 1, to))
 }
 
 fn change_column(described: Terminal, from: Int?, to: Int) -> Route? {
