@@ -54,6 +54,32 @@ test "a later statement takes over from a move that's under way" {
   expect film("{moving}; hide o") == "| o   |     |"
 }
 
+test "the next statement finds a sprite where a move without `over` sent it" {
+  expect film("place o 1 1; repeat 2; move o to 1 1; move o to 4 1 over 3; wait 3; end")
+    == "| o   |  o  |   o | o   |  o  |   o |"
+
+  frames = frames_of("size 4 2\nsprite o\n|o\nplace o 1 1\nmove o by 2 0\nmove o by 0 1")
+  expect frames.map(picture => picture.sketch()) == ["|    |\n|  o |\n"]
+}
+
+test "a move with `over` waits for a frame, even if it's `over 1`" {
+  statements = """
+    size 6 1
+    sprite o
+    |o
+    place o 1 1
+    move o to 5 1 over 4
+    wait 1
+    move o by 4 0
+    move o by -2 0 over 2
+    wait 2
+    move o to 1 1 over 1
+    move o by 1 0
+    """
+  expect frames_of(statements).map(picture => picture.sketch())
+    == ["| o    |\n", "|    o |\n", "|   o  |\n", "|    o |\n"]
+}
+
 test "repeats nest" {
   expect film("place o 0 1; repeat 2; repeat 2; move o by 1 0; wait 1; end; wait 1; end")
     == "|o    | o   | o   |  o  |   o |   o |"
@@ -72,6 +98,11 @@ test "a move that can't be made is a mistake" {
 
   expect film("place o 1 1; move o by 1000000000 0") fails Mistake {
     line: 5,
+    message: "this moves the sprite too far",
+  }
+
+  expect film("place o 0 1; move o by 1000000000 0; move o by 1 0") fails Mistake {
+    line: 6,
     message: "this moves the sprite too far",
   }
 }
