@@ -80,6 +80,66 @@ test "a move with `over` waits for a frame, even if it's `over 1`" {
     == ["| o    |\n", "|    o |\n", "|   o  |\n", "|    o |\n"]
 }
 
+type Small = Int where -2 <= it <= 4
+type Brief = Int where 1 <= it <= 3
+
+type Cue =
+  | place(Small, Small)
+  | move_to(Small, Small, over: Brief?)
+  | move_by(Small, Small, over: Brief?)
+  | recolor
+  | hide
+  | wait(Brief)
+
+// Writes a script's lines, and follows its sprite so as to know where each move starts.
+type Director {
+  text: Text = "size 5 5\nsprite o\n|ab\n|cd\n",
+  position: (Int, Int)? = none,
+  path: List<(Int, Int)> = [],  // Where the coming frames will show it.
+}
+
+fn Director.give(edit self, cue: Cue, places_for_moves: Bool) {
+  match cue {
+    :place(x, y) => @settle("place o {x} {y}", (x, y))
+    :hide => @settle("hide o", none)
+    :recolor => @text.add("color o red\n")
+    :move_to(x, y, over) => @move("move o to {x} {y}", (x, y), over, places_for_moves)
+    :move_by(x, y, over) => if @position is some(from) {
+      @move("move o by {x} {y}", (from.0 + x, from.1 + y), over, places_for_moves)
+    }
+    :wait(frames) => {
+      @text.add("wait {frames}\n")
+      for _ in 0..min(frames, @path.size) { @position = @path.remove(0) }
+    }
+  }
+}
+
+fn Director.settle(edit self, line: Str, position: (Int, Int)?) {
+  self = Director { text: "{@text}{line}\n", position }
+}
+
+// A hidden sprite's move is left out, since the script would be refused.
+fn Director.move(edit self, line: Str, to: (Int, Int), over: Brief?, places_for_moves: Bool) {
+  from = @position else return
+  frames =
+    over else return @settle(if places_for_moves { "place o {to.0} {to.1}" } else { line }, to)
+  @text.add("{line} over {frames}\n")
+  @path = List.filled_by(
+    frames,
+    done => (part_way(from.0, to.0, done + 1, frames), part_way(from.1, to.1, done + 1, frames)),
+  )
+}
+
+test "any script shows the same frames with a `place` for each move without `over`" (cues: [Cue]) {
+  var moving = Director {}, placing = Director {}
+  for cue in [Cue.place(2, 2)][..] + cues {
+    moving.give(cue, places_for_moves: false)
+    placing.give(cue, places_for_moves: true)
+  }
+
+  expect frames_of(moving.text) == frames_of(placing.text)
+}
+
 test "repeats nest" {
   expect film("place o 0 1; repeat 2; repeat 2; move o by 1 0; wait 1; end; wait 1; end")
     == "|o    | o   | o   |  o  |   o |   o |"
