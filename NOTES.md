@@ -22,6 +22,7 @@
 4. A frame is flagged exactly when the line can't carry it in one frame's time.
 5. Nobody's banner can slip a control character to the terminal of whoever views it.
 6. A banner that can't be compiled is refused with the reason, and no part of a stream is written.
+7. A move without `over` leaves the sprite just where a `place` at its destination would.
 
 ## Other rules
 - A screen or a banner is at most 1000 by 1000, since several copies of it are kept in memory.

@@ -43,17 +43,44 @@ pub fn each_frame<E>(script: Script, show: fn(Frame) fails E) fails E | Mistake 
 }
 
 fn Actor.apply(edit self, change: Change, line: Int) {
+  // A `place` leaves the sprite at rest there, and a move without `over` does just the same.
+  claim if change is :place(to) { succeeds and @rests_at(to.x, to.y) }
+  claim if change is :move_to(to, none) {
+    succeeds == (old @position is not none) and if succeeds { @rests_at(to.x, to.y) }
+  }
+
+  claim if change is :move_by(offset, none) {
+    if old @position is some(from) {
+      (x, y) = (from.x + offset.x, from.y + offset.y)
+      succeeds == (max(x.abs(), y.abs()) <= 1_000_000_000) and if succeeds { @rests_at(x, y) }
+    } else {
+      fails
+    }
+  }
+
+  claim change is :recolor(_) or @color == old @color
+
   match change {
-    :place(point) => self = Actor { color: @color, position: point }
-    :move_to(to, frames) => @glide = Glide { from: @start_of_move(line), to, frames }
+    :place(point) => @place(point)
+    :move_to(to, frames) => @move(@start_of_move(line), to, frames)
     :move_by(offset, frames) => {
       from = @start_of_move(line)
       to = moved(from, offset) else fail Mistake { line, message: "this moves the sprite too far" }
-      @glide = Glide { from, to, frames }
+      @move(from, to, frames)
     }
     :recolor(color) => @color = color
     :hide => self = Actor { color: @color }
   }
+}
+
+spec fn Actor.rests_at(self, x: Int, y: Int) -> Bool {
+  @position is some(point) and point.x == x and point.y == y and @glide is none
+}
+
+fn Actor.place(edit self, point: Point) { self = Actor { color: @color, position: point } }
+
+fn Actor.move(edit self, from: Point, to: Point, over: Count?) {
+  if over is some(frames) { @glide = Glide { from, to, frames } } else { @place(to) }
 }
 
 fn Actor.start_of_move(self, line: Int) -> Point {

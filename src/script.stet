@@ -16,10 +16,11 @@ pub data Point { x: Coordinate, y: Coordinate }
 pub data ArtRow { indent: Size, glyphs: List<Glyph> }
 pub data Sprite { name: Text, color: Color, rows: List<ArtRow> = [] }
 
+// A move without `over` has no frames, and happens at once.
 pub type Change =
   | place(Point)
-  | move_to(Point, frames: Count)
-  | move_by(Point, frames: Count)
+  | move_to(Point, frames: Count?)
+  | move_by(Point, frames: Count?)
   | recolor(Color)
   | hide
 
@@ -180,7 +181,7 @@ fn read_move(edit line: Line) -> Change {
   if not is_relative and not line.eat("to") { fail line.mistake("expected `to` or `by`") }
 
   point = read_point(edit line)
-  frames: Count = if line.eat("over") { read_count(edit line) } else { 1 }
+  frames: Count? = if line.eat("over") { read_count(edit line) } else { none }
   if is_relative { :move_by(point, frames) } else { :move_to(point, frames) }
 }
 
