@@ -1,16 +1,7 @@
 # Notes
 
 ## Open questions about the spec
-- **How are a command's lengths listed?** A stream needs the bytes themselves, so the terminal's
-  file spells each command out, and that gives its length. `length N` makes a slow one longer.
-- **What if the terminal can't show a frame?** "Cell for cell" is taken strictly, so a banner that's
-  too large, or has a color or a character that the terminal lacks, is refused. With
-  `--drop-colors`, the frames themselves are rendered without the missing colors.
-- **What is "too heavy"?** More bytes than the line carries in one frame's time, at ten bits a byte.
-  A pause after the frame doesn't excuse it. The stream is still written, and the exit code is 0.
-- **How does a stream keep time?** Bytes have no clock, so a plain stream plays as fast as the line
-  goes, and its pauses vanish. `--pace` adds idle bytes between frames, which would break the limit
-  on a frame's cost if they were counted. So it's off unless asked for, and they aren't counted.
+None.
 
 ## Rules that must always hold
 1. Playing the stream on the described terminal shows every frame, cell for cell, whatever was on
@@ -25,6 +16,15 @@
 7. A move without `over` leaves the sprite just where a `place` at its destination would.
 
 ## Other rules
+- A terminal's file spells each command out, and that gives its length. `length N` makes a slow one
+  longer.
+- "Cell for cell" is strict, so a banner that's too large, or has a color or a character that the
+  terminal lacks, is refused. With `--drop-colors`, the frames themselves are rendered without the
+  missing colors.
+- A frame is too heavy if it has more bytes than the line carries in one frame's time, at ten bits a
+  byte. A pause after it doesn't excuse it. The stream is still written, and the exit code is 0.
+- A plain stream plays as fast as the line goes, and its pauses vanish. `--pace` adds idle bytes
+  between frames. It's off unless asked for, and they don't count toward a frame's cost.
 - A screen or a banner is at most 1000 by 1000, since several copies of it are kept in memory.
 - A `place`, a `hide` or another `move` ends a move that's under way. Moving a hidden sprite is a
   mistake, and so is moving one more than a billion cells from the banner.
