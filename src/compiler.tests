@@ -133,6 +133,7 @@ fn check_random_animation(seed: u64) -> Set<Text> {
     machine.height,
     machine.margin,
     if machine.has("color") { :blue } else { :default },
+    machine.lengths,
   )
   var shown = Screen(described), cells = Frame.empty(machine.width, machine.height).cells
   for _ in 0..12 {

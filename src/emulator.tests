@@ -57,13 +57,20 @@ pub type Emulator {
   is_past_end: Bool = false,
   pen: Color,
   last: Char = '?',
+  lengths: Map<Text, Int>,  // The commands that it has, and the bytes that each keeps it busy for.
   pub readonly used: Set<Text> = Set(),  // The commands that it's been sent, as they're declared.
 }
 
 // It starts full of junk, with the cursor in the middle.
-pub fn Emulator.new(width: Int, height: Int, margin: Margin, pen: Color) -> Emulator {
+pub fn Emulator.new(
+  width: Int,
+  height: Int,
+  margin: Margin,
+  pen: Color,
+  lengths: Map<Text, Int>,
+) -> Emulator {
   rows = List.filled(height, List<Mark>.filled(width, ('?', pen)))
-  Emulator { width, margin, rows, row: height / 2, column: width / 2, pen }
+  Emulator { width, margin, rows, row: height / 2, column: width / 2, pen, lengths }
 }
 
 pub fn Emulator.shows(self, picture: Frame) -> Bool {
@@ -79,21 +86,28 @@ pub fn Emulator.receive(edit self, bytes: [u8]) {
     if rest.starts_with("\u{1b}[") {
       end = rest.skip(2, ascii_set("0123456789;"))
       numbers = rest[2..end].split(';').filter_map(digits => digits.to_int())
-      @obey(declaration(rest[..=end], Char(rest[end]), numbers.size), numbers)
+      declared = declaration(rest[..=end], Char(rest[end]), numbers.size)
+      @expect_padding(declared, rest, end + 1)
+      @obey(declared, numbers)
       rest = rest[end + 1..]
-    } else if char == '\u{1b}' {
-      @obey(declaration(rest[..2], '?', 0), [])
-      rest = rest[2..]
-    } else {
-      if char >= ' ' {
-        @print(char)
-      } else if char != '\u{0}' {
-        @obey(declaration(rest[..1], '?', 0), [])
-      }
-
+    } else if char >= ' ' {
+      @print(char)
       rest = rest[size..]
+    } else if char == '\u{0}' {
+      rest = rest[1..]
+    } else {
+      end = if char == '\u{1b}' { 2 } else { 1 }
+      declared = declaration(rest[..end], '?', 0)
+      @expect_padding(declared, rest, end)
+      @obey(declared, [])
+      rest = rest[end..]
     }
   }
+}
+
+// The command is the first `size` bytes of `sent`.
+fn Emulator.expect_padding(self, declared: Str, sent: Str, size: Int) {
+  expect @lengths.get(declared) is some(length) and sent.skip(size, "\u{0}") >= length
 }
 
 fn declaration(sent: Str, letter: Char, number_count: Int) -> Text {

@@ -160,13 +160,18 @@ fn Terminal.spell_command(self, command: Command) -> List<u8> {
   bytes.repeat(form.times(command))
 }
 
-// Returns what the terminal takes the first bytes to mean, and how many those are.
+// Returns what the terminal takes the first bytes to mean, and how many those are. A slow command
+// takes in its padding, since the terminal would lose anything else that came while it was busy.
 pub fn Terminal.read(self, bytes: [u8]) -> (Op, Size)? {
   claim if result is some((_, size)) { size <= bytes.size }
   claim if result is some((:print(glyph), _)) { @shows(glyph) }
   claim if result is some((:command(command), size)) {
     any form in @forms {
-      form.does(command) and bytes[..size] == form.template.spell(command.arguments)
+      spelling = form.template.spell(command.arguments)
+      form.does(command)
+        and size == max(spelling.size, form.min_length)
+        and bytes[..spelling.size] == spelling
+        and every at in spelling.size..size { @filler() == bytes[at] }
     }
   }
 
@@ -178,9 +183,15 @@ pub fn Terminal.read(self, bytes: [u8]) -> (Op, Size)? {
 
   for form in @forms {
     if form.template.read(bytes) is some((arguments, size)) {
-      return (:command(Command { action: form.action, arguments, color: form.color }), size)
+      end = max(size, form.min_length)
+      if end > bytes.size or not @is_padding(bytes[size..end]) { return none }
+      return (:command(Command { action: form.action, arguments, color: form.color }), end)
     }
   }
 
   none
+}
+
+fn Terminal.is_padding(self, bytes: [u8]) -> Bool {
+  bytes.is_empty() or (@filler() is some(fill) and bytes.all(byte => byte == fill))
 }

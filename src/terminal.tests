@@ -35,3 +35,19 @@ test "bytes are read as text or as commands" {
   expect described.read("éa") == (:print('é'), 2)
   expect described.read("\u{1b}[12Da") == (counted(:left, 12), 5)
 }
+
+test "a slow command is read only with all of its padding" {
+  described = description.parse(sample)
+  expect described.read("\u{1a}\u{0}\u{0}\u{0}\u{0}") == (plain(:clear), 4)
+  expect described.read(
+    each("\u{1a}", "\u{1a}\u{0}\u{0}", "\u{1a}abc", "\u{1a}\u{0}\u{0}\u{8}\u{0}")
+  ) is none
+}
+
+test "a slow command is padded each time it's sent, by what its fields leave over" {
+  described = description.parse("{sample}\nup \\x0b length 2\nright \\e\{count}C length 4")
+  expect described.spell([counted(:up, 2)]) == "\u{b}\u{0}\u{b}\u{0}".bytes
+  expect described.read("\u{1b}9C\u{0}x") == (counted(:right, 9), 4)
+  expect described.read("\u{1b}10Cx") == (counted(:right, 10), 4)
+  expect described.read("\u{1b}9Cx") is none
+}
