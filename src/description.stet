@@ -121,8 +121,7 @@ fn flaw(form: Form, described: Terminal) -> Text? {
 }
 
 fn begins_with_control(spelling: Template, charset: Charset) -> Bool {
-  first = spelling.first_byte() else return false
-  first < 0x20 or first == 0x7f or (first > 0x7f and charset == :ascii)
+  charset.is_control(spelling.first_byte() else return false)
 }
 
 fn needed_slots(form: Form) -> List<Slot> {

@@ -98,16 +98,18 @@ fn Field.value(self, arguments: Arguments) -> Int {
   }
 }
 
-fn Field.store(self, value: u16, edit arguments: Arguments) {
+fn Field.stored(self, value: u16, arguments: Arguments) -> Arguments {
   number = Int(value) - @offset
   match @slot {
-    :count => arguments.count = number
-    :row => arguments.row = number - 1
-    :column => arguments.column = number - 1
+    :count => Arguments { ..arguments, count: number }
+    :row => Arguments { ..arguments, row: number - 1 }
+    :column => Arguments { ..arguments, column: number - 1 }
   }
 }
 
 pub fn Template.spell(self, arguments: Arguments) -> List<u8> {
+  claim result == @spelling(arguments)
+
   var bytes = List<u8>()
   for piece in @pieces {
     match piece {
@@ -118,6 +120,25 @@ pub fn Template.spell(self, arguments: Arguments) -> List<u8> {
   }
 
   bytes
+}
+
+pub spec fn Template.spelling(self, arguments: Arguments) -> [u8] {
+  @pieces.flat_map(piece => piece.spelling(arguments))
+}
+
+spec fn Piece.spelling(self, arguments: Arguments) -> [u8] {
+  match self {
+    :literal(byte) => [byte]
+    :field(field) => {
+      number = field.offset + match field.slot {
+        :count => arguments.count
+        :row => arguments.row + 1
+        :column => arguments.column + 1
+      }
+
+      if field.is_byte { [u8(number.floor_mod(256))] } else { signed_decimal(number) }
+    }
+  }
 }
 
 // Returns the size of the spelling, without building it.
@@ -140,26 +161,111 @@ fn digit_count(number: Int) -> Int {
 
 const digits = ascii_set("0123456789")
 
+// Why some bytes don't begin with a template's spelling. More bytes can only mend `cut_off`.
+pub type Miss = cut_off | different
+
 // If the bytes begin with a spelling of this template, returns its arguments and its size.
-pub fn Template.read(self, bytes: [u8]) -> (Arguments, Size)? {
-  claim if result is some((arguments, size)) {
-    size <= bytes.size and bytes[..size] == @spell(arguments)
-  }
+pub fn Template.read(self, bytes: [u8]) -> (Arguments, Size) fails Miss {
+  claim if succeeds { @reading(bytes) returns found and found == result }
+  claim if fails miss { @reading(bytes) fails other and other == miss }
 
   var arguments = Arguments {}, at = 0
-  for piece in @pieces {
-    next = try bytes.get(at)
-    end = if piece.is_decimal() { bytes.skip(at, digits) } else { at + 1 }
+  for index, piece in @pieces {
+    invariant scanned(@pieces[..index], bytes) returns found and found == (arguments, at)
+
+    proof first_miss_decides(@pieces, index + 1, bytes)
+
+    last = if piece.is_decimal() { bytes.skip(at, digits) } else { at }
+    next = bytes.get(last) else fail :cut_off
     match piece {
-      :literal(byte) => if next != byte { return none }
-      :field(field) if field.is_byte => field.store(next, edit arguments)
-      :field(field) => field.store(try u16.of(try bytes[at..end].to_u64()), edit arguments)
+      :literal(byte) => if next != byte { fail :different }
+      :field(field) if field.is_byte => arguments = field.stored(next, arguments)
+      :field(field) => {
+        number = bytes[at..last].to_u64() else fail :different
+        arguments = field.stored(u16.of(number) else fail :different, arguments)
+      }
     }
 
-    at = end
+    at = if piece.is_decimal() { last } else { at + 1 }
   }
 
-  if bytes[..at] == @spell(arguments) { (arguments, at) } else { none }
+  if bytes[..at] != @spell(arguments) { fail :different }
+  (arguments, at)
+}
+
+// What `read` gives, for bytes of any length.
+pub spec fn Template.reading(self, bytes: [u8]) -> (Arguments, Int) fails Miss {
+  claim if succeeds {
+    0 <= result.1 <= bytes.size and bytes[..result.1] == @spelling(result.0)
+  }
+
+  (arguments, size) = scanned(@pieces, bytes)
+  if bytes[..size] != @spelling(arguments) { fail :different }
+  (arguments, size)
+}
+
+spec fn scanned(pieces: [Piece], bytes: [u8]) -> (Arguments, Int) fails Miss {
+  claim if succeeds { 0 <= result.1 <= bytes.size }
+
+  piece = pieces.last() else return (Arguments {}, 0)
+  (arguments, at) = scanned(pieces[..pieces.size - 1], bytes)
+  if at == bytes.size { fail :cut_off }
+  match piece {
+    :literal(byte) => if bytes[at] == byte { (arguments, at + 1) } else { fail :different }
+    :field(field) if field.is_byte => (field.stored(bytes[at], arguments), at + 1)
+    :field(field) => {
+      end = bytes.skip(at, digits)
+      if end == bytes.size { fail :cut_off }
+
+      number = value_of_digits(bytes[at..end], 10)
+      if end == at or not (0 <= number <= 0xffff) { fail :different }
+      (field.stored(u16(number), arguments), end)
+    }
+  }
+}
+
+proof fn first_miss_decides(pieces: [Piece], count: Int, bytes: [u8]) {
+  require 0 <= count <= pieces.size
+  decreases pieces.size
+  claim if scanned(pieces[..count], bytes) fails miss {
+    scanned(pieces, bytes) fails other and other == miss
+  }
+
+  if count < pieces.size { first_miss_decides(pieces[..pieces.size - 1], count, bytes) }
+}
+
+// Once the bytes have decided whether they begin with a template, later ones change nothing.
+pub proof fn reading_is_final(template: Template, bytes: [u8], more: [u8]) {
+  claim if template.reading(bytes) returns found {
+    template.reading(bytes + more) returns same and same == found
+  }
+
+  claim if template.reading(bytes) fails :different {
+    template.reading(bytes + more) fails :different
+  }
+
+  scan_is_final(template.pieces, bytes, more)
+}
+
+proof fn scan_is_final(pieces: [Piece], bytes: [u8], more: [u8]) {
+  claim if scanned(pieces, bytes) returns found {
+    scanned(pieces, bytes + more) returns same and same == found
+  }
+
+  claim if scanned(pieces, bytes) fails :different {
+    scanned(pieces, bytes + more) fails :different
+  }
+
+  if pieces.size > 0 {
+    scan_is_final(pieces[..pieces.size - 1], bytes, more)
+    if scanned(pieces[..pieces.size - 1], bytes) returns found {
+      end = bytes.skip(found.1, digits)
+      if end < bytes.size {
+        skip_is(bytes + more, found.1, digits, end)
+        prove (bytes + more)[found.1..end] == bytes[found.1..end]
+      }
+    }
+  }
 }
 
 // Returns true if a spelling of one template might begin with a spelling of the other, so that a

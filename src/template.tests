@@ -24,9 +24,12 @@ test "a spelling has the expected length, and reads back" (row: Place, column: P
 }
 
 test "other bytes aren't read as the command" {
-  bytes =
-    each("", "\u{1b}[1", "\u{1b}[C", "\u{1b}[1D", "\u{1b}[01C", "\u{1b}[99999999999999999999C")
-  expect parse(`\e[{count}C`).read(bytes) is none
+  bytes = each("x", "\u{1b}[C", "\u{1b}[1D", "\u{1b}[01C", "\u{1b}[99999999999999999999C")
+  expect parse(`\e[{count}C`).read(bytes) fails :different
+}
+
+test "a command that's cut off isn't read yet" {
+  expect parse(`\e[{count}C`).read(each("", "\u{1b}", "\u{1b}[", "\u{1b}[1")) fails :cut_off
 }
 
 fn clash(a: Str, b: Str) -> Bool {

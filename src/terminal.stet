@@ -58,6 +58,11 @@ pub type Margin =
 
 pub type Charset = ascii | utf8
 
+// Returns true if the byte begins a command, and not a character.
+pub fn Charset.is_control(self, byte: u8) -> Bool {
+  byte < 0x20 or byte == 0x7f or (byte > 0x7f and self == :ascii)
+}
+
 pub const max_baud = 1_000_000_000
 
 pub type Baud = Int where 1 <= it <= max_baud
@@ -163,34 +168,91 @@ fn Terminal.spell_command(self, command: Command) -> List<u8> {
 // Returns what the terminal takes the first bytes to mean, and how many those are. A slow command
 // takes in its padding, since the terminal would lose anything else that came while it was busy.
 pub fn Terminal.read(self, bytes: [u8]) -> (Op, Size)? {
-  claim if result is some((_, size)) { size <= bytes.size }
-  claim if result is some((:print(glyph), _)) { @shows(glyph) }
-  claim if result is some((:command(command), size)) {
-    any form in @forms {
-      spelling = form.template.spell(command.arguments)
-      form.does(command)
-        and size == max(spelling.size, form.min_length)
-        and bytes[..spelling.size] == spelling
-        and every at in spelling.size..size { @filler() == bytes[at] }
-    }
+  claim if result is some((op, size)) { size <= bytes.size and @is_spelled(op, bytes[..size]) }
+  claim if result is some((op, size)) { @reading(bytes) is some(found) and found == (op, size) }
+
+  if not @charset.is_control(try bytes.first()) {
+    (char, size) = try bytes.decode_char(0)
+    return (:print(try Glyph.of(char)), size)
   }
 
-  if bytes.decode_char(0) is some((char, size))
-      and Glyph.of(char) is some(glyph)
-      and @shows(glyph) {
-    return (:print(glyph), size)
-  }
+  for index, form in @forms {
+    invariant @command_reading(index, bytes) == @command_reading(0, bytes)
 
-  for form in @forms {
-    if form.template.read(bytes) is some((arguments, size)) {
-      end = max(size, form.min_length)
-      if end > bytes.size or not @is_padding(bytes[size..end]) { return none }
-      return (:command(Command { action: form.action, arguments, color: form.color }), end)
+    (arguments, size) = form.template.read(bytes) catch miss {
+      if miss == :different { continue }
+      return none
     }
+
+    end = max(size, form.min_length)
+    if end == 0 or end > bytes.size or not @is_padding(bytes[size..end]) { return none }
+    return (:command(Command { action: form.action, arguments, color: form.color }), end)
   }
 
   none
 }
+
+// What `read` gives, for bytes of any length.
+pub spec fn Terminal.reading(self, bytes: [u8]) -> (Op, Int)? {
+  claim if result is some((op, size)) { 0 < size <= bytes.size and @is_spelled(op, bytes[..size]) }
+
+  if @charset.is_control(try bytes.first()) { return @command_reading(0, bytes) }
+  if not utf8_whole(bytes, 0) { return none }
+
+  size = utf8_width(bytes[0])
+  (:print(try first_glyph(bytes[..size])), size)
+}
+
+// Tries the forms from `index` on.
+spec fn Terminal.command_reading(self, index: Int, bytes: [u8]) -> (Op, Int)? {
+  decreases @forms.size - index
+  claim if result is some((op, size)) { 0 < size <= bytes.size and @is_spelled(op, bytes[..size]) }
+
+  form = try @forms.get(index)
+  (arguments, size) = form.template.reading(bytes) catch miss {
+    return if miss == :different { @command_reading(index + 1, bytes) } else { none }
+  }
+
+  end = max(size, form.min_length)
+  if end == 0 or end > bytes.size or any at in size..end { @filler() != bytes[at] } { return none }
+  (:command(Command { action: form.action, arguments, color: form.color }), end)
+}
+
+// The bytes are a character that the terminal shows, or a declared command with all its padding.
+spec fn Terminal.is_spelled(self, op: Op, bytes: [u8]) -> Bool {
+  match op {
+    :print(glyph) => @shows(glyph) and utf8_chars(bytes) == [Int(glyph)]
+    :command(command) => any form in @forms {
+      spelling = form.template.spelling(command.arguments)
+      form.does(command)
+        and bytes.size == max(spelling.size, form.min_length)
+        and bytes[..spelling.size] == spelling
+        and every at in spelling.size..bytes.size { @filler() == bytes[at] }
+    }
+  }
+}
+
+// What comes after a character or a command doesn't change how it's read.
+pub proof fn reading_is_final(described: Terminal, bytes: [u8], more: [u8]) {
+  require described.reading(bytes) is not none
+  claim described.reading(bytes + more) == described.reading(bytes)
+
+  if described.charset.is_control(bytes[0]) { command_is_final(described, 0, bytes, more) }
+}
+
+proof fn command_is_final(described: Terminal, index: Int, bytes: [u8], more: [u8]) {
+  require described.command_reading(index, bytes) is not none
+  decreases described.forms.size - index
+  claim described.command_reading(index, bytes + more) == described.command_reading(index, bytes)
+
+  form = described.forms[index]
+  template.reading_is_final(form.template, bytes, more)
+  if form.template.reading(bytes) fails :different {
+    command_is_final(described, index + 1, bytes, more)
+  }
+}
+
+fn first_glyph(bytes: [u8]) -> Glyph? { Glyph.of((try bytes.decode_char(0)).0) }
 
 fn Terminal.is_padding(self, bytes: [u8]) -> Bool {
   bytes.is_empty() or (@filler() is some(fill) and bytes.all(byte => byte == fill))

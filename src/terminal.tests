@@ -51,3 +51,13 @@ test "a slow command is padded each time it's sent, by what its fields leave ove
   expect described.read("\u{1b}10Cx") == (counted(:right, 10), 4)
   expect described.read("\u{1b}9Cx") is none
 }
+
+// The parser refuses such a pair, but the model doesn't rely on that.
+test "a command isn't read while the bytes could still become another" {
+  long = description.parse("{sample}\nhome \\eHH")
+  short = description.parse("{sample}\nerase_all \\eH")
+  both = Terminal { ..long, forms: long.forms + short.forms }
+  expect both.read("\u{1b}H") is none
+  expect both.read("\u{1b}HH") == (plain(:home), 3)
+  expect both.read("\u{1b}Hx") == (plain(:erase_all), 2)
+}
