@@ -42,7 +42,7 @@ pub fn compile(banner: Script, described: Terminal) -> Stream {
 pub fn advance(edit shown: Screen, described: Terminal, picture: Frame) -> Update {
   // The bytes play back as declared commands, and the screen then shows the picture and no more.
   claim if succeeds {
-    (old shown).played(described, result.bytes) == some(shown)
+    (old shown).playback(described, result.bytes) == some(shown)
       and shown.shows(picture.padded(described.width, described.height))
   }
 

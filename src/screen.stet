@@ -24,6 +24,11 @@ pub data Screen {
 pub data Undefined {}
 
 pub fn Screen.new(described: Terminal) -> Screen {
+  // Nothing is known of what came before, unless the terminal has only one color to write in.
+  claim result.cursor == :unknown and result.repeatable is none
+  claim every cell in result.cells { cell is none }
+  claim if any form in described.forms { form.action == :color } { result.pen is none }
+
   Screen {
     width: described.width,
     height: described.height,
@@ -70,13 +75,46 @@ pub fn Screen.shows(self, picture: Frame) -> Bool {
 // Returns the screen after it's been sent these bytes. Returns none if they hold anything that the
 // terminal doesn't declare, or whose result is undefined.
 pub fn Screen.played(self, described: Terminal, bytes: [u8]) -> Screen? {
+  claim if result is not none { @playback(described, bytes) == result }
+
   var after = self, at = 0
   while at < bytes.size {
+    invariant after.playback(described, bytes[at..]) == @playback(described, bytes)
+
     (op, size) = try described.read(bytes[at..])
     after.apply(op) catch _ { return none }
     at += size
   }
 
+  after
+}
+
+// What `played` gives, for a stream of any length.
+pub spec fn Screen.playback(self, described: Terminal, bytes: [u8]) -> Screen? {
+  decreases bytes.size
+
+  if bytes.is_empty() { return self }
+  (op, size) = try described.reading(bytes)
+  (try @applied(op)).playback(described, bytes[size..])
+}
+
+// Bytes that are joined play back as they would one after the other.
+pub proof fn playback_joins(before: Screen, described: Terminal, first: [u8], second: [u8]) {
+  decreases first.size
+  claim if before.playback(described, first) is some(between) {
+    before.playback(described, first + second) == between.playback(described, second)
+  }
+
+  if described.reading(first) is some((op, size)) and before.applied(op) is some(next) {
+    terminal.reading_is_final(described, first, second)
+    playback_joins(next, described, first[size..], second)
+    prove (first + second)[size..] == first[size..] + second
+  }
+}
+
+fn Screen.applied(self, op: Op) -> Screen? {
+  var after = self
+  after.apply(op) catch _ { return none }
   after
 }
 
