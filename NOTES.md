@@ -33,7 +33,8 @@ None.
   can't reach the rows after one, a simple redraw may write every cell after it, and so wrap to them.
 - The first frame blanks all of the screen that's outside the banner.
 - A stream ends in the default color, with the cursor at the start of the row below the banner. If
-  the banner reaches the last row, the cursor goes to the start of that one, so nothing scrolls.
+  the banner reaches the last row, the cursor goes to the start of that one, so nothing scrolls. If
+  the terminal's moves can't get there, the cursor stays where the last frame left it.
 - With `margin wrap`, a character in the screen's bottom right corner needs `insert_chars`, since
   writing it there would scroll. Without that command, the banner is refused. A simple redraw that
   has to blank that corner does so by an erase or by `insert_chars`, whichever is shortest.

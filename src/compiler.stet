@@ -5,6 +5,7 @@ import ./draft { Draft }
 import ./frame { Color, Frame, Glyph, Side }
 import ./plan
 import ./redraw { redraw }
+import ./route
 import ./screen { Screen, Spot }
 import ./script { Script }
 import ./terminal { Terminal, colored }
@@ -90,15 +91,36 @@ fn why_undrawable(described: Terminal, shown: Screen, take target: Frame) -> Obs
   if redraw(described, shown, target) is none { :lacks_commands } else { :corner_scrolls }
 }
 
-// Resets the color, and moves the cursor below the banner, or as near as the terminal allows.
+// Resets the color, and moves the cursor below the banner if the terminal can.
 fn ending(described: Terminal, shown: Screen, banner_height: Side) -> List<u8> {
+  claim shown.playback(described, result) is some(after)
+    and is_left_ready(described, shown, after, banner_height)
+
   var reset = Draft(described, shown)
   if shown.pen != Color.default {
     reset.send(colored(:default)) catch _ { panic("a terminal with colors has a default one") }
   }
 
-  below = Spot { row: min(banner_height, described.height - 1), column: 0 }
-  described.spell((reset.attempt((edit next) => next.move_to(below)) else reset).ops)
+  below = resting_place(described, banner_height)
+  bytes = described.spell((reset.attempt((edit next) => next.move_to(below)) else reset).ops)
+  after = shown.played(described, bytes) else panic("an ending's bytes are all declared")
+  if not is_left_ready(described, shown, after, banner_height) {
+    panic("an ending only resets the color and the cursor")
+  }
+
+  bytes
+}
+
+fn is_left_ready(described: Terminal, before: Screen, after: Screen, banner_height: Side) -> Bool {
+  below = resting_place(described, banner_height)
+  can_move = route.find(described, before.cursor, below) is not none
+  after.cells == before.cells
+    and after.pen == Color.default
+    and after.cursor == if can_move { :at(below) } else { before.cursor }
+}
+
+fn resting_place(described: Terminal, banner_height: Side) -> Spot {
+  Spot { row: min(banner_height, described.height - 1), column: 0 }
 }
 
 pub fn Obstacle.explain(self, described: Terminal) -> Text {

@@ -4,7 +4,8 @@ import ./emulator { Emulator }
 import ./frame { Cell }
 import ./redraw_model
 import ./terminal { Margin }
-import ./helpers { picture, readable, terminal_for }
+import ./helpers { picture, readable, showing, terminal_for }
+import ./screen { cursor_at }
 
 fn obstacle_to(lines: Str, rows: Str) -> Obstacle? {
   described = terminal_for(picture("  /  "), lines)
@@ -30,6 +31,22 @@ test "a stream ends in the default color, below the banner" {
   stream = compile(script.parse("size 1 2\nsprite a red\n|a\nplace a 1 1"), described)
   expect stream.updates.map(update => readable(update.bytes)) == ["^0^Z^1a"]
   expect readable(stream.ending) == "^0\n\n"
+}
+
+test "the cursor stays put at the end if the terminal can't get it below the banner" {
+  described = terminal_for(picture("  /  "), `margin wrap; clear \eZ`)
+  expect compile(script.parse("size 1 1\nsprite a\n|a\nplace a 1 1"), described).ending.is_empty()
+}
+
+test "an ending is rejected if it changes a cell, or leaves a color or the cursor behind" {
+  described = terminal_for(picture("  /  "), `margin stay; newline \n`)
+  before = showing(described, picture("ab/  "))
+  ready = Screen { ..before, cursor: cursor_at(1, 0) }
+  expect is_left_ready(described, before, ready, 1)
+
+  scrolled = Screen { ..ready, cells: showing(described, picture("  /  ")).cells }
+  wrong = each(scrolled, Screen { ..ready, pen: :red }, before)
+  expect not is_left_ready(described, before, wrong, 1)
 }
 
 // A made-up terminal, whose commands are listed with the length that each is padded to.
@@ -159,8 +176,12 @@ fn check_random_animation(seed: u64) -> Set<Text> {
 
   if shown.cursor != :unknown {
     before_ending = viewer
-    viewer.receive(ending(described, shown, 1 + rng.below(machine.height)))
-    expect viewer.has_same_cells(before_ending)
+    banner_height = 1 + rng.below(machine.height)
+    viewer.receive(ending(described, shown, banner_height))
+    expect viewer.has_same_cells(before_ending) and viewer.pen == :default
+    if machine.has("goto") {
+      expect viewer.is_at(min(banner_height, machine.height - 1), 0)
+    }
   }
 
   expect viewer.used.all(command => machine.lengths.has(command))

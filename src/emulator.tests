@@ -55,7 +55,7 @@ pub type Emulator {
   row: Int,
   column: Int,
   is_past_end: Bool = false,
-  pen: Color,
+  pub readonly pen: Color,
   last: Char = '?',
   lengths: Map<Text, Int>,  // The commands that it has, and the bytes that each keeps it busy for.
   pub readonly used: Set<Text> = Set(),  // The commands that it's been sent, as they're declared.
@@ -79,6 +79,10 @@ pub fn Emulator.shows(self, picture: Frame) -> Bool {
 }
 
 pub fn Emulator.has_same_cells(self, other: Emulator) -> Bool { @rows == other.rows }
+
+pub fn Emulator.is_at(self, row: Int, column: Int) -> Bool {
+  @row == row and @column == column and not @is_past_end
+}
 
 pub fn Emulator.receive(edit self, bytes: [u8]) {
   var rest = bytes.utf8() else panic("it isn't UTF-8")
