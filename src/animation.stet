@@ -1,6 +1,7 @@
-// Runs a script, and renders its frames.
-import ./frame { Cell, Color, Frame }
-import ./script { Change, Coordinate, Count, Point, Script, Sprite }
+// Runs a script, to find where its sprites are in each frame.
+import ./frame { Color, Frame }
+import ./render { Pose, render }
+import ./script { Change, Coordinate, Count, Point, Script }
 import ./source { Mistake }
 
 // A move in a straight line, of which `done` frames have been shown.
@@ -113,27 +114,8 @@ fn part_way(from: Coordinate, to: Coordinate, done: Count, frames: Count) -> Coo
 }
 
 fn next_frame(script: Script, edit actors: [Actor]) -> Frame {
-  var picture = Frame.empty(script.width, script.height)
-  for number, edit actor in actors {
-    actor.advance()
-    if actor.position is some(corner) {
-      draw(edit picture, script.sprites[number], corner, actor.color)
-    }
-  }
-
-  picture
+  for edit actor in actors { actor.advance() }
+  render(script, actors.map(actor => actor.pose()))
 }
 
-fn draw(edit picture: Frame, sprite: Sprite, corner: Point, color: Color) {
-  for down, art in sprite.rows {
-    row = corner.y - 1 + down
-    if row < 0 or row >= picture.height { continue }
-
-    for across, glyph in art.glyphs {
-      column = corner.x - 1 + art.indent + across
-      if 0 <= column < picture.width {
-        picture.cells[row * picture.width + column] = Cell(glyph, color)
-      }
-    }
-  }
-}
+fn Actor.pose(self) -> Pose? { Pose { corner: try @position, color: @color } }

@@ -1,3 +1,5 @@
+import ./frame { Cell }
+
 fn frames_of(text: Str) -> List<Frame> {
   var frames = List<Frame>()
   each_frame(script.parse(text), picture => frames.push(picture))
@@ -27,6 +29,13 @@ test "a sprite is cut off at each edge" {
 test "a later sprite is in front, and only its outer spaces are see-through" {
   sprites = "size 6 1\nsprite back\n|######\nsprite front\n| a b  \n"
   expect frames_of("{sprites}place front 1 1\nplace back 1 1")[0].sketch() == "|#a b##|\n"
+}
+
+test "a row that's blank or short hides nothing, and a sprite that's cut off keeps its indent" {
+  sprites =
+    "size 3 3\nsprite back\n|###\n|###\n|###\nsprite front\n|  a\n|   \n|bc d\nplace back 1 1\n"
+  expect frames_of("{sprites}place front 0 1")[0].sketch() == "|#a#|\n|###|\n|c d|\n"
+  expect frames_of("{sprites}place front 2 0")[0].sketch() == "|###|\n|#bc|\n|###|\n"
 }
 
 test "a color applies to all of a sprite but its spaces" {

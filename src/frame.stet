@@ -45,6 +45,12 @@ pub fn Frame.empty(width: Side, height: Side) -> Frame {
 
 pub fn Frame.row(self, row: Int) -> [Cell] { @cells[row * @width..(row + 1) * @width] }
 
+pub spec fn Frame.cell(self, row: Int, column: Int) -> Cell {
+  require 0 <= row < @height, 0 <= column < @width
+
+  @cells[row * @width + column]
+}
+
 // Returns a larger frame that has this one in its top left corner, and is otherwise blank.
 pub fn Frame.padded(self, width: Side, height: Side) -> Frame {
   require @width <= width, @height <= height

@@ -94,16 +94,32 @@ pub fn parse(text: Str) -> Script {
 fn Parser.read_art(edit self, line: Line, art: Str) {
   if not @is_reading_art { fail line.mistake("a row of art has to follow `sprite`") }
 
-  var glyphs = List<Glyph>()
-  for char in art.trim_chars(" ").chars {
-    glyph = as_glyph(char) else fail line.mistake(
-      "the character U+{Int(char).hex(4).upper_ascii()} doesn't fill one cell"
-    )
-
-    glyphs.push(glyph)
+  row = art_row(art) catch bad {
+    fail line.mistake("the character U+{Int(bad.char).hex(4).upper_ascii()} doesn't fill one cell")
   }
 
-  @sprites[@sprites.size - 1].rows.push(ArtRow { indent: art.skip(0, " "), glyphs })
+  @sprites[@sprites.size - 1].rows.push(row)
+}
+
+data BadChar { char: Char }
+
+fn art_row(art: Str) -> ArtRow {
+  // The row is the text without the spaces at its ends, and each character keeps its column.
+  claim if succeeds {
+    result.glyphs.map(glyph => Int(glyph)) == utf8_chars(art.trim_chars(" "))
+      and result.indent <= art.size
+      and (every at in 0..result.indent { art[at] == ' ' })
+      and art.get(result.indent) != ' '
+  }
+
+  var glyphs = List<Glyph>()
+  for char in art.trim_chars(" ").chars {
+    invariant glyphs.map(glyph => Int(glyph)) + utf8_chars(_rest) == utf8_chars(art.trim_chars(" "))
+
+    glyphs.push(as_glyph(char) else fail BadChar { char })
+  }
+
+  ArtRow { indent: art.skip(0, " "), glyphs }
 }
 
 fn as_glyph(char: Char) -> Glyph? {
