@@ -1,4 +1,5 @@
 // Runs a script, to find where its sprites are in each frame.
+import ./cues { Cues }
 import ./frame { Color, Frame }
 import ./render { Pose, render }
 import ./script { Change, Coordinate, Count, Point, Script }
@@ -10,31 +11,17 @@ data Glide { from: Point, to: Point, frames: Count, done: Int = 0 } where 0 <= d
 // What the script has done with one sprite so far. It has no position while it's hidden.
 type Actor { color: Color, position: Point? = none, glide: Glide? = none }
 
-// A `repeat` that's running.
-data Repeat { first_statement: Size, times_left: Int }
-
 // Calls `show` with each frame in turn. There's always at least one.
 pub fn each_frame<E>(script: Script, show: fn(Frame) fails E) fails E | Mistake {
   var actors = script.sprites.map(sprite => Actor { color: sprite.color })
-  var repeats = List<Repeat>(), next = 0, is_shown = false
-  while script.statements.get(next) is some(statement) {
-    next += 1
-    match statement.step {
-      :change(sprite, change) => {
-        actors[sprite].apply(change, statement.line)
-        is_shown = false
-      }
-      :wait(frames) => {
-        for _ in 0..frames { show(next_frame(script, edit actors)) }
-        is_shown = true
-      }
-      :repeat(times) => repeats.push(Repeat { first_statement: next, times_left: times })
-      :end_repeat => {
-        edit running = repeats[repeats.size - 1]
-        running.times_left -= 1
-        if running.times_left > 0 { next = running.first_statement } else { repeats.pop() }
-      }
+  var coming = Cues(script.statements), is_shown = false
+  while coming.next() is some(cue) {
+    match cue {
+      :change(sprite, change, line) => actors[sprite].apply(change, line)
+      :frame => show(next_frame(script, edit actors))
     }
+
+    is_shown = cue == :frame
   }
 
   while not is_shown or actors.any(actor => actor.glide is not none) {
