@@ -1,7 +1,7 @@
 // Runs a script, to find where its sprites are in each frame.
-import ./cues { Cues }
+import ./cues { Cue, Cues, unrolled }
 import ./frame { Color, Frame }
-import ./render { Pose, render }
+import ./render { Pose, is_rendering, render }
 import ./script { Change, Coordinate, Count, Point, Script }
 import ./source { Mistake }
 
@@ -11,23 +11,86 @@ data Glide { from: Point, to: Point, frames: Count, done: Int = 0 } where 0 <= d
 // What the script has done with one sprite so far. It has no position while it's hidden.
 type Actor { color: Color, position: Point? = none, glide: Glide? = none }
 
-// Calls `show` with each frame in turn. There's always at least one.
-pub fn each_frame<E>(script: Script, show: fn(Frame) fails E) fails E | Mistake {
-  var actors = script.sprites.map(sprite => Actor { color: sprite.color })
-  var coming = Cues(script.statements), is_shown = false
-  while coming.next() is some(cue) {
-    match cue {
-      :change(sprite, change, line) => actors[sprite].apply(change, line)
-      :frame => show(next_frame(script, edit actors))
+// A script that's being run. It always has at least one frame.
+pub type Animation {
+  pub readonly script: read Script,
+  cues: Cues,
+  actors: List<Actor>,
+  is_shown: Bool = false,  // There's been a frame since the last change.
+}
+
+pub fn Animation.new(script: Script) -> Animation {
+  claim identical(result.script, script) and result.remaining() == scenes(script)
+
+  actors = script.sprites.map(sprite => Actor { color: sprite.color })
+  Animation { script, cues: Cues(script.statements), actors }
+}
+
+// Returns the next frame, or none after the last.
+pub fn Animation.next(edit self) -> Frame? fails Mistake {
+  claim identical(@script, old @script)
+  claim if succeeds {
+    coming = (old self).remaining()
+    match result {
+      some(picture) => coming.size > 0
+        and is_rendering(picture, @script, coming[0])
+        and @remaining() == coming[1..]
+      none => coming.is_empty()
     }
-
-    is_shown = cue == :frame
   }
 
-  while not is_shown or actors.any(actor => actor.glide is not none) {
-    show(next_frame(script, edit actors))
-    is_shown = true
+  loop {
+    invariant @remaining() == (old self).remaining()
+
+    match @cues.next() {
+      some(:change(sprite, change, line)) => {
+        @actors[sprite].apply(change, line)
+        @is_shown = false
+      }
+      none if @is_shown and @actors.all(actor => actor.glide is none) => return none
+      some(:frame) | none => break
+    }
   }
+
+  @actors = @actors.map(actor => actor.advanced())
+  @is_shown = true
+  render(@script, @actors.map(actor => actor.pose()))
+}
+
+// A script's frames, each as the poses of its sprites, which all begin hidden.
+pub spec fn scenes(script: Script) -> [List<Pose?>] {
+  actors = script.sprites.map(sprite => Actor { color: sprite.color })
+  scenes_from(actors, unrolled(script.statements, 0), false)
+}
+
+pub spec fn Animation.remaining(self) -> [List<Pose?>] {
+  scenes_from(@actors, @cues.remaining(), @is_shown)
+}
+
+// They stop short at a mistake. After the last cue, they go on until every change has been shown.
+spec fn scenes_from(actors: [Actor], cues: [Cue], is_shown: Bool) -> [List<Pose?>] {
+  decreases (cues.size, actors.sum(actor => actor.frames_left()), Int(not is_shown))
+
+  rest = cues[min(cues.size, 1)..]
+  if cues.first() is some(:change(sprite, change, line)) {
+    changed = actors.get(sprite)?.changed(change, line) else return []
+    return scenes_from(actors.with_item_at(sprite, changed), rest, false)
+  }
+
+  if cues.is_empty() and is_shown and every actor in actors { actor.glide is none } { return [] }
+
+  moved_on = actors.map(actor => actor.advanced())
+  [moved_on.map(actor => actor.pose())] + scenes_from(moved_on, rest, true)
+}
+
+spec fn Actor.frames_left(self) -> Int {
+  if @glide is some(glide) { glide.frames - glide.done } else { 0 }
+}
+
+fn Actor.changed(self, change: Change, line: Int) -> Actor? {
+  var after = self
+  after.apply(change, line) catch _ { return none }
+  after
 }
 
 fn Actor.apply(edit self, change: Change, line: Int) {
@@ -79,15 +142,23 @@ fn moved(point: Point, offset: Point) -> Point? {
   Point { x: try Coordinate.of(point.x + offset.x), y: try Coordinate.of(point.y + offset.y) }
 }
 
-fn Actor.advance(edit self) {
-  glide = @glide else return
+// Returns the sprite as the next frame shows it.
+fn Actor.advanced(self) -> Actor {
+  claim never panics
+  claim result.frames_left() == max(@frames_left() - 1, 0)
+
+  glide = @glide else return self
   done = glide.done + 1
-  @position = Point {
+  position = Point {
     x: part_way(glide.from.x, glide.to.x, done, glide.frames),
     y: part_way(glide.from.y, glide.to.y, done, glide.frames),
   }
 
-  @glide = if done < glide.frames { Glide { ..glide, done } } else { none }
+  Actor {
+    ..self,
+    position,
+    glide: if done < glide.frames { Glide { ..glide, done } } else { none },
+  }
 }
 
 // Returns the nearest cell to where a move is after `done` of its frames.
@@ -98,11 +169,6 @@ fn part_way(from: Coordinate, to: Coordinate, done: Count, frames: Count) -> Coo
 
   distance = ((to - from).abs() * done + frames / 2) / frames
   if to < from { from - distance } else { from + distance }
-}
-
-fn next_frame(script: Script, edit actors: [Actor]) -> Frame {
-  for edit actor in actors { actor.advance() }
-  render(script, actors.map(actor => actor.pose()))
 }
 
 fn Actor.pose(self) -> Pose? { Pose { corner: try @position, color: @color } }

@@ -1,8 +1,9 @@
 import ./frame { Cell }
 
 fn frames_of(text: Str) -> List<Frame> {
-  var frames = List<Frame>()
-  each_frame(script.parse(text), picture => frames.push(picture))
+  banner = script.parse(text)
+  var running = Animation(banner), frames = List<Frame>()
+  while running.next() is some(picture) { frames.push(picture) }
   frames
 }
 
@@ -92,7 +93,7 @@ test "a move with `over` waits for a frame, even if it's `over 1`" {
 type Small = Int where -2 <= it <= 4
 type Brief = Int where 1 <= it <= 3
 
-type Cue =
+type Order =
   | place(Small, Small)
   | move_to(Small, Small, over: Brief?)
   | move_by(Small, Small, over: Brief?)
@@ -107,8 +108,8 @@ type Director {
   path: List<(Int, Int)> = [],  // Where the coming frames will show it.
 }
 
-fn Director.give(edit self, cue: Cue, places_for_moves: Bool) {
-  match cue {
+fn Director.give(edit self, order: Order, places_for_moves: Bool) {
+  match order {
     :place(x, y) => @settle("place o {x} {y}", (x, y))
     :hide => @settle("hide o", none)
     :recolor => @text.add("color o red\n")
@@ -139,11 +140,13 @@ fn Director.move(edit self, line: Str, to: (Int, Int), over: Brief?, places_for_
   )
 }
 
-test "any script shows the same frames with a `place` for each move without `over`" (cues: [Cue]) {
+test "any script shows the same frames with a `place` for each move without `over`" (
+  orders: [Order],
+) {
   var moving = Director {}, placing = Director {}
-  for cue in [Cue.place(2, 2)][..] + cues {
-    moving.give(cue, places_for_moves: false)
-    placing.give(cue, places_for_moves: true)
+  for order in [Order.place(2, 2)][..] + orders {
+    moving.give(order, places_for_moves: false)
+    placing.give(order, places_for_moves: true)
   }
 
   expect frames_of(moving.text) == frames_of(placing.text)

@@ -1,6 +1,6 @@
 // Turns frames into bytes. Nothing that chooses commands is trusted: each frame's bytes are played
 // back before they're accepted.
-import ./animation
+import ./animation { Animation }
 import ./draft { Draft }
 import ./frame { Color, Frame, Glyph, Side }
 import ./plan
@@ -27,14 +27,14 @@ pub type Obstacle =
 pub data Unshowable { frame: Int, obstacle: Obstacle }
 
 pub fn compile(banner: Script, described: Terminal) -> Stream {
-  var shown = Screen(described), updates = List<Update>()
-  animation.each_frame(banner, picture => {
+  var frames = Animation(banner), shown = Screen(described), updates = List<Update>()
+  while frames.next() is some(picture) {
     update = advance(edit shown, described, picture) catch obstacle {
       fail Unshowable { frame: updates.size + 1, obstacle }
     }
 
     updates.push(update)
-  })
+  }
 
   Stream { updates, ending: ending(described, shown, banner.height) }
 }

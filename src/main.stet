@@ -2,7 +2,7 @@
 import cli
 import io
 import system
-import ./animation
+import ./animation { Animation }
 import ./compiler { Stream, Unshowable }
 import ./description
 import ./pace { Pace }
@@ -121,11 +121,13 @@ fn play(script_file: cli.File, terminal_file: cli.File, options: PlayOptions) {
 
 fn print_frames(script_file: cli.File) {
   banner = read_script(script_file)
-  var number = 0
-  io.with_stdout(add => animation.each_frame(banner, picture => {
-    number += 1
-    add("frame {number}\n{picture.sketch()}")
-  })) catch Mistake(mistake) {
+  var frames = Animation(banner), number = 0
+  io.with_stdout(
+    add => while frames.next() is some(picture) {
+      number += 1
+      add("frame {number}\n{picture.sketch()}")
+    }
+  ) catch Mistake(mistake) {
     fail refusal(script_file, mistake)
   }
 }
