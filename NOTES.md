@@ -28,6 +28,8 @@ None.
 - A screen or a banner is at most 1000 by 1000, since several copies of it are kept in memory.
 - A `place`, a `hide` or another `move` ends a move that's under way. Moving a hidden sprite is a
   mistake, and so is moving one more than a billion cells from the banner.
+- A move with `over` shows its sprite in the cell nearest to a straight line at an even speed. A tie
+  goes to the cell that's further along.
 - Frames are numbered from 1, and each frame of a `wait` counts, though it costs nothing.
 - A terminal's wipes are `clear`, `erase_all`, and `erase_below` from the top left. If its moves
   can't reach the rows after one, a simple redraw may write every cell after it, and so wrap to them.

@@ -109,6 +109,24 @@ fn Actor.apply(edit self, change: Change, line: Int) {
     }
   }
 
+  // A move with `over` sets off from where the sprite is, and takes over from any other.
+  claim if change is :move_to(to, some(frames)) {
+    succeeds == (old @position is not none)
+      and if succeeds { @sets_off(old self, to.x, to.y, frames) }
+  }
+
+  claim if change is :move_by(offset, some(frames)) {
+    if old @position is some(from) {
+      (x, y) = (from.x + offset.x, from.y + offset.y)
+      succeeds == (max(x.abs(), y.abs()) <= 1_000_000_000)
+        and if succeeds { @sets_off(old self, x, y, frames) }
+    } else {
+      fails
+    }
+  }
+
+  claim if change is :hide { succeeds and @position is none and @glide is none }
+  claim if change is :recolor(color) { succeeds and self == Actor { ..old self, color } }
   claim change is :recolor(_) or @color == old @color
 
   match change {
@@ -128,6 +146,13 @@ spec fn Actor.rests_at(self, x: Int, y: Int) -> Bool {
   @position is some(point) and point.x == x and point.y == y and @glide is none
 }
 
+spec fn Actor.sets_off(self, before: Actor, x: Int, y: Int, frames: Int) -> Bool {
+  @position == before.position
+    and @glide is some(glide)
+    and glide.from == before.position
+    and (glide.to.x, glide.to.y, glide.frames, glide.done) == (x, y, frames, 0)
+}
+
 fn Actor.place(edit self, point: Point) { self = Actor { color: @color, position: point } }
 
 fn Actor.move(edit self, from: Point, to: Point, over: Count?) {
@@ -145,7 +170,14 @@ fn moved(point: Point, offset: Point) -> Point? {
 // Returns the sprite as the next frame shows it.
 fn Actor.advanced(self) -> Actor {
   claim never panics
-  claim result.frames_left() == max(@frames_left() - 1, 0)
+  claim result.color == @color and result.frames_left() == max(@frames_left() - 1, 0)
+  claim if @glide is none { result == self }
+  claim if @glide is some(glide) {
+    result.position is some(point)
+      and is_nearest(point.x, glide.from.x, glide.to.x, glide.done + 1, glide.frames)
+      and is_nearest(point.y, glide.from.y, glide.to.y, glide.done + 1, glide.frames)
+      and if result.glide is some(rest) { rest == Glide { ..glide, done: rest.done } }
+  }
 
   glide = @glide else return self
   done = glide.done + 1
@@ -166,9 +198,19 @@ fn part_way(from: Coordinate, to: Coordinate, done: Count, frames: Count) -> Coo
   require done <= frames
   claim min(from, to) <= result <= max(from, to)
   claim if done == frames { result == to }
+  claim is_nearest(result, from, to, done, frames)
 
   distance = ((to - from).abs() * done + frames / 2) / frames
   if to < from { from - distance } else { from + distance }
 }
 
-fn Actor.pose(self) -> Pose? { Pose { corner: try @position, color: @color } }
+// It's within half a cell of from + (to - from) * done / frames.
+spec fn is_nearest(cell: Int, from: Int, to: Int, done: Int, frames: Int) -> Bool {
+  2 * ((cell - from) * frames - (to - from) * done).abs() <= frames
+}
+
+fn Actor.pose(self) -> Pose? {
+  claim result?.corner == @position and if result is some(pose) { pose.color == @color }
+
+  Pose { corner: try @position, color: @color }
+}

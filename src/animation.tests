@@ -52,6 +52,11 @@ test "a move is spread evenly over its frames" {
   expect film("place o 1 1; move o to 4 1") == "|   o |"
 }
 
+test "a move that's halfway between two cells is shown in the further one, in either direction" {
+  expect film("place o 2 1; move o by 1 0 over 2") == "|  o  |  o  |"
+  expect film("place o 2 1; move o by -1 0 over 2") == "|o    |o    |"
+}
+
 test "sprites move at the same time" {
   expect film("sprite x; |x; place o 1 1; place x 5 1; move o by 2 0 over 2; move x by -1 0")
     == "| o x |  ox |"
