@@ -8,13 +8,8 @@ import ./redraw { redraw }
 import ./route
 import ./screen { Screen, Spot }
 import ./script { Script }
+import ./stream { Stream, Update }
 import ./terminal { Terminal, colored }
-
-// The bytes that lead to a frame from the one before it.
-pub data Update { bytes: List<u8>, redraw_size: Size }
-
-// The ending leaves the terminal ready for whatever comes next, and changes no cell.
-pub data Stream { updates: List<Update>, ending: List<u8> }
 
 pub type Obstacle =
   | too_large(width: Side, height: Side)

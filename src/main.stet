@@ -3,13 +3,14 @@ import cli
 import io
 import system
 import ./animation { Animation }
-import ./compiler { Stream, Unshowable }
+import ./compiler { Unshowable }
 import ./description
 import ./pace { Pace }
 import ./player
 import ./report
 import ./script { Script }
 import ./source { Mistake }
+import ./stream { Idling, Stream }
 import ./terminal { Baud, Terminal }
 
 // Compiles text animations into short streams of terminal commands.
@@ -92,23 +93,13 @@ fn write_stream(script_file: cli.File, terminal_file: cli.File, options: Compile
   }
 
   compiled = compile(script_file, terminal_file, options.baud, options.drop_colors)
-  var filler: u8? = none
+  var idling: Idling? = none
   if options.pace {
-    filler = compiled.terminal.filler()
+    idling = Idling.of(compiled.terminal, compiled.speed)
       else fail Refusal { message: "--pace needs a terminal that has `fill`" }
   }
 
-  io.save_or_print(options.out?.path(), add => {
-    for index, update in compiled.stream.updates {
-      add(update.bytes)
-      if filler is some(byte) {
-        add(List.filled(compiled.speed.idle_bytes(index, update.bytes.size), byte))
-      }
-    }
-
-    add(compiled.stream.ending)
-  })
-
+  io.save_or_print(options.out?.path(), add => compiled.stream.write(idling, add))
   io.print_error(report.describe(compiled.stream, compiled.speed, options.verbose))
 }
 

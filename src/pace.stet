@@ -30,8 +30,15 @@ pub fn Pace.baud_needed(self, size: Size) -> Int {
 pub fn Pace.idle_bytes(self, frame_index: Size, size: Size) -> Int {
   claim result >= 0 and size + result >= @budget()
   claim if @is_heavy(size) { result == 0 } else { size + result <= @budget() + 1 }
+  claim result == max(@slot(frame_index) - size, 0)
 
   max(@bytes_during(frame_index + 1) - @bytes_during(frame_index) - size, 0)
+}
+
+// How many bytes the line finishes sending between a frame's start and the next one's.
+pub spec fn Pace.slot(self, frame_index: Int) -> Int {
+  (frame_index + 1) * @baud / (10 * @frames_per_second)
+    - frame_index * @baud / (10 * @frames_per_second)
 }
 
 fn Pace.bytes_during(self, frames: Int) -> Int {

@@ -1,8 +1,8 @@
 // Shows a stream as someone at the other end of the line would see it.
 import io
 import tasks
-import ./compiler { Stream }
 import ./pace { Pace }
+import ./stream { Stream }
 
 // A frame is sent in this many pieces a second, so that a slow line looks slow.
 const pieces_per_second = 100

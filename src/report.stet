@@ -1,6 +1,6 @@
 // Tells the author what a stream costs, and which frames are too heavy.
-import ./compiler { Stream }
 import ./pace { Pace }
+import ./stream { Stream }
 
 // Has a line for each heavy frame, or for every frame if `is_verbose`, and then the totals.
 pub fn describe(stream: Stream, speed: Pace, is_verbose: Bool) -> Text {

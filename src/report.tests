@@ -1,4 +1,4 @@
-import ./compiler { Update }
+import ./stream { Update }
 
 // At 10 frames a second, 1200 baud carries 12 bytes a frame.
 fn report_on(sizes: [Size], is_verbose: Bool) -> List<Text> {

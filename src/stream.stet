@@ -1,0 +1,102 @@
+// A compiled banner, and the bytes that are sent for it.
+import ./pace { Pace }
+import ./screen { Screen, playback_joins }
+import ./terminal { Terminal, plain }
+
+// The bytes that lead to a frame from the one before it.
+pub data Update { bytes: List<u8>, redraw_size: Size }
+
+// The ending leaves the terminal ready for whatever comes next, and changes no cell.
+pub data Stream { updates: List<Update>, ending: List<u8> }
+
+// Keeps time, by sending a byte after each frame for as long as the line would be idle.
+pub data Idling { speed: Pace, byte: u8 }
+
+// Returns none if the terminal has no `fill`.
+pub fn Idling.of(described: Terminal, speed: Pace) -> Idling? {
+  claim (result is none) == (described.filler() is none)
+  claim if result is some(idling) { idling.speed == speed and is_ignored(idling, described) }
+
+  byte = try described.filler()
+  if described.read([byte]) != (plain(:fill), 1) { panic("a `fill` is one byte") }
+  Idling { speed, byte }
+}
+
+pub spec fn is_ignored(idling: Idling?, described: Terminal) -> Bool {
+  if idling is some(idle) { described.reading([idle.byte]) == (plain(:fill), 1) } else { true }
+}
+
+// Passes the stream to `add`, a piece at a time.
+pub fn Stream.write<E>(self, idling: Idling?, add: fn([u8]) fails E) fails E {
+  for index, update in @updates {
+    add(update.bytes)
+    if idling is some(idle) {
+      add(List.filled(idle.speed.idle_bytes(index, update.bytes.size), idle.byte))
+    }
+  }
+
+  add(@ending)
+}
+
+// All that's sent.
+pub spec fn Stream.bytes(self, idling: Idling?) -> [u8] { joined(@updates, idling) + @ending }
+
+// Each frame's bytes in turn, with its idle bytes after it.
+pub spec fn joined(updates: [Update], idling: Idling?) -> [u8] {
+  last = updates.last() else return []
+  index = updates.size - 1
+  joined(updates[..index], idling) + last.bytes + pause(idling, index, last.bytes.size)
+}
+
+spec fn pause(idling: Idling?, index: Int, size: Int) -> [u8] {
+  idle = idling else return []
+  repeated_byte(idle.byte, idle.speed.slot(index) - size)
+}
+
+// Idle bytes make no difference to what the frames leave on the screen.
+pub proof fn idling_changes_nothing(
+  start: Screen,
+  described: Terminal,
+  updates: [Update],
+  idling: Idling?,
+) {
+  require is_ignored(idling, described)
+  require every count in 0..=updates.size {
+    start.playback(described, joined(updates[..count], none)) is not none
+  }
+
+  decreases updates.size
+  claim start.playback(described, joined(updates, idling))
+    == start.playback(described, joined(updates, none))
+
+  if updates.last() is some(last) {
+    earlier = updates[..updates.size - 1]
+    prove every count in 0..=earlier.size { earlier[..count] == updates[..count] }
+    idling_changes_nothing(start, described, earlier, idling)
+    playback_joins(start, described, joined(earlier, none), last.bytes)
+    playback_joins(start, described, joined(earlier, idling), last.bytes)
+    prove updates[..updates.size] == updates
+    prove joined(updates, none) == joined(earlier, none) + last.bytes
+    playback_joins(
+      start,
+      described,
+      joined(earlier, idling) + last.bytes,
+      pause(idling, earlier.size, last.bytes.size),
+    )
+    if idling is some(idle) and start.playback(described, joined(updates, none)) is some(shown) {
+      fill_does_nothing(shown, described, idle, idle.speed.slot(earlier.size) - last.bytes.size)
+    }
+  }
+}
+
+proof fn fill_does_nothing(shown: Screen, described: Terminal, idle: Idling, count: Int) {
+  require is_ignored(idle, described)
+  decreases count
+  claim shown.playback(described, repeated_byte(idle.byte, count)) == some(shown)
+
+  if count > 0 {
+    fill_does_nothing(shown, described, idle, count - 1)
+    prove shown.playback(described, [idle.byte]) == some(shown)
+    playback_joins(shown, described, repeated_byte(idle.byte, count - 1), [idle.byte])
+  }
+}
