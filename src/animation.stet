@@ -16,7 +16,7 @@ pub type Animation {
   pub readonly script: read Script,
   cues: Cues,
   actors: List<Actor>,
-  is_shown: Bool = false,  // There's been a frame since the last change.
+  pub readonly is_shown: Bool = false,  // There's been a frame since the last change.
 }
 
 pub fn Animation.new(script: Script) -> Animation {
@@ -35,12 +35,12 @@ pub fn Animation.next(edit self) -> Frame? fails Mistake {
       some(picture) => coming.size > 0
         and is_rendering(picture, @script, coming[0])
         and @remaining() == coming[1..]
-      none => coming.is_empty()
+      none => coming.is_empty() and old @is_shown
     }
   }
 
   loop {
-    invariant @remaining() == (old self).remaining()
+    invariant @remaining() == (old self).remaining() and (old @is_shown or not @is_shown)
 
     match @cues.next() {
       some(:change(sprite, change, line)) => {

@@ -1,15 +1,18 @@
 // Turns frames into bytes. Nothing that chooses commands is trusted: each frame's bytes are played
 // back before they're accepted.
-import ./animation { Animation }
+import ./animation { Animation, scenes }
 import ./draft { Draft }
-import ./frame { Color, Frame, Glyph, Side }
+import ./frame { Color, Frame, Glyph, Side, blank }
 import ./plan
 import ./redraw { redraw }
+import ./render { Pose, seen }
 import ./route
-import ./screen { Screen, Spot }
+import ./screen { Screen, Spot, playback_joins }
 import ./script { Script }
-import ./stream { Stream, Update }
+import ./stream { Idling, Stream, Update, idling_changes_nothing, is_ignored, joined }
 import ./terminal { Terminal, colored }
+
+part proofs/compiler
 
 pub type Obstacle =
   | too_large(width: Side, height: Side)
@@ -22,16 +25,104 @@ pub type Obstacle =
 pub data Unshowable { frame: Int, obstacle: Obstacle }
 
 pub fn compile(banner: Script, described: Terminal) -> Stream {
+  // The whole stream shows the script's frames, with or without idle bytes between them.
+  claim if succeeds {
+    every idling: Idling? {
+      if is_ignored(idling, described) { plays_back(result, idling, described, banner) }
+    }
+  }
+
+  claim if succeeds { beats_redraws(result.updates, described) }
+
   var frames = Animation(banner), shown = Screen(described), updates = List<Update>()
   while frames.next() is some(picture) {
+    invariant identical(frames.script, banner)
+    invariant updates.size <= scenes(banner).size
+    invariant frames.remaining() == scenes(banner)[updates.size..]
+    invariant updates.size > 0 or not frames.is_shown
+    invariant viewed(described, joined(updates, none)) == some(shown)
+    invariant shows_scenes(updates, none, described, banner)
+    invariant beats_redraws(updates, described)
+
+    spec before = shown
     update = advance(edit shown, described, picture) catch obstacle {
       fail Unshowable { frame: updates.size + 1, obstacle }
     }
 
+    proof add_frame(updates, update, before, shown, described, banner)
     updates.push(update)
   }
 
-  Stream { updates, ending: ending(described, shown, banner.height) }
+  compiled = Stream { updates, ending: ending(described, shown, banner.height) }
+  prove every idling: Idling? {
+    if is_ignored(idling, described) { plays_back(compiled, idling, described, banner) }
+  } by {
+    add_ending(compiled, idling, shown, described, banner)
+  }
+
+  compiled
+}
+
+// What a terminal shows after these bytes, if nothing was known of it before them.
+spec fn viewed(described: Terminal, bytes: [u8]) -> Screen? {
+  Screen(described).playback(described, bytes)
+}
+
+// The whole stream is text and declared commands. It shows each of the script's frames, once and in
+// order, and then leaves the last on a screen that's ready for whatever comes next.
+pub spec fn plays_back(
+  compiled: Stream,
+  idling: Idling?,
+  described: Terminal,
+  banner: Script,
+) -> Bool {
+  0 < compiled.updates.size == scenes(banner).size
+    and shows_scenes(compiled.updates, idling, described, banner)
+    and viewed(described, joined(compiled.updates, idling)) is some(last)
+    and viewed(described, compiled.bytes(idling)) is some(after)
+    and is_left_ready(described, last, after, banner.height)
+}
+
+// Each frame is on the screen as soon as its bytes have arrived, and still is after its idle bytes.
+spec fn shows_scenes(
+  updates: [Update],
+  idling: Idling?,
+  described: Terminal,
+  banner: Script,
+) -> Bool {
+  every index, update in updates {
+    viewed(described, joined(updates[..index], idling) + update.bytes) is some(shown)
+      and viewed(described, joined(updates[..index + 1], idling)) == some(shown)
+      and scenes(banner).get(index) is some(poses)
+      and shows_scene(shown, banner, poses)
+  }
+}
+
+// The whole banner is in the screen's top left corner, and every other cell is blank.
+spec fn shows_scene(shown: Screen, banner: Script, poses: [Pose?]) -> Bool {
+  banner.width <= shown.width and banner.height <= shown.height and every row in 0..shown.height {
+    every column in 0..shown.width {
+      is_in_banner = row < banner.height and column < banner.width
+      shown.cells[row * shown.width + column]
+        == if is_in_banner { seen(banner.sprites, poses, row, column) } else { blank }
+    }
+  }
+}
+
+// No frame costs more than it would to redraw what it shows, on the screen that it starts from.
+pub spec fn beats_redraws(updates: [Update], described: Terminal) -> Bool {
+  every index, update in updates {
+    viewed(described, joined(updates[..index], none)) is some(before)
+      and beats_redraw(update, before, described)
+  }
+}
+
+spec fn beats_redraw(update: Update, before: Screen, described: Terminal) -> Bool {
+  before.playback(described, update.bytes) is some(after) and any target: Frame {
+    after.shows(target)
+      and redraw(described, before, target) is some(simple)
+      and update.bytes.size <= simple.size == update.redraw_size
+  }
 }
 
 // Returns the bytes that make a screen show a picture in its top left corner, and applies them.
@@ -47,6 +138,10 @@ pub fn advance(edit shown: Screen, described: Terminal, picture: Frame) -> Updat
     redraw(described, old shown, picture.padded(described.width, described.height)) is some(simple)
       and result.bytes.size <= simple.size
       and result.redraw_size == simple.size
+  }
+
+  claim if succeeds {
+    picture.width <= described.width and picture.height <= described.height
   }
 
   if misfit(described, picture) is some(obstacle) { fail obstacle }
@@ -82,7 +177,7 @@ fn misfit(described: Terminal, picture: Frame) -> Obstacle? {
 fn why_undrawable(described: Terminal, shown: Screen, take target: Frame) -> Obstacle {
   if described.margin != :wrap { return :lacks_commands }
 
-  target.cells[target.cells.size - 1] = frame.blank
+  target.cells[target.cells.size - 1] = blank
   if redraw(described, shown, target) is none { :lacks_commands } else { :corner_scrolls }
 }
 

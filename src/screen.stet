@@ -24,6 +24,9 @@ pub data Screen {
 pub data Undefined {}
 
 pub fn Screen.new(described: Terminal) -> Screen {
+  claim (result.width, result.height, result.margin)
+    == (described.width, described.height, described.margin)
+
   // Nothing is known of what came before, unless the terminal has only one color to write in.
   claim result.cursor == :unknown and result.repeatable is none
   claim every cell in result.cells { cell is none }
