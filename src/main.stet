@@ -1,4 +1,4 @@
-// The marquee command. Only this module reads and writes.
+// The marquee command.
 import cli
 import io
 import system
@@ -10,7 +10,7 @@ import ./player
 import ./report
 import ./script { Script }
 import ./source { Mistake }
-import ./stream { Idling, Stream }
+import ./stream { Idling, Stream, is_ignored }
 import ./terminal { Baud, Terminal }
 
 // Compiles text animations into short streams of terminal commands.
@@ -58,7 +58,11 @@ fn read_terminal(file: cli.File) -> Terminal {
 }
 
 // A script that's been compiled for a terminal and a line.
-data Compiled { terminal: Terminal, stream: Stream, speed: Pace }
+type Compiled { banner: Script, terminal: Terminal, stream: Stream, speed: Pace }
+  claim every idling: Idling? {
+    if is_ignored(idling, @terminal) { compiler.plays_back(@stream, idling, @terminal, @banner) }
+  }
+  claim compiler.beats_redraws(@stream.updates, @terminal)
 
 fn compile(
   script_file: cli.File,
@@ -66,6 +70,24 @@ fn compile(
   baud: Baud?,
   drop_colors: Bool,
 ) -> Compiled {
+  // The banner, the terminal and the speed are the ones that were asked for.
+  claim if succeeds {
+    any read_script(file) returned banner {
+      identical(file, script_file) and (drop_colors or identical(result.banner, banner))
+    }
+  }
+
+  claim if succeeds {
+    any read_terminal(file) returned described {
+      identical(file, terminal_file) and identical(result.terminal, described)
+    }
+  }
+
+  claim if succeeds {
+    result.speed.baud == (baud else result.terminal.baud)
+      and result.speed.frames_per_second == result.banner.frames_per_second
+  }
+
   var banner = read_script(script_file)
   described = read_terminal(terminal_file)
   if drop_colors { banner.keep_colors(color => described.has_color(color)) }
@@ -80,12 +102,21 @@ fn compile(
   }
 
   speed = Pace { baud: baud else described.baud, frames_per_second: banner.frames_per_second }
-  Compiled { terminal: described, stream, speed }
+  Compiled { banner, terminal: described, stream, speed }
 }
 
 fn write_stream(script_file: cli.File, terminal_file: cli.File, options: CompileOptions) {
   // Nothing is written until every frame has compiled.
   claim before io.save_or_print(_, _) { compile returned _ }
+
+  // What's saved is that stream, once, with idle bytes just if they were asked for.
+  claim Stream.save.calls.size <= 1 and if succeeds { Stream.save returned _ }
+  claim before Stream.save(saved, idling, _) {
+    last compile returned compiled
+      and saved == compiled.stream
+      and is_ignored(idling, compiled.terminal)
+      and idling?.speed == if options.pace { some(compiled.speed) } else { none }
+  }
 
   if options.out is some(out)
       and [script_file, terminal_file].any(input => io.is_same_file(input.path(), out.path())) {
@@ -99,12 +130,15 @@ fn write_stream(script_file: cli.File, terminal_file: cli.File, options: Compile
       else fail Refusal { message: "--pace needs a terminal that has `fill`" }
   }
 
-  io.save_or_print(options.out?.path(), add => compiled.stream.write(idling, add))
+  compiled.stream.save(idling, options.out?.path())
   io.print_error(report.describe(compiled.stream, compiled.speed, options.verbose))
 }
 
 fn play(script_file: cli.File, terminal_file: cli.File, options: PlayOptions) {
   claim before io.write_stdout(_) { compile returned _ }
+  claim if succeeds {
+    any compile(_, _, _, _) returned compiled { io.printed() == compiled.stream.bytes(none) }
+  }
 
   compiled = compile(script_file, terminal_file, options.baud, options.drop_colors)
   player.play(compiled.stream, compiled.speed)
@@ -124,6 +158,12 @@ fn print_frames(script_file: cli.File) {
 }
 
 fn run(command: Command) {
+  // A command has no other way to write to standard output, or to change a file.
+  claim never uses Stdout except [Stream.save, player.play, print_frames]
+  claim never uses files except [files.read, Stream.save]
+  claim never uses Stream.save except [write_stream]
+  claim never uses player.play except [play]
+
   match command {
     :compile(script_file, terminal_file, options) =>
       write_stream(script_file, terminal_file, options)

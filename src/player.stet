@@ -2,18 +2,25 @@
 import io
 import tasks
 import ./pace { Pace }
-import ./stream { Stream }
+import ./stream { Stream, joined }
 
 // A frame is sent in this many pieces a second, so that a slow line looks slow.
 const pieces_per_second = 100
 
 // A heavy frame makes the later ones late. None is skipped or hurried.
 pub fn play(stream: Stream, speed: Pace) {
+  claim if succeeds { io.printed() == stream.bytes(none) }
+
   piece_size = speed.baud.ceil_div(pace.bits_per_byte * pieces_per_second)
   var start = Clock.monotonic()
-  for update in stream.updates {
+  for index, update in stream.updates {
+    invariant io.printed() == joined(stream.updates[..index], none)
+
     var sent = 0
-    for piece in update.bytes.chunks(piece_size) {
+    while sent < update.bytes.size {
+      invariant io.printed() == joined(stream.updates[..index], none) + update.bytes[..sent]
+
+      piece = update.bytes[sent..].first_items(piece_size)
       io.write_stdout(piece)
       sent += piece.size
       sleep_until(start + speed.time_to_send(sent))

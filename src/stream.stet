@@ -1,4 +1,5 @@
 // A compiled banner, and the bytes that are sent for it.
+import io
 import ./pace { Pace }
 import ./screen { Screen, playback_joins }
 import ./terminal { Terminal, plain }
@@ -26,16 +27,27 @@ pub spec fn is_ignored(idling: Idling?, described: Terminal) -> Bool {
   if idling is some(idle) { described.reading([idle.byte]) == (plain(:fill), 1) } else { true }
 }
 
-// Passes the stream to `add`, a piece at a time.
-pub fn Stream.write<E>(self, idling: Idling?, add: fn([u8]) fails E) fails E {
-  for index, update in @updates {
-    add(update.bytes)
-    if idling is some(idle) {
-      add(List.filled(idle.speed.idle_bytes(index, update.bytes.size), idle.byte))
-    }
+// Writes to standard output if there's no `out`.
+pub fn Stream.save(self, idling: Idling?, out: Path?) {
+  claim if succeeds and out is none { io.printed() == @bytes(idling) } by {
+    joined_is_pieces(@updates, idling)
   }
 
-  add(@ending)
+  io.save_or_print(out, add => {
+    for index in 0..@updates.size { add(piece(@updates[index], index, idling)) }
+    add(@ending)
+  })
+}
+
+fn piece(update: Update, index: Size, idling: Idling?) -> List<u8> {
+  claim result == update.bytes + pause(idling, index, update.bytes.size)
+
+  var bytes = update.bytes
+  if idling is some(idle) {
+    bytes.grow_by(idle.speed.idle_bytes(index, bytes.size), idle.byte)
+  }
+
+  bytes
 }
 
 // All that's sent.
@@ -51,6 +63,16 @@ pub spec fn joined(updates: [Update], idling: Idling?) -> [u8] {
 spec fn pause(idling: Idling?, index: Int, size: Int) -> [u8] {
   idle = idling else return []
   repeated_byte(idle.byte, idle.speed.slot(index) - size)
+}
+
+proof fn joined_is_pieces(updates: [Update], idling: Idling?) {
+  claim joined(updates, idling) == range_list(0, updates.size)
+    .flat_map(index => updates[index].bytes + pause(idling, index, updates[index].bytes.size))
+
+  prove every count in 0..=updates.size {
+    joined(updates[..count], idling) == range_list(0, count)
+      .flat_map(index => updates[index].bytes + pause(idling, index, updates[index].bytes.size))
+  }
 }
 
 // Idle bytes make no difference to what the frames leave on the screen.
