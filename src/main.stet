@@ -111,11 +111,20 @@ fn write_stream(script_file: cli.File, terminal_file: cli.File, options: Compile
 
   // What's saved is that stream, once, with idle bytes just if they were asked for.
   claim Stream.save.calls.size <= 1 and if succeeds { Stream.save returned _ }
-  claim before Stream.save(saved, idling, _) {
+  claim before Stream.save(saved, idling, path) {
     last compile returned compiled
+      and (path is none) == (options.out is none)
       and saved == compiled.stream
       and is_ignored(idling, compiled.terminal)
       and idling?.speed == if options.pace { some(compiled.speed) } else { none }
+  }
+
+  // The report that follows is about that stream.
+  claim if succeeds { io.print_error called }
+  claim before io.print_error(text) {
+    last compile(_, _, baud, _) returned compiled
+      and baud == options.baud
+      and report.is_report(text, compiled.stream.updates, compiled.speed, options.verbose)
   }
 
   if options.out is some(out)

@@ -23,3 +23,16 @@ test "a verbose report lists the light frames too" {
     "1200 baud carries 12 bytes a frame, so no frame is too heavy.",
   ]
 }
+
+type Load = Int where 0 <= it <= 30
+
+test "the speed that the report suggests is the slowest that flags nothing" (sizes: [Load]) {
+  updates = sizes.map(size => Update { bytes: List.filled(size, u8(0)), redraw_size: 30 })
+  stream = Stream { updates, ending: [] }
+  text = describe(stream, Pace { baud: 1, frames_per_second: 7 }, false)
+  advice = text.cut_text("All would fit at ").1 else return
+  baud = advice.trim_suffix(" baud.").to_int() else panic("it's a number")
+  expect not describe(stream, Pace { baud, frames_per_second: 7 }, false).contains("too heavy by")
+  expect describe(stream, Pace { baud: baud - 1, frames_per_second: 7 }, false)
+    .contains("too heavy by 1\n")
+}
