@@ -73,7 +73,11 @@ fn compile(
   // The banner, the terminal and the speed are the ones that were asked for.
   claim if succeeds {
     any read_script(file) returned banner {
-      identical(file, script_file) and (drop_colors or identical(result.banner, banner))
+      identical(file, script_file)
+        and result.banner.has_colors_of(
+          banner,
+          color => not drop_colors or result.terminal.has_color(color),
+        )
     }
   }
 

@@ -42,6 +42,8 @@ pub data Script {
 
 // Changes each color that isn't kept to the default one.
 pub fn Script.keep_colors(edit self, is_kept: fn(Color) -> Bool) {
+  claim @has_colors_of(old self, is_kept)
+
   for edit sprite in @sprites {
     if not is_kept(sprite.color) { sprite.color = :default }
   }
@@ -51,6 +53,23 @@ pub fn Script.keep_colors(edit self, is_kept: fn(Color) -> Bool) {
       statement.step = :change(sprite, :recolor(:default))
     }
   }
+}
+
+// It's the original, but for the colors that aren't kept.
+pub spec fn Script.has_colors_of(self, original: Script, is_kept: fn(Color) -> Bool) -> Bool {
+  self == Script { ..original, sprites: @sprites, statements: @statements }
+    and @sprites == original.sprites.map(sprite => if is_kept(sprite.color) {
+      sprite
+    } else {
+      Sprite { ..sprite, color: :default }
+    })
+    and @statements == original.statements.map(statement => match statement.step {
+      :change(sprite, :recolor(color)) if not is_kept(color) => Statement {
+        ..statement,
+        step: :change(sprite, :recolor(:default)),
+      }
+      else => statement
+    })
 }
 
 const default_frames_per_second = 10
