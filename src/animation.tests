@@ -1,4 +1,6 @@
+import random
 import ./frame { Cell }
+import ./script_model
 
 fn frames_of(text: Str) -> List<Frame> {
   banner = script.parse(text)
@@ -181,5 +183,18 @@ test "a move that can't be made is a mistake" {
   expect film("place o 0 1; move o by 1000000000 0; move o by 1 0") fails Mistake {
     line: 6,
     message: "this moves the sprite too far",
+  }
+}
+
+test "any script has the frames that a plain model of README.md gives" (seed: u64) {
+  var rng = random.new(seed)
+  (text, expected) = script_model.random_script(edit rng)
+  if expected is some(frames) {
+    expect frames_of(text) == frames
+  } else {
+    expect frames_of(text) fails Mistake {
+      message: "a sprite has to be placed before it can move",
+      ..,
+    }
   }
 }

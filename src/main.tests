@@ -1,4 +1,9 @@
-import server/scenarios { CommandResult, read_file, run_command, write_file }
+import random
+import server/scenarios { CommandResult, read_file, read_file_bytes, run_command, write_file }
+import ./emulator { Emulator }
+import ./frame { Cell, Frame }
+import ./script_model
+import ./terminal { Margin }
 
 const hello = """
   size 4 1
@@ -152,6 +157,71 @@ test "a missing file exits with 2" with scenarios {
   with_tool(() => {
     expect run_command("frames x")
       == CommandResult { exit_code: 2, stderr: "marquee: \"x\": no such file or folder\n" }
+  })
+}
+
+// Returns each frame's size, and whether it's flagged, from a verbose report.
+fn listed_frames(text: Str) -> List<(Int, Bool)> {
+  text.lines().filter(line => line.starts_with("frame ")).map(line => {
+    size = line.words().get(2)?.to_int() else panic("it's a small size")
+    (size, line.contains("too heavy"))
+  })
+}
+
+fn without_blue(picture: Frame) -> Frame {
+  cells =
+    picture.cells.map(cell => if cell.color == :blue { Cell(cell.glyph, :default) } else { cell })
+  Frame { ..picture, cells }
+}
+
+test "any script's saved stream shows its frames in an emulator, on time unless they're flagged" (
+  seed: u64,
+  margin: Margin,
+  is_paced: Bool,
+) with scenarios {
+  var rng = random.new(seed)
+  (text, frames) = script_model.random_script(edit rng)
+  (width, height) = (script_model.width + rng.below(2), script_model.height + rng.below(2))
+  var lengths = Map<Text, Int>()
+  for command in emulator.commands { lengths[command] = 1 + rng.below(6) }
+  for command in emulator.colors[..2] { lengths[command] = 1 + rng.below(6) }
+
+  // At the default ten frames a second, the line carries this many bytes a frame.
+  budget = 1 + rng.below(20)
+  settings =
+    "size {width} {height}\nbaud {100 * budget}\nmargin {margin.name}\ncharset utf8\nfill \\0\n"
+  commands = lengths.map((command, length) => "{command} length {length}").join("\n")
+  with_tool(() => {
+    write_file("a.anim", text)
+    write_file("a.term", settings + commands)
+    pacing = if is_paced { " --pace" } else { "" }
+    result = run_command("compile a.anim a.term -o out --verbose --drop-colors{pacing}")
+    pictures = frames else {
+      expect result.exit_code == 1 and result.stderr.contains("has to be placed before it can move")
+      expect read_file_bytes("out") is none
+      return
+    }
+
+    sent = read_file_bytes("out") else panic("it's saved")
+    listed = listed_frames(result.stderr)
+    expect result.exit_code == 0 and listed.size == pictures.size
+
+    var viewer = Emulator(width, height, margin, :red, lengths), at = 0
+    for index, (size, is_flagged) in listed {
+      expect is_flagged == (size > budget)
+      end = at + if is_paced { max(size, budget) } else { size }
+      for part in [sent[at..at + size], sent[at + size..end]] {
+        viewer.receive(part)
+        expect viewer.shows(without_blue(pictures[index]).padded(width, height))
+      }
+
+      at = end
+    }
+
+    before_ending = viewer
+    viewer.receive(sent[at..])
+    expect viewer.has_same_cells(before_ending) and viewer.pen == :default
+    expect viewer.is_at(min(script_model.height, height - 1), 0)
   })
 }
 
