@@ -15,6 +15,8 @@ test complaint {
   `home`                                 => "4: expected the command's bytes"
   `up \e{count}`                         => "4: a decimal field has to be followed by a byte that isn't a digit"
   `home ~H`                              => "4: a command has to begin with a control byte, or it would be shown as text"
+  `up {count}A`                          => "4: a command has to begin with a control byte, or it would be shown as text"
+  `margin soft`                          => "4: a margin is stay, wrap or deferred"
   `home \x9b; charset utf8`              => "4: a command has to begin with a control byte, or it would be shown as text"
   `home \e{row}H`                        => "4: `home` takes no fields"
   `goto \e{row};{row}H`                  => "4: `goto` takes \{row} and \{column}"

@@ -124,6 +124,26 @@ test "nothing is written if a later frame can't be shown" with scenarios {
   })
 }
 
+test "a banner that a terminal can't show is refused with the reason" with scenarios {
+  (art, lines, reason) = each(
+    ("ab", `size 1 1; margin stay`, "it's 2 by 1, and the screen is 1 by 1"),
+    ("é", `size 2 1; margin stay; clear \eZ`, "the terminal only shows ASCII, and not `é`"),
+    ("ab", `size 2 1; margin stay`, "the terminal's commands aren't enough to redraw its screen"),
+    (
+      "ab",
+      `size 2 1; margin wrap; clear \eZ`,
+      "writing in the bottom right corner would scroll the screen",
+    ),
+  )
+
+  with_tool(() => {
+    write_file("b.anim", "size 2 1\nsprite a\n|{art}\nplace a 1 1")
+    write_file("t.term", "baud 300; {lines}".replace("; ", "\n"))
+    expect run_command("{each("compile", "play")} b.anim t.term")
+      == CommandResult { exit_code: 1, stderr: "marquee: can't show frame 1: {reason}\n" }
+  })
+}
+
 test "--drop-colors drops only the colors that the terminal lacks" with scenarios {
   with_tool(() => {
     write_file("tiny.term", "{tiny}\ncolor default \\e0\ncolor red \\e1")

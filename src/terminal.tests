@@ -61,3 +61,35 @@ test "a command isn't read while the bytes could still become another" {
   expect both.read("\u{1b}HH") == (plain(:home), 3)
   expect both.read("\u{1b}Hx") == (plain(:erase_all), 2)
 }
+
+// There are few of these, so that two spellings often look alike.
+table Part | text: Str {
+  digit    | "1"
+  letter   | "A"
+  fill     | `\0`
+  decimal  | `{count}`
+  byte     | `{count-1:byte}`
+  as_digit | `{count+47:byte}`
+}
+
+type Parts = List<Part> where it.size <= 3
+type Distance = Int where 1 <= it <= 20
+type Length = Int where 1 <= it <= 6
+
+test "commands that the parser accepts are never mistaken for one another" (
+  first: Parts,
+  second: Parts,
+  length: Length,
+  distance: Distance,
+  rest: [u8],
+) {
+  (left, right) = (first.map(part => part.text).join(""), second.map(part => part.text).join(""))
+  lines = "left \\e{left} length {length}\nright \\e{right}\nfill \\0"
+  described = description.parse("size 20 1\nbaud 300\nmargin stay\n{lines}") catch _ { return }
+  for form in described.forms[..2] {
+    op = counted(form.action, if form.has_count { distance } else { 1 })
+    bytes = described.spell([op])
+    expect described.cost(op) == bytes.size
+    expect described.read(concat([bytes, rest])) == (op, bytes.size)
+  }
+}
