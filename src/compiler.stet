@@ -36,8 +36,6 @@ pub fn compile(banner: Script, described: Terminal) -> Stream {
 
   var frames = Animation(banner), shown = Screen(described), updates = List<Update>()
   while frames.next() is some(picture) {
-    invariant identical(frames.script, banner)
-    invariant updates.size <= scenes(banner).size
     invariant frames.remaining() == scenes(banner)[updates.size..]
     invariant updates.size > 0 or not frames.is_shown
     invariant viewed(described, joined(updates, none)) == some(shown)

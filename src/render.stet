@@ -11,6 +11,7 @@ pub fn render(script: Script, poses: [Pose?]) -> Frame {
 
   var picture = Frame.empty(script.width, script.height)
   for number, pose in poses {
+    // Each sprite is drawn over the picture of those behind it.
     invariant is_rendering(picture, script, poses[..number])
 
     if pose is some(shown) { draw(edit picture, script.sprites[number], shown) }
@@ -62,7 +63,6 @@ fn draw(edit picture: Frame, sprite: Sprite, pose: Pose) {
   }
 
   for down, art in sprite.rows {
-    invariant picture.width == old picture.width and picture.height == old picture.height
     invariant every row in 0..picture.height {
       every column in 0..picture.width {
         drawn = if row < pose.corner.y - 1 + down {
@@ -98,18 +98,6 @@ fn write(edit picture: Frame, in_row: Int, start: Int, glyphs: [Glyph], color: C
   }
 
   for across, glyph in glyphs {
-    invariant picture.width == old picture.width and picture.height == old picture.height
-    invariant every row in 0..picture.height {
-      every column in 0..picture.width {
-        picture.cell(row, column)
-          == if row == in_row and 0 <= column - start < across {
-            Cell(glyphs[column - start], color)
-          } else {
-            (old picture).cell(row, column)
-          }
-      }
-    }
-
     at = start + across
     if 0 <= at < picture.width {
       picture.cells[in_row * picture.width + at] = Cell(glyph, color)

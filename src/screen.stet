@@ -111,7 +111,6 @@ pub proof fn playback_joins(before: Screen, described: Terminal, first: [u8], se
   if described.reading(first) is some((op, size)) and before.applied(op) is some(next) {
     terminal.reading_is_final(described, first, second)
     playback_joins(next, described, first[size..], second)
-    prove (first + second)[size..] == first[size..] + second
   }
 }
 

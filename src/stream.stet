@@ -29,9 +29,7 @@ pub spec fn is_ignored(idling: Idling?, described: Terminal) -> Bool {
 
 // Writes to standard output if there's no `out`.
 pub fn Stream.save(self, idling: Idling?, out: Path?) {
-  claim if succeeds and out is none { io.printed() == @bytes(idling) } by {
-    joined_is_pieces(@updates, idling)
-  }
+  claim if succeeds and out is none { io.printed() == @bytes(idling) }
 
   io.save_or_print(out, add => {
     for index in 0..@updates.size { add(piece(@updates[index], index, idling)) }
@@ -65,16 +63,6 @@ spec fn pause(idling: Idling?, index: Int, size: Int) -> [u8] {
   repeated_byte(idle.byte, idle.speed.slot(index) - size)
 }
 
-proof fn joined_is_pieces(updates: [Update], idling: Idling?) {
-  claim joined(updates, idling) == range_list(0, updates.size)
-    .flat_map(index => updates[index].bytes + pause(idling, index, updates[index].bytes.size))
-
-  prove every count in 0..=updates.size {
-    joined(updates[..count], idling) == range_list(0, count)
-      .flat_map(index => updates[index].bytes + pause(idling, index, updates[index].bytes.size))
-  }
-}
-
 // Idle bytes make no difference to what the frames leave on the screen.
 pub proof fn idling_changes_nothing(
   start: Screen,
@@ -93,12 +81,8 @@ pub proof fn idling_changes_nothing(
 
   if updates.last() is some(last) {
     earlier = updates[..updates.size - 1]
-    prove every count in 0..=earlier.size { earlier[..count] == updates[..count] }
     idling_changes_nothing(start, described, earlier, idling)
     playback_joins(start, described, joined(earlier, none), last.bytes)
-    playback_joins(start, described, joined(earlier, idling), last.bytes)
-    prove updates[..updates.size] == updates
-    prove joined(updates, none) == joined(earlier, none) + last.bytes
     playback_joins(
       start,
       described,
@@ -118,7 +102,6 @@ proof fn fill_does_nothing(shown: Screen, described: Terminal, idle: Idling, cou
 
   if count > 0 {
     fill_does_nothing(shown, described, idle, count - 1)
-    prove shown.playback(described, [idle.byte]) == some(shown)
     playback_joins(shown, described, repeated_byte(idle.byte, count - 1), [idle.byte])
   }
 }

@@ -256,16 +256,7 @@ proof fn scan_is_final(pieces: [Piece], bytes: [u8], more: [u8]) {
     scanned(pieces, bytes + more) fails :different
   }
 
-  if pieces.size > 0 {
-    scan_is_final(pieces[..pieces.size - 1], bytes, more)
-    if scanned(pieces[..pieces.size - 1], bytes) returns found {
-      end = bytes.skip(found.1, digits)
-      if end < bytes.size {
-        skip_is(bytes + more, found.1, digits, end)
-        prove (bytes + more)[found.1..end] == bytes[found.1..end]
-      }
-    }
-  }
+  if pieces.size > 0 { scan_is_final(pieces[..pieces.size - 1], bytes, more) }
 }
 
 // Returns true if a spelling of one template might begin with a spelling of the other, so that a

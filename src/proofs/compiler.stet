@@ -1,6 +1,7 @@
 // The steps from one frame's claims to a whole stream's.
 part of compiler
 
+// `compile` builds the stream a frame at a time, with no idle bytes.
 proof fn add_frame(
   updates: [Update],
   update: Update,
@@ -18,13 +19,10 @@ proof fn add_frame(
   claim shows_scenes(updates + [update], none, described, banner)
   claim beats_redraws(updates + [update], described)
 
-  longer = updates + [update]
   playback_joins(Screen(described), described, joined(updates, none), update.bytes)
-  prove every count in 0..=updates.size { longer[..count] == updates[..count] }
-  prove longer[..updates.size] == updates and longer[..updates.size + 1] == longer
-  prove joined(longer, none) == joined(updates, none) + update.bytes
 }
 
+// With idle bytes, each frame starts from the same screen as without, and so does the ending.
 proof fn add_ending(
   compiled: Stream,
   idling: Idling?,
@@ -51,14 +49,9 @@ proof fn add_ending(
   prove every index, update in updates {
     viewed(described, joined(updates[..index], idling) + update.bytes)
       == viewed(described, joined(updates[..index], none) + update.bytes)
-  } by {
-    add_idling(updates, index, idling, described, banner)
-    playback_joins(start, described, joined(updates[..index], idling), update.bytes)
-    playback_joins(start, described, joined(updates[..index], none), update.bytes)
   }
 
   prove shows_scenes(updates, idling, described, banner)
-  prove updates[..updates.size] == updates
   playback_joins(start, described, joined(updates, idling), compiled.ending)
 }
 
@@ -74,13 +67,6 @@ proof fn add_idling(
   claim viewed(described, joined(updates[..count], none)) is not none
   claim viewed(described, joined(updates[..count], idling))
     == viewed(described, joined(updates[..count], none))
-
-  prove every fewer in 0..=count {
-    viewed(described, joined(updates[..count][..fewer], none)) is not none
-  } by {
-    prove updates[..count][..fewer] == updates[..fewer]
-    if fewer > 0 { prove updates[..fewer] == updates[..(fewer - 1) + 1] }
-  }
 
   idling_changes_nothing(Screen(described), described, updates[..count], idling)
 }
