@@ -110,6 +110,11 @@ fn compile(
 }
 
 fn write_stream(script_file: cli.File, terminal_file: cli.File, options: CompileOptions) {
+  claim before compile(banner_from, terminal_from, baud, drop_colors) {
+    identical((banner_from, terminal_from), (script_file, terminal_file))
+      and (baud, drop_colors) == (options.baud, options.drop_colors)
+  }
+
   // Nothing is written until every frame has compiled.
   claim before io.save_or_print(_, _) { compile returned _ }
 
@@ -126,8 +131,7 @@ fn write_stream(script_file: cli.File, terminal_file: cli.File, options: Compile
   // The report that follows is about that stream.
   claim if succeeds { io.print_error called }
   claim before io.print_error(text) {
-    last compile(_, _, baud, _) returned compiled
-      and baud == options.baud
+    last compile returned compiled
       and report.is_report(text, compiled.stream.updates, compiled.speed, options.verbose)
   }
 
@@ -148,6 +152,11 @@ fn write_stream(script_file: cli.File, terminal_file: cli.File, options: Compile
 }
 
 fn play(script_file: cli.File, terminal_file: cli.File, options: PlayOptions) {
+  claim before compile(banner_from, terminal_from, baud, drop_colors) {
+    identical((banner_from, terminal_from), (script_file, terminal_file))
+      and (baud, drop_colors) == (options.baud, options.drop_colors)
+  }
+
   claim before io.write_stdout(_) { compile returned _ }
   claim if succeeds {
     any compile(_, _, _, _) returned compiled { io.printed() == compiled.stream.bytes(none) }

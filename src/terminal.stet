@@ -116,6 +116,10 @@ pub fn Terminal.shows(self, glyph: Glyph) -> Bool { @charset == :utf8 or Int(gly
 
 // Returns the byte that the terminal ignores.
 pub fn Terminal.filler(self) -> u8? {
+  claim if result is some(byte) {
+    any form in @forms { form.action == :fill and form.template.first_byte() == byte }
+  }
+
   form = try @forms.first_where(each_form => each_form.action == :fill)
   form.template.first_byte()
 }
