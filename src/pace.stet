@@ -18,10 +18,10 @@ pub fn Pace.is_heavy(self, size: Size) -> Bool {
 }
 
 // Returns the slowest line on which a frame of this size isn't heavy.
-pub fn Pace.baud_needed(self, size: Size) -> Int {
+pub fn Pace.baud_needed(self, size: Size) -> i128 {
   claim @is_heavy(size) == (@baud < result)
 
-  size * bits_per_byte * @frames_per_second
+  i128(size) * bits_per_byte * @frames_per_second
 }
 
 // Returns how many bytes the line could carry in the rest of a frame's time. A frame seldom lasts

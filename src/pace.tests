@@ -4,3 +4,8 @@ test "idle bytes make a minute of frames last a minute" {
     List.filled_by(60 * speed.frames_per_second, index => 1 + speed.idle_bytes(index, 1)).sum()
   expect speed.time_to_send(total) == 60s
 }
+
+test "the speed that a huge frame needs doesn't overflow" {
+  speed = Pace { baud: 300, frames_per_second: 1_000_000_000 }
+  expect "{speed.baud_needed(1_000_000_000)}" == "10000000000000000000"
+}
