@@ -5,8 +5,9 @@ None.
 
 ## Rules that must always hold
 1. Playing the stream on the described terminal shows every frame, cell for cell, whatever was on
-   the screen before.
-2. The stream has nothing in it but text and the commands that the terminal declares.
+   the screen before. The frames are the script's, each once and in order.
+2. The stream has nothing in it but text and the commands that the terminal declares, each padded to
+   its `length`.
 3. No frame costs more bytes than a simple redraw, and that's the figure in the report. It's the
    shortest of these that the terminal can do: any one of its wipes, followed by writing each row as
    far as its last character, or writing over every cell. Its moves and colors count too.
