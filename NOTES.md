@@ -33,7 +33,8 @@ None.
   goes to the cell that's further along.
 - Frames are numbered from 1, and each frame of a `wait` counts, though it costs nothing.
 - A terminal's wipes are `clear`, `erase_all`, and `erase_below` from the top left. If its moves
-  can't reach the rows after one, a simple redraw may write every cell after it, and so wrap to them.
+  can't reach the rows after one, a simple redraw may write every cell after it, and so wrap to
+  them.
 - The first frame blanks all of the screen that's outside the banner.
 - A stream ends in the default color, with the cursor at the start of the row below the banner. If
   the banner reaches the last row, the cursor goes to the start of that one, so nothing scrolls. If
