@@ -1,5 +1,5 @@
 #!/usr/bin/env python3
-"""Plays the examples in a real terminal emulator, and compares its text after each frame."""
+"""Plays banners in a real terminal emulator, and compares its text after each frame."""
 import os
 import re
 import shutil
@@ -12,6 +12,18 @@ from pathlib import Path
 PROJECT = Path(__file__).resolve().parent.parent
 PROGRAM = os.environ["PROGRAM"]
 
+# The text is pushed further than the rest of its row is long.
+LEAP = """size 80 1
+sprite label
+|Today's message from the crew:
+sprite text
+|Welcome aboard, traveler!
+place label 1 1
+place text 31 1
+wait 1
+move text by 30 0
+"""
+
 
 def run(*command):
     return subprocess.run(command, check=True, capture_output=True)
@@ -19,6 +31,11 @@ def run(*command):
 
 def tmux(*arguments):
     return run("tmux", "-S", "socket", "-f", os.devnull, *arguments).stdout.decode()
+
+
+def saved(name, text):
+    Path(name).write_text(text)
+    return Path(name)
 
 
 def frames_of(script):
@@ -59,7 +76,8 @@ tmux("new-session", "-d", "-x", "80", "-y", "24", "sleep 120")
 try:
     line = os.open(tmux("display", "-p", "#{pane_tty}").strip(), os.O_WRONLY | os.O_NOCTTY)
     tty.setraw(line)
-    for script in sorted(PROJECT.glob("examples/*.anim")):
+    scripts = sorted(PROJECT.glob("examples/*.anim")) + [saved("leap.anim", LEAP)]
+    for script in scripts:
         for terminal in ["xterm.term", "vt100.term"]:
             play(line, script, PROJECT / "terminals" / terminal)
 finally:
