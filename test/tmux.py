@@ -1,6 +1,7 @@
 #!/usr/bin/env python3
 """Plays banners in a real terminal emulator, and compares its text after each frame."""
 import os
+import random
 import re
 import shutil
 import subprocess
@@ -30,12 +31,40 @@ def run(*command):
 
 
 def tmux(*arguments):
-    return run("tmux", "-S", "socket", "-f", os.devnull, *arguments).stdout.decode()
+    return run("tmux", "-u", "-S", "socket", "-f", os.devnull, *arguments).stdout.decode()
 
 
 def saved(name, text):
     Path(name).write_text(text)
     return Path(name)
+
+
+def random_script(rng, width, height):
+    """Sprites that fill much of a small screen, and jump by any distance."""
+    lines = [f"size {width} {height}"]
+    for name in "abc":
+        lines.append(f"sprite {name} {rng.choice(['default', 'red', 'blue'])}")
+        for _ in range(rng.randint(1, height)):
+            lines.append("|" + "".join(rng.choices("abcdefg█  ", k=rng.randint(5, width + 5))))
+        lines.append(f"place {name} {rng.randint(-3, width // 2)} {rng.randint(-1, height // 2)}")
+    for _ in range(6):
+        across = rng.choice([0, rng.randint(-width, width) * 2 // 3])
+        down = rng.choice([0, rng.randint(-height, height) * 2 // 3])
+        lines.append("wait 1")
+        for name in rng.sample("abc", rng.randint(1, 3)):
+            lines.append(f"move {name} by {across} {down}")
+    return "\n".join(lines)
+
+
+def random_terminal(rng, width, height):
+    """xterm.term, often without some of its commands, so that the dearer ones are used too."""
+    share = rng.choice([0.6, 1])
+    lines = [f"size {width} {height}"]
+    for line in (PROJECT / "terminals/xterm.term").read_text().splitlines():
+        is_needed = line.startswith(("baud ", "margin ", "charset ", "goto ", "color "))
+        if is_needed or (not line.startswith("size ") and rng.random() < share):
+            lines.append(line)
+    return "\n".join(lines)
 
 
 def frames_of(script):
@@ -50,6 +79,15 @@ def updates_of(script, terminal):
         end = start + int(size.replace(",", ""))
         yield result.stdout[start:end]
         start = end
+
+
+def open_window(width, height):
+    """Returns the line to a new window, which becomes the one that `wait_for` looks at."""
+    path = tmux("new-window", "-P", "-F", "#{pane_tty}", "sleep 120").strip()
+    tmux("resize-window", "-x", str(width), "-y", str(height))
+    line = os.open(path, os.O_WRONLY | os.O_NOCTTY)
+    tty.setraw(line)
+    return line
 
 
 def wait_for(frame, name):
@@ -72,13 +110,18 @@ if not shutil.which("tmux"):
     Path(os.environ["SKIP_FILE"]).write_text("tmux isn't installed")
     sys.exit(0)
 
-tmux("new-session", "-d", "-x", "80", "-y", "24", "sleep 120")
+tmux("new-session", "-d", "sleep 120")
 try:
-    line = os.open(tmux("display", "-p", "#{pane_tty}").strip(), os.O_WRONLY | os.O_NOCTTY)
-    tty.setraw(line)
+    line = open_window(80, 24)
     scripts = sorted(PROJECT.glob("examples/*.anim")) + [saved("leap.anim", LEAP)]
     for script in scripts:
         for terminal in ["xterm.term", "vt100.term"]:
             play(line, script, PROJECT / "terminals" / terminal)
+
+    line = open_window(20, 8)
+    for seed in range(300):
+        rng = random.Random(seed)
+        script = saved(f"{seed}.anim", random_script(rng, 20, 8))
+        play(line, script, saved(f"{seed}.term", random_terminal(rng, 20, 8)))
 finally:
     tmux("kill-server")
