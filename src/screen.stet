@@ -10,7 +10,8 @@ pub type Cursor =
   | at(Spot)
   | past_end(row: Int)  // It's waiting at a deferred margin.
 
-// A cell or the pen is none while it still holds whatever came before the stream.
+// A cell or the pen is none while it still holds whatever came before the stream. So is a cell that
+// terminals differ on.
 pub data Screen {
   width: Side,
   height: Side,
@@ -189,7 +190,7 @@ fn Screen.obey(edit self, command: Command) {
       if @here().column != 0 { fail Undefined {} }
       @scroll(@here().row, if command.action == :delete_lines { -count } else { count })
     }
-    :insert_chars => @shift(@index(@here()), @row_end(), count)
+    :insert_chars => @insert_blanks(count)
     :delete_chars => @shift(@index(@here()), @row_end(), -count)
     :repeat => {
       _ = @end_of_run(count)
@@ -235,6 +236,19 @@ fn Screen.erase(edit self, start: Int, end: Int) { @cells[start..end].fill(blank
 // Moves the rows from `top` to the bottom, down if `distance` is positive and otherwise up.
 fn Screen.scroll(edit self, top: Int, distance: Int) {
   @shift(top * @width, @cells.size, distance * @width)
+}
+
+// tmux blanks only the cells whose characters are still in the row afterward. So if more than half
+// of the rest of the row is pushed out, the end of the gap may keep what it had.
+fn Screen.insert_blanks(edit self, count: Int) {
+  (start, gap_end, row_end) = (@index(@here()), @end_of_run(count), @row_end())
+  var doubtful = List<Int>()
+  for index in row_end - count..gap_end {
+    if @cells[index] != blank { doubtful.push(index) }
+  }
+
+  @shift(start, row_end, count)
+  for index in doubtful { @cells[index] = none }
 }
 
 // Moves the cells inside a range. Those that leave it are lost, and blanks take their place.

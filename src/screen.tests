@@ -25,6 +25,7 @@ const commands = [
   `insert_lines \eL`,
   `delete_lines \eD`,
   `insert_chars \eI`,
+  `insert_chars \e@{count};`,
   `delete_chars \eP`,
   `repeat \eR{count};`,
   `fill \0`,
@@ -75,6 +76,13 @@ test "what real terminals disagree on is undefined" {
   stream =
     each("^u^u", "^G4,1;", "^L", "^X3;", "^X0;", "^R1;", "x^R2;", "12^l", "12\n", "12^K", "^?")
   expect after(:deferred, stream) == "undefined"
+}
+
+test "a cell that a long insert may leave as it was is unknown, unless it was blank" {
+  (row, middle): (Str, Cell?) = each(("abc", none), ("a c", some(blank)))
+  described = small_terminal(:stay)
+  shown = Screen(described).played(described, "\u{1b}Z{row}\r\u{1b}@2;") else panic("it's defined")
+  expect shown.row(0) == [some(blank), middle, some(Cell('a', :default))]
 }
 
 test "nothing is assumed about the screen before the stream" {
