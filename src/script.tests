@@ -30,6 +30,16 @@ test "art can't hold a character that a terminal would act on, or that isn't one
   expect complaint("|a{char}b") == "3: the character U+{code} doesn't fill one cell"
 }
 
+test "art can't hold a code that Unicode gives no character" {
+  expect complaint("|a\u{378}b") == "3: the character U+0378 doesn't fill one cell"
+  expect complaint("|a\u{ffff}b") == "3: the character U+FFFF doesn't fill one cell"
+  expect complaint("|a\u{e0080}b") == "3: the character U+E0080 doesn't fill one cell"
+}
+
+test "art can hold a no-break space, and a font's private symbols" {
+  expect complaint("|a\u{a0}\u{e0b0}b") == "nothing"
+}
+
 test "a script needs a size that's in range" {
   expect parse("") fails Mistake { line: none, message: "`size` is missing" }
   expect parse(each("size 0 1", "size 1 1001")) fails Mistake { line: some(1), .. }
