@@ -143,6 +143,7 @@ fn art_row(art: Str) -> ArtRow {
 
 fn as_glyph(char: Char) -> Glyph? {
   if char.is_unsafe_to_print() or unicode.char_width(char) != 1 { return none }
+  if unicode.category(char) == :unassigned { return none }
   Glyph.of(char)
 }
 
