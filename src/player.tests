@@ -1,0 +1,30 @@
+import ./stream { Update }
+
+// Each write is held up for its stall, as when the terminal sends XOFF or the viewer types Ctrl-S.
+type FakeLine { stalls: List<Duration>, arrivals: List<MonotonicTime> = [] }
+
+FakeLine is Stdout {
+  fn write(self, _data: [u8]) { panic("the player doesn't buffer") }
+  fn flush(self) -> Stdout.flush { :done }
+
+  fn write_unbuffered(edit self, _data: [u8], _more_ms: Int) -> Stdout.write_unbuffered {
+    if @stalls.get(@arrivals.size) is some(stall) { _ = tasks.sleep(stall) }
+    @arrivals.push(Clock.monotonic())
+    :done
+  }
+}
+
+// Plays a one-byte frame of 100ms for each stall, and returns how long each was on the screen.
+fn times_shown(stalls: List<Duration>) -> List<Duration> {
+  updates = stalls.map(_ => Update { bytes: ['x'], redraw_size: 1 })
+  var line = FakeLine { stalls }
+  with Stdout = edit line {
+    play(Stream { updates, ending: ['\n'] }, Pace { baud: 9600, frames_per_second: 10 })
+  }
+
+  List.filled_by(stalls.size, index => line.arrivals[index + 1] - line.arrivals[index])
+}
+
+test "the frames after a stall aren't hurried" {
+  expect times_shown([0s, 2s, 0s, 0s]) == [2100ms, 100ms, 100ms, 100ms]
+}
