@@ -28,3 +28,18 @@ fn times_shown(stalls: List<Duration>) -> List<Duration> {
 test "the frames after a stall aren't hurried" {
   expect times_shown([0s, 2s, 0s, 0s]) == [2100ms, 100ms, 100ms, 100ms]
 }
+
+type Milliseconds = Int where 0 <= it <= 1000
+
+test "a stall takes at most 20ms off any frame, and adds no more than its own length" (
+  lengths: [Milliseconds],
+) {
+  stalls = lengths.map(length => Duration.from_ms(length))
+  var extra = 0s
+  for index, shown in times_shown(stalls) {
+    extra += shown - 100ms - stalls[index]
+    expect shown >= 80ms
+  }
+
+  expect extra <= 0s
+}
