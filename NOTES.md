@@ -43,4 +43,5 @@ None.
   writing it there would scroll. Without that command, the banner is refused. A simple redraw that
   has to blank that corner does so by an erase or by `insert_chars`, whichever is shortest.
 - A command has to begin with a control byte, so that it can't be mistaken for text.
-- A heavy frame delays the later ones. None is skipped or hurried to catch up.
+- A heavy frame delays the later ones. So does a stall of over 20 ms in `play`'s output, as after
+  Ctrl-S. None is skipped or hurried to catch up.

@@ -7,7 +7,10 @@ import ./stream { Stream, joined }
 // A frame is sent in this many pieces a second, so that a slow line looks slow.
 const pieces_per_second = 100
 
-// A heavy frame makes the later ones late. None is skipped or hurried.
+// A delay up to this long is made up, so that a timer which wakes late doesn't cause drift.
+const max_jitter = 20ms
+
+// A heavy frame or a stall makes the later frames late. None is skipped or hurried.
 pub fn play(stream: Stream, speed: Pace) {
   claim if succeeds { io.printed() == stream.bytes(none) }
 
@@ -22,6 +25,9 @@ pub fn play(stream: Stream, speed: Pace) {
 
       piece = update.bytes[sent..].first_items(piece_size)
       io.write_stdout(piece)
+      delay = Clock.monotonic() - (start + speed.time_to_send(sent))
+      if delay > max_jitter { start += delay }
+
       sent += piece.size
       sleep_until(start + speed.time_to_send(sent))
     }

@@ -1,3 +1,4 @@
+import sim
 import ./stream { Update }
 
 // Each write is held up for its stall, as when the terminal sends XOFF or the viewer types Ctrl-S.
@@ -16,6 +17,7 @@ FakeLine is Stdout {
 
 // Plays a one-byte frame of 100ms for each stall, and returns how long each was on the screen.
 fn times_shown(stalls: List<Duration>) -> List<Duration> {
+  sim.set_max_delay(0ms)  // The stalls are the only delays.
   updates = stalls.map(_ => Update { bytes: ['x'], redraw_size: 1 })
   var line = FakeLine { stalls }
   with Stdout = edit line {
