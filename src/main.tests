@@ -89,6 +89,27 @@ test "a frame and its redraw begin with the wipe that's shortest in the end" wit
   })
 }
 
+test "a terminal may find its first cell by setting the row and the column apart" with scenarios {
+  (lines, stream, size) = each(
+    (
+      `size 80 24; goto_row \e[{row}d; goto_column \e[{column}G; erase_all \e[2J`,
+      "^[2J^[1d^[1Ghi^[1G^[2d",
+      14,
+    ),
+    (
+      `size 80 24; goto \e[{row};{column}H; goto_row \e{row}d; carriage_return \r; erase_below \eJ`,
+      "^1d\r^Jhi\r^2d",
+      8,
+    ),
+    (`size 5 1; carriage_return \r`, "\rhi   \r", 6),
+  )
+
+  with_tool(() => {
+    expect compile_text("hi", 1, 1, "baud 9600; margin stay; {lines}")
+      == (stream, "frame 1: {size} bytes (a redraw takes {size})")
+  })
+}
+
 test "--pace fills out each frame's time, if the terminal has a byte for that" with scenarios {
   with_tool(() => {
     expect run_command("compile hello.anim tiny.term --pace") == CommandResult {

@@ -1,4 +1,4 @@
-import ./helpers { picture, readable, terminal_for }
+import ./helpers { picture, readable, showing, terminal_for }
 
 // Returns the bytes that draw a first frame.
 fn drawn(lines: Str, rows: Str) -> Text {
@@ -19,6 +19,14 @@ test "a redraw wipes the screen or writes over it, whichever is shorter" {
 test "a newline does for a carriage return on the way to a distant row" {
   expect drawn(`margin stay; clear \eZ; newline \n; down \e{count}B`, "a /  /  /  /  /  /  /b ")
     == "^Za\n^6Bb"
+}
+
+test "a cursor that's past the end is still in its row after an erase" {
+  target = picture("a    /     ")
+  lines = `margin deferred; goto \e[{row};{column}H; carriage_return \r; erase_all \eA`
+  described = terminal_for(target, lines)
+  before = Screen { ..showing(described, picture("bcdef/     ")), cursor: :past_end(0) }
+  expect readable(redraw(described, before, target) else []) == "^A\ra"
 }
 
 test "a color is reset at first, and then sent only when it changes" {
