@@ -117,3 +117,48 @@ test "no first move leads to a cheaper route" (width: ShortSide, height: ShortSi
     }
   }
 }
+
+// Returns the one spot that the moves lead to from every cell of these rows, without scrolling.
+fn meeting_place(described: Terminal, rows: [Int], ops: [Op]) -> Spot? {
+  var ends = List<Cursor>()
+  for row in rows {
+    for column in 0..described.width {
+      var after = Screen { ..Screen(described), cursor: cursor_at(row, column) }
+      for op in ops {
+        after.apply(op) catch _ { return none }
+      }
+
+      ends.push_unique(after.cursor)
+      if ends.size > 1 or after.cells.any(cell => cell is not none) { return none }
+    }
+  }
+
+  ends[0].next_spot()
+}
+
+// It tries each cell that the cursor could be in, and doesn't ask the model what a move does to a
+// cursor that it has lost. With one column, that couldn't tell the cell from being past the end.
+test "moves that end in one spot, wherever the cursor was, don't beat the route" (seed: u64) {
+  var rng = random.new(seed)
+  (width, height) = (2 + rng.below(3), 1 + rng.below(12))
+  described = random_terminal(width, height, edit rng)
+  var lost = Screen(described), rows = List.filled_by(height, row => row)
+  if rng.below(2) == 0 {
+    rows = [rng.below(height)]
+    lost.cursor = :past_end(rows[0])
+    lost.apply(plain(:erase_all))
+  }
+
+  priced = every_move(width, height).filter_map(op => (op, try described.cost(op)))
+  for _ in 0..40 {
+    var tried = Route {}
+    for _ in 0..=rng.below(3) {
+      (op, cost) = rng.choice(priced) else return
+      tried.ops.push(op)
+      tried.cost += cost
+    }
+
+    to = meeting_place(described, rows, tried.ops) else continue
+    expect find(described, lost.cursor, to) is some(found) and found.cost <= tried.cost
+  }
+}
