@@ -46,7 +46,7 @@ fn Bill.after_wiping(self, wipe: Action) -> Bill {
   bill.pay_for(plain(wipe))
   bill.corner = blank
   if wipe == :clear { bill.cursor = cursor_at(0, 0) }
-  if bill.cursor is :past_end(_) { bill.cursor = :unknown }
+  if bill.cursor is :past_end(row) { bill.cursor = :in_row(row) }
   bill
 }
 

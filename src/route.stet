@@ -1,5 +1,5 @@
 // Finds the cheapest way to move the cursor, without changing what's on the screen.
-import ./screen { Cursor, Spot }
+import ./screen { Cursor, Spot, cursor_at }
 import ./terminal { Action, Op, Terminal, addressed, counted, plain }
 
 pub data Route { ops: List<Op> = [], cost: Int = 0 }
@@ -9,26 +9,30 @@ pub fn find(described: Terminal, from: Cursor, to: Spot) -> Route? {
   if from == :at(to) { return Route {} }
 
   direct = step(described, addressed(:goto, to.row, to.column))
-  by_home = then(step(described, plain(:home)), from_row(described, 0, 0, to))
-  relative = match from {
-    :unknown => none
-    :at(spot) => from_row(described, spot.row, spot.column, to)
-    :past_end(row) => from_row(described, row, none, to)
+  by_home = then(step(described, plain(:home)), from_row(described, cursor_at(0, 0), to))
+  var best = cheaper(cheaper(direct, by_home), from_row(described, from, to))
+  if from is :at(_) { return best }
+
+  // `goto_row` works from anywhere. From the row above, a newline can then set the column.
+  for landing in [to.row, max(to.row - 1, 0)] {
+    there = step(described, addressed(:goto_row, landing, 0)) else break
+    best = cheaper(best, then(there, from_row(described, :in_row(landing), to)))
   }
 
-  cheaper(cheaper(direct, by_home), relative)
+  best
 }
 
 // It changes column first, because that's what brings the cursor back from past the end.
-fn from_row(described: Terminal, row: Int, column: Int?, to: Spot) -> Route? {
-  straight = then(change_column(described, column, to.column), change_row(described, row, to.row))
+fn from_row(described: Terminal, from: Cursor, to: Spot) -> Route? {
+  row = try from.row(described.height)
+  straight = then(change_column(described, from, to.column), change_row(described, row, to.row))
   newline_cost = described.cost(plain(:newline)) else return straight
   across = along_row(described, 0, to.column) else return straight
 
   // Most jumps end here, and are spared the search below.
   if straight is some(way) and way.cost <= newline_cost + across.cost { return straight }
 
-  cheaper(straight, then(by_newlines(described, row, column is none, to.row), across))
+  cheaper(straight, then(by_newlines(described, row, from is :past_end(_), to.row), across))
 }
 
 // Reaches the start of a row by newlines alone, or by one in place of a carriage return.
@@ -57,10 +61,10 @@ fn with_newline(described: Terminal, from: Int, at: Int, to: Int) -> Route? {
   then(there, change_row(described, at + 1, to))
 }
 
-fn change_column(described: Terminal, from: Int?, to: Int) -> Route? {
+fn change_column(described: Terminal, from: Cursor, to: Int) -> Route? {
   by_return = then(step(described, plain(:carriage_return)), travel(described, :right, to))
-  direct = if from is some(column) {
-    along_row(described, column, to)
+  direct = if from is :at(spot) {
+    along_row(described, spot.column, to)
   } else {
     step(described, addressed(:goto_column, 0, to))
   }

@@ -47,6 +47,12 @@ test "some terminals can't get everywhere" {
   expect find(teletype, :unknown, Spot { row: 0, column: 0 }) is none
 }
 
+test "a newline finds the start of the last row, from the row above" {
+  described = terminal_with([`reverse_linefeed \eM`, `newline \eE`])
+  found = find(described, :in_row(23), Spot { row: 23, column: 0 })
+  expect found is some(route) and route.ops == [plain(:reverse_linefeed), plain(:newline)]
+}
+
 type Row = Int where 0 <= it < 24
 type Column = Int where 0 <= it < 80
 
@@ -61,7 +67,8 @@ test "a route arrives, costs what it says and changes no cell" (
   }
 
   described = terminal_with(commands)
-  cursor = each(cursor_at(from.0, from.1), Cursor.past_end(from.0), Cursor.unknown)
+  cursor =
+    each(cursor_at(from.0, from.1), Cursor.past_end(from.0), Cursor.in_row(from.0), Cursor.unknown)
   before = Screen { ..Screen(described), cursor }
   found = find(described, cursor, Spot { row: to.0, column: to.1 }) else return
   bytes = described.spell(found.ops)
@@ -104,7 +111,7 @@ test "no first move leads to a cheaper route" (width: ShortSide, height: ShortSi
   described = random_terminal(width, height, edit rng)
   for _ in 0..8 {
     row = [0, height - 1, rng.below(height)][rng.below(3)]
-    from = [cursor_at(row, rng.below(width)), :past_end(row), :unknown][rng.below(3)]
+    from = [cursor_at(row, rng.below(width)), :past_end(row), :in_row(row), :unknown][rng.below(4)]
     to = Spot { row: rng.below(2) * rng.below(height), column: rng.below(2) * rng.below(width) }
     before = Screen { ..Screen(described), cursor: from }
     for op in every_move(width, height) {

@@ -7,6 +7,7 @@ pub data Spot { row: Int, column: Int }
 
 pub type Cursor =
   | unknown
+  | in_row(Int)  // Its column is unknown.
   | at(Spot)
   | past_end(row: Int)  // It's waiting at a deferred margin.
 
@@ -49,9 +50,18 @@ pub fn cursor_at(row: Int, column: Int) -> Cursor { :at(Spot { row, column }) }
 // Returns where the next character would go.
 pub fn Cursor.next_spot(self) -> Spot? {
   match self {
-    :unknown => none
+    :unknown | :in_row(_) => none
     :at(spot) => spot
     :past_end(row) => Spot { row: row + 1, column: 0 }
+  }
+}
+
+// Returns the cursor's row on a screen of this height, if that's known.
+pub fn Cursor.row(self, height: Side) -> Int? {
+  match self {
+    :unknown => if height == 1 { 0 } else { none }
+    :in_row(row) | :past_end(row) => row
+    :at(spot) => spot.row
   }
 }
 
@@ -145,12 +155,12 @@ pub fn Screen.cursor_after(self, spot: Spot) -> Cursor {
 
 fn Screen.print(edit self, glyph: Glyph) {
   pen = @pen else fail Undefined {}
-  if @cursor is :past_end(row) { @feed(row + 1, 0) }
+  if @cursor is :past_end(row) { @start_row(row + 1) }
 
   spot = @here()
   @cells[@index(spot)] = Cell(glyph, pen)
   @cursor = @cursor_after(spot)
-  if @cursor is :at(next) { @feed(next.row, next.column) }
+  if @cursor is :at(next) { @feed(next.row) }
   @repeatable = if spot.column + 1 < @width { glyph } else { none }
 }
 
@@ -159,23 +169,23 @@ fn Screen.obey(edit self, command: Command) {
   match command.action {
     :home => @jump(0, 0)
     :goto => @jump(command.arguments.row, command.arguments.column)
-    :goto_row => @jump(command.arguments.row, @here().column)
+    :goto_row => @jump_to_row(command.arguments.row)
     :goto_column => @jump(@current_row(), command.arguments.column)
     :carriage_return => @jump(@current_row(), 0)
-    :up => @jump(@here().row - count, @here().column)
-    :down => @jump(@here().row + count, @here().column)
+    :up => @jump_to_row(@row_to_leave() - count)
+    :down => @jump_to_row(@row_to_leave() + count)
     :left => @jump(@here().row, @here().column - count)
     :right => @jump(@here().row, @here().column + count)
-    :linefeed => @feed(@here().row + count, @here().column)
-    :newline => @feed(@current_row() + count, 0)
-    :reverse_linefeed => @feed(@here().row - count, @here().column)
+    :linefeed => @feed(@row_to_leave() + count)
+    :newline => @start_row(@current_row() + count)
+    :reverse_linefeed => @feed(@row_to_leave() - count)
     :clear => {
       @cells.fill(blank)
       @jump(0, 0)
     }
     :erase_all => {
       @cells.fill(blank)
-      if @cursor is :past_end(_) { @cursor = :unknown }
+      if @cursor is :past_end(row) { @cursor = :in_row(row) }
     }
     :erase_below => @erase(@index(@here()), @cells.size)
     :erase_right => @erase(@index(@here()), @row_end())
@@ -207,8 +217,12 @@ fn Screen.here(self) -> Spot {
   spot
 }
 
-fn Screen.current_row(self) -> Int {
-  if @cursor is :past_end(row) { row } else { @here().row }
+fn Screen.current_row(self) -> Int { @cursor.row(@height) else fail Undefined {} }
+
+// Terminals differ on a move up or down from past the end.
+fn Screen.row_to_leave(self) -> Int {
+  if @cursor is :past_end(_) { fail Undefined {} }
+  @current_row()
 }
 
 fn Screen.row_end(self) -> Int { (@here().row + 1) * @width }
@@ -224,11 +238,21 @@ fn Screen.jump(edit self, row: Int, column: Int) {
   @cursor = cursor_at(row, column)
 }
 
+fn Screen.jump_to_row(edit self, row: Int) {
+  if not (0 <= row < @height) { fail Undefined {} }
+  @cursor = if @cursor is :at(spot) { cursor_at(row, spot.column) } else { :in_row(row) }
+}
+
 // Moves to a row, and scrolls it into view if it's above or below the screen.
-fn Screen.feed(edit self, row: Int, column: Int) {
+fn Screen.feed(edit self, row: Int) {
   visible_row = row.clamp(0, @height - 1)
   if visible_row != row { @scroll(0, visible_row - row) }
-  @jump(visible_row, column)
+  @jump_to_row(visible_row)
+}
+
+fn Screen.start_row(edit self, row: Int) {
+  @feed(row)
+  @jump(@current_row(), 0)
 }
 
 fn Screen.erase(edit self, start: Int, end: Int) { @cells[start..end].fill(blank) }

@@ -70,12 +70,18 @@ test after {
   :deferred, "12345"    => "abc/d12/345"
   :deferred, "123456"   => "d12/345/6  "
   :deferred, "12\r3"    => "abc/312/gh "
+  :deferred, "12^A\r3"  => "   /3  /   "
 }
 
 test "what real terminals disagree on is undefined" {
   stream =
     each("^u^u", "^G4,1;", "^L", "^X3;", "^X0;", "^R1;", "x^R2;", "12^l", "12\n", "12^K", "^?")
   expect after(:deferred, stream) == "undefined"
+}
+
+test "a row alone doesn't say where a character goes" {
+  expect after(:deferred, each("12^V1;x", "12^Ax")) == "undefined"
+  expect after(:deferred, "12^V1;\rx") == "xbc/d12/gh "
 }
 
 test "a cell that a long insert may leave as it was is unknown, unless it was blank" {
