@@ -208,6 +208,10 @@ fn is_left_ready(described: Terminal, before: Screen, after: Screen, banner_heig
 }
 
 fn resting_place(described: Terminal, banner_height: Side) -> Spot {
+  // It's the start of the first row that the banner leaves free, or else of the last row.
+  claim result.column == 0 and result.row < described.height
+  claim result.row == banner_height or result.row == described.height - 1 < banner_height
+
   Spot { row: min(banner_height, described.height - 1), column: 0 }
 }
 

@@ -76,7 +76,7 @@ fn compile(
       identical(file, script_file)
         and result.banner.has_colors_of(
           banner,
-          color => not drop_colors or result.terminal.has_color(color),
+          color => not drop_colors or result.terminal.forms.any(form => form.color == color),
         )
     }
   }
