@@ -1,7 +1,19 @@
 # Notes
 
 ## Open questions about the spec
-None.
+1. Should a banner's length have a limit? It has none, and nothing is written or played until every
+   frame has compiled. On an 80 by 24 screen, even an idle frame takes about 50 µs and 30 bytes. So
+   a member's `wait 1000000000`, or a `repeat` that's meant as "forever", shows nothing for half a
+   day and needs some 30 GB. The alternatives are to refuse more than some number of frames or
+   bytes, or to let `play` compile as it goes, which would give up rule 6. Until then, run other
+   people's banners under a limit on time and memory.
+2. Should a terminal be served if it has no simple redraw (rule 3)? It's refused, though a trick
+   might do. One with only `carriage_return` and `linefeed` could scroll each frame in. One with
+   `margin wrap` and no erase could blank its last cell by scrolling or by `delete_chars`.
+3. Should padding follow `--baud`? A `length` is a number of bytes at any speed, so on a faster line
+   than its file gives, a slow command gets less time than the file allowed it.
+4. Should `play` tidy up after Ctrl-C? It stops at once, which can leave a color on and the cursor
+   inside the banner. It could finish the frame and send an ending.
 
 ## Rules that must always hold
 1. Playing the stream on the described terminal shows every frame, cell for cell, whatever was on
@@ -18,7 +30,9 @@ None.
 
 ## Other rules
 - A terminal's file spells each command out, and that gives its length. `length N` makes a slow one
-  longer.
+  longer. A file with any `length` needs a `fill`, even if nothing has to be padded.
+- A character's width is the one that Unicode 17 gives it, with the ambiguous ones as one cell. A
+  code that has no character is refused, but one for private use is accepted.
 - "Cell for cell" is strict, so a banner that's too large, or has a color or a character that the
   terminal lacks, is refused. With `--drop-colors`, the frames themselves are rendered without the
   missing colors.
@@ -35,13 +49,14 @@ None.
 - A terminal's wipes are `clear`, `erase_all`, and `erase_below` from the top left. If its moves
   can't reach the rows after one, a simple redraw may write every cell after it, and so wrap to
   them.
-- The first frame blanks all of the screen that's outside the banner.
+- The first frame resets the color, and blanks all of the screen that's outside the banner.
 - A stream ends in the default color, with the cursor at the start of the row below the banner. If
   the banner reaches the last row, the cursor goes to the start of that one, so nothing scrolls. If
   the terminal's moves can't get there, the cursor stays where the last frame left it.
 - With `margin wrap`, a character in the screen's bottom right corner needs `insert_chars`, since
-  writing it there would scroll. Without that command, the banner is refused. A simple redraw that
-  has to blank that corner does so by an erase or by `insert_chars`, whichever is shortest.
+  writing it there would scroll. Without that command, or a move to the cell beside the corner, the
+  banner is refused. A simple redraw that has to blank that corner does so by the shortest of
+  `erase_right`, `erase_below`, `erase_chars` and `insert_chars`.
 - A command has to begin with a control byte, so that it can't be mistaken for text.
 - A heavy frame delays the later ones. So does a stall of over 20 ms in `play`'s output, as after
   Ctrl-S. None is skipped or hurried to catch up.
