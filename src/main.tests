@@ -34,6 +34,16 @@ test "frames prints each frame" with scenarios {
   })
 }
 
+test "frames prints nothing if a later statement is refused" with scenarios {
+  with_tool(() => {
+    write_file("b.anim", "size 5 1\nsprite a\n|hi\nplace a 1 1\nwait 2\nhide a\nmove a by 1 0\n")
+    expect run_command("frames b.anim") == CommandResult {
+      exit_code: 1,
+      stderr: "marquee: b.anim:7: a sprite has to be placed before it can move\n",
+    }
+  })
+}
+
 const hello_stream = "\u{1b}Zhi\u{1b}Z hi\n"
 
 test "compile prints the stream, or saves it" with scenarios {
