@@ -186,6 +186,11 @@ fn run(command: Command) {
   claim never uses Stream.save except [write_stream]
   claim never uses player.play except [play]
 
+  // No command prints anything and then refuses its input.
+  claim if fails Refusal {
+    Stream.save never called and player.play never called and io.with_stdout never called
+  }
+
   match command {
     :compile(script_file, terminal_file, options) =>
       write_stream(script_file, terminal_file, options)

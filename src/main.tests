@@ -44,6 +44,18 @@ test "frames prints nothing if a later statement is refused" with scenarios {
   })
 }
 
+test "frames prints all of any script's frames, or else nothing" (seed: u64) with scenarios {
+  var rng = random.new(seed)
+  (text, frames) = script_model.random_script(edit rng)
+  pictures = frames else []
+  sketches = List.filled_by(pictures.size, index => "frame {index + 1}\n{pictures[index].sketch()}")
+  with_tool(() => {
+    write_file("a.anim", text)
+    result = run_command("frames a.anim")
+    expect result.exit_code == Int(frames is none) and result.stdout == sketches.join("")
+  })
+}
+
 const hello_stream = "\u{1b}Zhi\u{1b}Z hi\n"
 
 test "compile prints the stream, or saves it" with scenarios {
