@@ -39,6 +39,29 @@ pub fn Animation.next(edit self) -> Frame? fails Mistake {
     }
   }
 
+  if @step() { render(@script, @actors.map(actor => actor.pose())) } else { none }
+}
+
+// Runs a script to its end without drawing it, to find any mistake.
+pub fn rehearse(script: Script) fails Mistake {
+  var running = Animation(script)
+  while running.step() {}
+}
+
+// Moves the sprites on to the next frame. Returns false if there isn't one.
+fn Animation.step(edit self) -> Bool fails Mistake {
+  claim identical(@script, old @script)
+  claim if succeeds {
+    coming = (old self).remaining()
+    if result {
+      coming.size > 0
+        and coming[0] == @actors.map(actor => actor.pose())
+        and @remaining() == coming[1..]
+    } else {
+      coming.is_empty() and old @is_shown
+    }
+  }
+
   loop {
     invariant @remaining() == (old self).remaining() and (old @is_shown or not @is_shown)
 
@@ -47,14 +70,14 @@ pub fn Animation.next(edit self) -> Frame? fails Mistake {
         @actors[sprite].apply(change, line)
         @is_shown = false
       }
-      none if @is_shown and @actors.all(actor => actor.glide is none) => return none
+      none if @is_shown and @actors.all(actor => actor.glide is none) => return false
       some(:frame) | none => break
     }
   }
 
   @actors = @actors.map(actor => actor.advanced())
   @is_shown = true
-  render(@script, @actors.map(actor => actor.pose()))
+  true
 }
 
 // A script's frames, each as the poses of its sprites, which all begin hidden.

@@ -168,14 +168,16 @@ fn play(script_file: cli.File, terminal_file: cli.File, options: PlayOptions) {
 
 fn print_frames(script_file: cli.File) {
   banner = read_script(script_file)
+  animation.rehearse(banner) catch mistake { fail refusal(script_file, mistake) }
+
   var frames = Animation(banner), number = 0
   io.with_stdout(
     add => while frames.next() is some(picture) {
       number += 1
       add("frame {number}\n{picture.sketch()}")
     }
-  ) catch Mistake(mistake) {
-    fail refusal(script_file, mistake)
+  ) catch Mistake(_) {
+    panic("the rehearsal finds every mistake")
   }
 }
 
