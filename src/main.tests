@@ -216,6 +216,26 @@ test "a mistake is reported with its file and line, and can't reach the terminal
   })
 }
 
+// Has a sprite to play with, on the terminal in strip.term.
+fn write_banner(statements: Str) {
+  write_file("b.anim", "size 5 1\nsprite a\n|hi\nplace a 1 1\n{statements.replace("; ", "\n")}")
+  write_file("strip.term", "size 5 1\nbaud 300\nmargin stay\nclear \\x1a\ncarriage_return \\r")
+}
+
+const too_long = CommandResult {
+  exit_code: 1,
+  stderr: "marquee: b.anim: a script may have at most 100,000 frames\n",
+}
+
+test "a script of over 100,000 frames is refused" with scenarios {
+  with_tool(() => {
+    write_banner(each("wait 100001", "repeat 1000; wait 100; end; move a by 1 0"))
+    write_file("out", "old")
+    expect run_command("compile b.anim strip.term -o out") == too_long
+    expect read_file("out") == "old"
+  })
+}
+
 test "a missing file exits with 2" with scenarios {
   with_tool(() => {
     expect run_command("frames x")
