@@ -1,3 +1,6 @@
+import random
+import ./script_model
+
 // Returns what's wrong with a script that has these lines after a size and a sprite named a.
 fn complaint(lines: Str) -> Text {
   _ = parse("size 4 2\nsprite a\n{lines}") catch mistake {
@@ -49,4 +52,15 @@ test "a byte-order mark and CR LF are accepted" {
   read = parse("\u{feff}size 3 1\r\nfps 4\r\nsprite a\r\n| x\r\n")
   expect read.frames_per_second == 4
   expect read.sprites[0].rows == [ArtRow { indent: 1, glyphs: ['x'] }]
+}
+
+test "any script can be drawn out to 100,000 frames, and no further" (seed: u64) {
+  var rng = random.new(seed)
+  (text, frames) = script_model.random_script(edit rng)
+  room = 100_000 - (frames else return).size
+  _ = parse("wait {room}\n{text}")
+  expect parse("wait {room + 1}\n{text}") fails Mistake {
+    line: none,
+    message: "a script may have at most 100,000 frames",
+  }
 }
