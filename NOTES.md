@@ -1,18 +1,12 @@
 # Notes
 
 ## Open questions about the spec
-1. Should a banner's length have a limit? It has none, and nothing is written or played until every
-   frame has compiled. On an 80 by 24 screen, even an idle frame takes about 50 µs and 30 bytes. So
-   a member's `wait 1000000000`, or a `repeat` that's meant as "forever", shows nothing for half a
-   day and needs some 30 GB. The alternatives are to refuse more than some number of frames or
-   bytes, or to let `play` compile as it goes, which would give up rule 6. Until then, run other
-   people's banners under a limit on time and memory.
-2. Should a terminal be served if it has no simple redraw (rule 3)? It's refused, though a trick
+1. Should a terminal be served if it has no simple redraw (rule 3)? It's refused, though a trick
    might do. One with only `carriage_return` and `linefeed` could scroll each frame in. One with
    `margin wrap` and no erase could blank its last cell by scrolling or by `delete_chars`.
-3. Should padding follow `--baud`? A `length` is a number of bytes at any speed, so on a faster line
+2. Should padding follow `--baud`? A `length` is a number of bytes at any speed, so on a faster line
    than its file gives, a slow command gets less time than the file allowed it.
-4. Should `play` tidy up after Ctrl-C? It stops at once, which can leave a color on and the cursor
+3. Should `play` tidy up after Ctrl-C? It stops at once, which can leave a color on and the cursor
    inside the banner. It could finish the frame and send an ending.
 
 ## Rules that must always hold
@@ -28,6 +22,8 @@
 6. A banner that can't be compiled is refused with the reason, and no part of a stream is written. A
    script that's refused puts nothing on standard output, whichever the command.
 7. A move without `over` leaves the sprite just where a `place` at its destination would.
+8. A script is refused for its length exactly when it would show over 100,000 frames, and before any
+   frame is drawn.
 
 ## Other rules
 - A terminal's file spells each command out, and that gives its length. `length N` makes a slow one

@@ -236,6 +236,42 @@ test "a script of over 100,000 frames is refused" with scenarios {
   })
 }
 
+test "every command refuses an endless script, however large its screen" with scenarios {
+  shaking = "move a by 1 1; wait 1; move a by -1 -1; wait 1"
+  statements = each(
+    "wait 1000000000",
+    "move a to 3 1 over 1000000000",
+    "repeat 1000000000; repeat 1000000000; {shaking}; end; end",
+  )
+
+  command = each("compile b.anim huge.term", "play b.anim huge.term", "frames b.anim")
+  with_tool(() => {
+    write_file(
+      "b.anim",
+      "size 1000 1000; sprite a; |hi; place a 1 1; {statements}".replace("; ", "\n"),
+    )
+    write_file("huge.term", xterm.utf8_lossy().replace("size 80 24", "size 1000 1000"))
+    expect run_command(command) == too_long
+  })
+}
+
+test "a script of just 100,000 frames is compiled" with scenarios {
+  with_tool(() => {
+    write_banner("wait 100000")
+    result = run_command("compile b.anim strip.term")
+    expect result.exit_code == 0 and result.stdout == "\u{1a}hi\r"
+    expect result.stderr.starts_with("100,000 frames in 3 bytes")
+  })
+}
+
+test "a long move that's cut short counts only for the frames that were shown" with scenarios {
+  with_tool(() => {
+    write_banner("move a to 1000000 1 over 1000000000; wait 2; place a 3 1")
+    expect run_command("frames b.anim")
+      == CommandResult { stdout: "frame 1\n|hi   |\nframe 2\n|hi   |\nframe 3\n|  hi |\n" }
+  })
+}
+
 test "a missing file exits with 2" with scenarios {
   with_tool(() => {
     expect run_command("frames x")

@@ -1,6 +1,7 @@
 // Reads a script. README.md describes the language.
 import unicode
 import ./frame { Color, Glyph, Side }
+import ./length { is_too_long, max_frames }
 import ./source { Line, Mistake }
 
 // Keeps the product of a distance and a number of frames inside an Int.
@@ -101,6 +102,11 @@ pub fn parse(text: Str) -> Script {
   }
 
   (width, height) = parser.size else fail Mistake { line: none, message: "`size` is missing" }
+  if is_too_long(parser.statements) {
+    message = "a script may have at most {max_frames.with_commas()} frames"
+    fail Mistake { line: none, message }
+  }
+
   Script {
     width,
     height,

@@ -1,5 +1,5 @@
 #!/bin/sh
-# Compiles the largest screen, and a long animation.
+# Compiles the largest screen and long animations, and has an endless one refused.
 set -eu
 project=$(dirname "$0")/..
 
@@ -29,3 +29,20 @@ shaking_noise 80 24 500 > long.anim
 "$PROGRAM" compile long.anim "$project/terminals/xterm.term" -o long.out 2> report
 grep -q '^1,001 frames in' report
 test "$(wc -c < long.out)" -lt 400000
+
+printf 'size 80 24\nsprite a\n|hi\nplace a 1 1\nmove a to 79 24 over 100000\n' > longest.anim
+"$PROGRAM" compile longest.anim "$project/terminals/xterm.term" -o longest.out 2> report
+grep -q '^100,000 frames in' report
+
+# Even moving these sprites 100,000 times, with nothing drawn, would take minutes.
+awk 'BEGIN {
+  print "size 1000 1000"
+  for (n = 0; n < 50000; n++) print "sprite s" n "\n|x\nplace s" n " 1 1"
+  print "repeat 100000"
+  for (n = 0; n < 50000; n++) print "move s" n " by 1 1 over 2"
+  print "wait 1\nend"
+}' > endless.anim
+status=0
+timeout 20 "$PROGRAM" compile endless.anim huge.term 2> report || status=$?
+test "$status" -eq 1
+grep -q 'at most 100,000 frames' report
