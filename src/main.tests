@@ -1,5 +1,9 @@
 import random
-import server/scenarios { CommandResult, read_file, read_file_bytes, run_command, write_file }
+import server/scenarios {
+  CommandResult, read_file, read_file_bytes, run_command, start_command, write_file,
+}
+import tasks
+import unix { SignalKind }
 import ./emulator { Emulator }
 import ./frame { Cell, Frame }
 import ./script_model
@@ -152,6 +156,22 @@ test "play takes a frame's time for each frame, or longer on a slow line" with s
     expect run_command("play hello.anim tiny.term --baud {baud}")
       == CommandResult { stdout: hello_stream }
     expect expected <= Clock.monotonic() - start < expected + 50ms
+  })
+}
+
+test "an interrupted play finishes its frame at once, and ends as a stream does" with scenarios {
+  signal: SignalKind = each(:int, :term)
+
+  // At a byte a second, that's inside the first command, or in the pause after the frame.
+  baud = each(10, 1200)
+  with_tool(() => {
+    write_file("tiny.term", "{tiny}\ncolor default \\e0\ncolor red \\e1")
+    write_file("b.anim", "size 4 1\nfps 1\nsprite a red\n|hi\nplace a 1 1\nwait 1\nhide a")
+    playing = start_command("play b.anim tiny.term --baud {baud}")
+    _ = tasks.sleep(500ms)
+    playing.signal(signal)
+    expect playing.wait_for_exit(50ms) == Int(signal.exit_code())
+    expect playing.stdout().replace("\u{1b}", "^") == "^0^Z^1hi^0\n"
   })
 }
 
