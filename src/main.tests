@@ -2,6 +2,7 @@ import random
 import server/scenarios {
   CommandResult, read_file, read_file_bytes, run_command, start_command, write_file,
 }
+import sim
 import tasks
 import unix { SignalKind }
 import ./emulator { Emulator }
@@ -313,6 +314,32 @@ fn without_blue(picture: Frame) -> Frame {
   Frame { ..picture, cells }
 }
 
+// A terminal that fits the random scripts, and has all of the emulator's commands but `color blue`.
+// At the default ten frames a second, its line carries `budget` bytes a frame.
+data Setup { width: Int, height: Int, margin: Margin, lengths: Map<Text, Int>, budget: Int }
+
+fn random_setup(edit rng: random.Rng, margin: Margin) -> Setup {
+  (width, height) = (script_model.width + rng.below(2), script_model.height + rng.below(2))
+  var lengths = Map<Text, Int>()
+  for command in emulator.commands { lengths[command] = 1 + rng.below(6) }
+  for command in emulator.colors[..2] { lengths[command] = 1 + rng.below(6) }
+  Setup { width, height, margin, lengths, budget: 1 + rng.below(20) }
+}
+
+fn Setup.file(self) -> Text {
+  "size {@width} {@height}\nbaud {100 * @budget}\nmargin {@margin.name}\ncharset utf8\nfill \\0\n"
+    + @lengths.map((command, length) => "{command} length {length}").join("\n")
+}
+
+fn Setup.viewer(self) -> Emulator { Emulator(@width, @height, @margin, :red, @lengths) }
+
+fn Setup.expect_ending(self, shown: Emulator, bytes: [u8]) {
+  var viewer = copy shown
+  viewer.receive(bytes)
+  expect viewer.has_same_cells(shown) and viewer.pen == :default
+  expect viewer.is_at(min(script_model.height, @height - 1), 0)
+}
+
 test "any script's saved stream shows its frames in an emulator, on time unless they're flagged" (
   seed: u64,
   margin: Margin,
@@ -320,19 +347,10 @@ test "any script's saved stream shows its frames in an emulator, on time unless 
 ) with scenarios {
   var rng = random.new(seed)
   (text, frames) = script_model.random_script(edit rng)
-  (width, height) = (script_model.width + rng.below(2), script_model.height + rng.below(2))
-  var lengths = Map<Text, Int>()
-  for command in emulator.commands { lengths[command] = 1 + rng.below(6) }
-  for command in emulator.colors[..2] { lengths[command] = 1 + rng.below(6) }
-
-  // At the default ten frames a second, the line carries this many bytes a frame.
-  budget = 1 + rng.below(20)
-  settings =
-    "size {width} {height}\nbaud {100 * budget}\nmargin {margin.name}\ncharset utf8\nfill \\0\n"
-  commands = lengths.map((command, length) => "{command} length {length}").join("\n")
+  setup = random_setup(edit rng, margin)
   with_tool(() => {
     write_file("a.anim", text)
-    write_file("a.term", settings + commands)
+    write_file("a.term", setup.file())
     pacing = if is_paced { " --pace" } else { "" }
     result = run_command("compile a.anim a.term -o out --verbose --drop-colors{pacing}")
     pictures = frames else {
@@ -345,22 +363,60 @@ test "any script's saved stream shows its frames in an emulator, on time unless 
     listed = listed_frames(result.stderr)
     expect result.exit_code == 0 and listed.size == pictures.size
 
-    var viewer = Emulator(width, height, margin, :red, lengths), at = 0
+    var viewer = setup.viewer(), at = 0
     for index, (size, is_flagged) in listed {
-      expect is_flagged == (size > budget)
-      end = at + if is_paced { max(size, budget) } else { size }
+      expect is_flagged == (size > setup.budget)
+      end = at + if is_paced { max(size, setup.budget) } else { size }
       for part in [sent[at..at + size], sent[at + size..end]] {
         viewer.receive(part)
-        expect viewer.shows(without_blue(pictures[index]).padded(width, height))
+        expect viewer.shows(without_blue(pictures[index]).padded(setup.width, setup.height))
       }
 
       at = end
     }
 
-    before_ending = viewer
-    viewer.receive(sent[at..])
-    expect viewer.has_same_cells(before_ending) and viewer.pen == :default
-    expect viewer.is_at(min(script_model.height, height - 1), 0)
+    setup.expect_ending(viewer, sent[at..])
+  })
+}
+
+test "whenever play is interrupted, it leaves the frame under way whole, and the terminal ready" (
+  seed: u64,
+  margin: Margin,
+) with scenarios {
+  var rng = random.new(seed)
+  (text, frames) = script_model.random_script(edit rng)
+  pictures = frames else return
+  setup = random_setup(edit rng, margin)
+  signal = [SignalKind.int, :term][rng.below(2)]
+  with_tool(() => {
+    sim.set_max_delay(0ms)  // A signal that came late could find the next frame under way.
+    write_file("a.anim", text)
+    write_file("a.term", setup.file())
+    sizes = listed_frames(run_command("compile a.anim a.term -o out -v --drop-colors").stderr)
+      .map(listed => listed.0)
+    whole = read_file_bytes("out") else panic("it's saved")
+    length_ms = sizes.sum(size => max(size, setup.budget)) * 100 / setup.budget
+
+    playing = start_command("play a.anim a.term --drop-colors")
+    _ = tasks.sleep(Duration.from_ms(rng.below(length_ms - 10)))
+    seen = playing.stdout_bytes().size
+    playing.signal(signal)
+    expect playing.wait_for_exit(10ms) == Int(signal.exit_code())
+
+    var begun = 0
+    while sizes[..begun].sum() < seen { begun += 1 }
+    sent = playing.stdout_bytes()
+    if begun == 0 {
+      expect sent.is_empty()
+      return
+    }
+
+    end = sizes[..begun].sum()
+    expect sent.starts_with(whole[..end])
+    var viewer = setup.viewer()
+    viewer.receive(sent[..end])
+    expect viewer.shows(without_blue(pictures[begun - 1]).padded(setup.width, setup.height))
+    setup.expect_ending(viewer, sent[end..])
   })
 }
 
