@@ -1,7 +1,6 @@
 // Turns frames into bytes. Nothing that chooses commands is trusted: each frame's bytes are played
 // back before they're accepted.
 import ./animation { Animation, scenes }
-import ./draft { Draft }
 import ./frame { Color, Frame, Glyph, Side, blank }
 import ./plan
 import ./redraw { redraw }
@@ -9,8 +8,8 @@ import ./render { Pose, seen }
 import ./route
 import ./screen { Screen, Spot, playback_joins }
 import ./script { Script }
-import ./stream { Idling, Stream, Update, idling_changes_nothing, is_ignored, joined }
-import ./terminal { Terminal, colored }
+import ./stream { Idling, Stream, Update, ended, idling_changes_nothing, is_ignored, joined }
+import ./terminal { Op, Terminal, colored }
 
 part proofs/compiler
 
@@ -33,14 +32,21 @@ pub fn compile(banner: Script, described: Terminal) -> Stream {
   }
 
   claim if succeeds { beats_redraws(result.updates, described) }
+  claim if succeeds { can_end_anywhere(result.updates, described, banner) }
 
   var frames = Animation(banner), shown = Screen(described), updates = List<Update>()
   while frames.next() is some(picture) {
     invariant frames.remaining() == scenes(banner)[updates.size..]
     invariant updates.size > 0 or not frames.is_shown
     invariant viewed(described, joined(updates, none)) == some(shown)
+    invariant if updates.last() is some(last) {
+      shown.playback(described, last.ending) is some(after)
+        and is_left_ready(described, shown, after, banner.height)
+    }
+
     invariant shows_scenes(updates, none, described, banner)
     invariant beats_redraws(updates, described)
+    invariant can_end_anywhere(updates, described, banner)
 
     spec before = shown
     update = advance(edit shown, described, picture) catch obstacle {
@@ -51,7 +57,7 @@ pub fn compile(banner: Script, described: Terminal) -> Stream {
     updates.push(update)
   }
 
-  compiled = Stream { updates, ending: ending(described, shown, banner.height) }
+  compiled = Stream { updates }
   prove every idling: Idling? {
     if is_ignored(idling, described) { plays_back(compiled, idling, described, banner) }
   } by {
@@ -79,6 +85,15 @@ pub spec fn plays_back(
     and viewed(described, joined(compiled.updates, idling)) is some(last)
     and viewed(described, compiled.bytes(idling)) is some(after)
     and is_left_ready(described, last, after, banner.height)
+}
+
+// Whichever frame the stream stops after, that frame's ending leaves the terminal ready.
+pub spec fn can_end_anywhere(updates: [Update], described: Terminal, banner: Script) -> Bool {
+  every count in 1..=updates.size {
+    viewed(described, joined(updates[..count], none)) is some(last)
+      and viewed(described, ended(updates[..count], none)) is some(after)
+      and is_left_ready(described, last, after, banner.height)
+  }
 }
 
 // Each frame is on the screen as soon as its bytes have arrived, and still is after its idle bytes.
@@ -139,6 +154,11 @@ pub fn advance(edit shown: Screen, described: Terminal, picture: Frame) -> Updat
   }
 
   claim if succeeds {
+    shown.playback(described, result.ending) is some(after)
+      and is_left_ready(described, shown, after, picture.height)
+  }
+
+  claim if succeeds {
     picture.width <= described.width and picture.height <= described.height
   }
 
@@ -152,7 +172,7 @@ pub fn advance(edit shown: Screen, described: Terminal, picture: Frame) -> Updat
   if not after.shows(target) { panic("a frame's bytes draw that frame") }
 
   shown = after
-  Update { bytes, redraw_size }
+  Update { bytes, redraw_size, ending: ending(described, shown, picture.height) }
 }
 
 fn shorter(take simple: List<u8>, take clever: List<u8>?) -> List<u8> {
@@ -184,13 +204,11 @@ fn ending(described: Terminal, shown: Screen, banner_height: Side) -> List<u8> {
   claim shown.playback(described, result) is some(after)
     and is_left_ready(described, shown, after, banner_height)
 
-  var reset = Draft(described, shown)
-  if shown.pen != Color.default {
-    reset.send(colored(:default)) catch _ { panic("a terminal with colors has a default one") }
-  }
-
+  var ops: List<Op> = if shown.pen == Color.default { [] } else { [colored(:default)] }
   below = resting_place(described, banner_height)
-  bytes = described.spell((reset.attempt((edit next) => next.move_to(below)) else reset).ops)
+  if route.find(described, shown.cursor, below) is some(way) { ops.extend(way.ops) }
+
+  bytes = described.spell(ops)
   after = shown.played(described, bytes) else panic("an ending's bytes are all declared")
   if not is_left_ready(described, shown, after, banner_height) {
     panic("an ending only resets the color and the cursor")

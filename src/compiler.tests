@@ -30,12 +30,20 @@ test "a stream ends in the default color, below the banner" {
   described = terminal_for(picture("  /  /  "), lines)
   stream = compile(script.parse("size 1 2\nsprite a red\n|a\nplace a 1 1"), described)
   expect stream.updates.map(update => readable(update.bytes)) == ["^0^Z^1a"]
-  expect readable(stream.ending) == "^0\n\n"
+  expect readable(stream.updates[0].ending) == "^0\n\n"
+}
+
+test "each frame has the ending that its own cursor and color need" {
+  lines = `margin stay; clear \eZ; newline \n; color default \e0; color red \e1`
+  text = "size 1 2\nsprite a red\n|a\nplace a 1 1\nwait 2\ncolor a default\nmove a by 0 1"
+  stream = compile(script.parse(text), terminal_for(picture("  /  /  "), lines))
+  expect stream.updates.map(update => readable(update.ending)) == ["^0\n\n", "^0\n\n", "\n"]
 }
 
 test "the cursor stays put at the end if the terminal can't get it below the banner" {
   described = terminal_for(picture("  /  "), `margin wrap; clear \eZ`)
-  expect compile(script.parse("size 1 1\nsprite a\n|a\nplace a 1 1"), described).ending.is_empty()
+  stream = compile(script.parse("size 1 1\nsprite a\n|a\nplace a 1 1"), described)
+  expect stream.updates[0].ending.is_empty()
 }
 
 test "an ending is rejected if it changes a cell, or leaves a color or the cursor behind" {

@@ -63,6 +63,7 @@ type Compiled { banner: Script, terminal: Terminal, stream: Stream, speed: Pace 
     if is_ignored(idling, @terminal) { compiler.plays_back(@stream, idling, @terminal, @banner) }
   }
   claim compiler.beats_redraws(@stream.updates, @terminal)
+  claim compiler.can_end_anywhere(@stream.updates, @terminal, @banner)
 
 fn compile(
   script_file: cli.File,

@@ -36,7 +36,7 @@ pub fn play(stream: Stream, speed: Pace) {
     sleep_until(start)
   }
 
-  io.write_stdout(stream.ending)
+  if stream.updates.last() is some(last) { io.write_stdout(last.ending) }
 }
 
 fn sleep_until(time: MonotonicTime) {

@@ -18,10 +18,10 @@ FakeLine is Stdout {
 // Plays a one-byte frame of 100ms for each stall, and returns how long each was on the screen.
 fn times_shown(stalls: List<Duration>) -> List<Duration> {
   sim.set_max_delay(0ms)  // The stalls are the only delays.
-  updates = stalls.map(_ => Update { bytes: ['x'], redraw_size: 1 })
+  updates = stalls.map(_ => Update { bytes: ['x'], redraw_size: 1, ending: ['\n'] })
   var line = FakeLine { stalls }
   with Stdout = edit line {
-    play(Stream { updates, ending: ['\n'] }, Pace { baud: 9600, frames_per_second: 10 })
+    play(Stream { updates }, Pace { baud: 9600, frames_per_second: 10 })
   }
 
   List.filled_by(stalls.size, index => line.arrivals[index + 1] - line.arrivals[index])

@@ -2,9 +2,10 @@ import ./stream { Update }
 
 // At 10 frames a second, 1200 baud carries 12 bytes a frame.
 fn report_on(sizes: [Size], is_verbose: Bool) -> List<Text> {
-  updates = sizes.map(size => Update { bytes: List.filled(size, u8(0)), redraw_size: 20 })
+  updates =
+    sizes.map(size => Update { bytes: List.filled(size, u8(0)), redraw_size: 20, ending: [] })
   speed = Pace { baud: 1200, frames_per_second: 10 }
-  describe(Stream { updates, ending: [] }, speed, is_verbose).lines().map(line => "{line}")
+  describe(Stream { updates }, speed, is_verbose).lines().map(line => "{line}")
 }
 
 test "a frame is flagged from the first byte that doesn't fit" {
@@ -27,8 +28,9 @@ test "a verbose report lists the light frames too" {
 type Load = Int where 0 <= it <= 30
 
 test "the speed that the report suggests is the slowest that flags nothing" (sizes: [Load]) {
-  updates = sizes.map(size => Update { bytes: List.filled(size, u8(0)), redraw_size: 30 })
-  stream = Stream { updates, ending: [] }
+  updates =
+    sizes.map(size => Update { bytes: List.filled(size, u8(0)), redraw_size: 30, ending: [] })
+  stream = Stream { updates }
   text = describe(stream, Pace { baud: 1, frames_per_second: 7 }, false)
   advice = text.cut_text("All would fit at ").1 else return
   baud = advice.trim_suffix(" baud.").to_int() else panic("it's a number")

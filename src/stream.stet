@@ -4,11 +4,11 @@ import ./pace { Pace }
 import ./screen { Screen, playback_joins }
 import ./terminal { Terminal, plain }
 
-// The bytes that lead to a frame from the one before it.
-pub data Update { bytes: List<u8>, redraw_size: Size }
+// The bytes that lead to a frame from the one before it. If no frame follows, the ending does. It
+// leaves the terminal ready for whatever comes next, and changes no cell.
+pub data Update { bytes: List<u8>, redraw_size: Size, ending: List<u8> }
 
-// The ending leaves the terminal ready for whatever comes next, and changes no cell.
-pub data Stream { updates: List<Update>, ending: List<u8> }
+pub data Stream { updates: List<Update> }
 
 // Keeps time, by sending a byte after each frame for as long as the line would be idle.
 pub data Idling { speed: Pace, byte: u8 }
@@ -33,7 +33,7 @@ pub fn Stream.save(self, idling: Idling?, out: Path?) {
 
   io.save_or_print(out, add => {
     for index in 0..@updates.size { add(piece(@updates[index], index, idling)) }
-    add(@ending)
+    if @updates.last() is some(last) { add(last.ending) }
   })
 }
 
@@ -49,7 +49,13 @@ fn piece(update: Update, index: Size, idling: Idling?) -> List<u8> {
 }
 
 // All that's sent.
-pub spec fn Stream.bytes(self, idling: Idling?) -> [u8] { joined(@updates, idling) + @ending }
+pub spec fn Stream.bytes(self, idling: Idling?) -> [u8] { ended(@updates, idling) }
+
+// These frames and then an ending, or nothing if there are no frames.
+pub spec fn ended(updates: [Update], idling: Idling?) -> [u8] {
+  last = updates.last() else return []
+  joined(updates, idling) + last.ending
+}
 
 // Each frame's bytes in turn, with its idle bytes after it.
 pub spec fn joined(updates: [Update], idling: Idling?) -> [u8] {

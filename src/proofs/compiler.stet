@@ -15,11 +15,16 @@ proof fn add_frame(
   require before.playback(described, update.bytes) == some(after)
   require scenes(banner).get(updates.size) is some(poses) and shows_scene(after, banner, poses)
   require beats_redraw(update, before, described)
+  require can_end_anywhere(updates, described, banner)
+  require after.playback(described, update.ending) is some(ready)
+    and is_left_ready(described, after, ready, banner.height)
   claim viewed(described, joined(updates + [update], none)) == some(after)
   claim shows_scenes(updates + [update], none, described, banner)
   claim beats_redraws(updates + [update], described)
+  claim can_end_anywhere(updates + [update], described, banner)
 
   playback_joins(Screen(described), described, joined(updates, none), update.bytes)
+  playback_joins(Screen(described), described, joined(updates + [update], none), update.ending)
 }
 
 // With idle bytes, each frame starts from the same screen as without, and so does the ending.
@@ -33,7 +38,8 @@ proof fn add_ending(
   require is_ignored(idling, described), 0 < compiled.updates.size == scenes(banner).size
   require shows_scenes(compiled.updates, none, described, banner)
   require viewed(described, joined(compiled.updates, none)) == some(last)
-  require last.playback(described, compiled.ending) is some(after)
+  require compiled.updates.last() is some(final)
+    and last.playback(described, final.ending) is some(after)
     and is_left_ready(described, last, after, banner.height)
   claim plays_back(compiled, idling, described, banner)
 
@@ -52,7 +58,7 @@ proof fn add_ending(
   }
 
   prove shows_scenes(updates, idling, described, banner)
-  playback_joins(start, described, joined(updates, idling), compiled.ending)
+  playback_joins(start, described, joined(updates, idling), updates[updates.size - 1].ending)
 }
 
 proof fn add_idling(
