@@ -160,6 +160,12 @@ fn play(script_file: cli.File, terminal_file: cli.File, options: PlayOptions) {
 
   claim before io.write_stdout(_) { compile returned _ }
   claim if succeeds {
+    any compile(_, _, _, _) returned compiled {
+      io.printed() is some(out) and compiled.stream.can_stop_with(out)
+    }
+  }
+
+  claim if succeeds and not player.is_interrupted returned true {
     any compile(_, _, _, _) returned compiled { io.printed() == compiled.stream.bytes(none) }
   }
 

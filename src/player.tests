@@ -2,15 +2,19 @@ import sim
 import ./stream { Update }
 
 // Each write is held up for its stall, as when the terminal sends XOFF or the viewer types Ctrl-S.
-type FakeLine { stalls: List<Duration>, arrivals: List<MonotonicTime> = [] }
+type FakeLine { stalls: List<Duration>, arrivals: List<MonotonicTime> = [], text: Text = "" }
 
 FakeLine is Stdout {
   fn write(self, _data: [u8]) { panic("the player doesn't buffer") }
   fn flush(self) -> Stdout.flush { :done }
 
-  fn write_unbuffered(edit self, _data: [u8], _more_ms: Int) -> Stdout.write_unbuffered {
-    if @stalls.get(@arrivals.size) is some(stall) { _ = tasks.sleep(stall) }
+  fn write_unbuffered(edit self, data: [u8], _more_ms: Int) -> Stdout.write_unbuffered {
+    if @stalls.get(@arrivals.size) is some(stall) {
+      if tasks.sleep(stall) is not :woke { return :canceled }
+    }
+
     @arrivals.push(Clock.monotonic())
+    @text.add(data.utf8_lossy())
     :done
   }
 }
@@ -44,4 +48,39 @@ test "a stall takes at most 20ms off any frame, and adds no more than its own le
   }
 
   expect extra <= 0s
+}
+
+// Plays three frames of a second each, at ten bytes a second, and cancels that after a while.
+// Returns what was sent, and how long the player went on for.
+fn sent_if_canceled(after: Duration, stalls: List<Duration>) -> (Text, Duration) {
+  sim.set_max_delay(0ms)
+  updates = [("abc", "1"), ("", "2"), ("def", "3")].map(((bytes, ending)) => Update {
+    bytes: copy bytes.bytes,
+    redraw_size: 3,
+    ending: copy ending.bytes,
+  })
+
+  var line = FakeLine { stalls }
+  start = Clock.monotonic()
+  with Stdout = edit line {
+    tasks.cancel_when(
+      () => play(Stream { updates }, Pace { baud: 100, frames_per_second: 1 }),
+      () => if after > 0s { _ = tasks.sleep(after) },
+    )
+  }
+
+  (line.text, Clock.monotonic() - start - after)
+}
+
+test "a cancel finishes the frame under way and sends its ending, without waiting" {
+  expect sent_if_canceled(50ms, []) == ("abc1", 0s)
+  expect sent_if_canceled(900ms, []) == ("abc1", 0s)
+  expect sent_if_canceled(1500ms, []) == ("abc2", 0s)
+  expect sent_if_canceled(2150ms, []) == ("abcdef3", 0s)
+}
+
+test "there's no ending if nothing was sent" { expect sent_if_canceled(0s, []) == ("", 0s) }
+
+test "a cancel doesn't give up on a frame while the line is stalled" {
+  expect sent_if_canceled(1s, [1h]) == ("abc1", 1h - 1s)
 }

@@ -51,6 +51,11 @@ fn piece(update: Update, index: Size, idling: Idling?) -> List<u8> {
 // All that's sent.
 pub spec fn Stream.bytes(self, idling: Idling?) -> [u8] { ended(@updates, idling) }
 
+// These bytes are the stream's first frames, each whole, and the ending that follows them.
+pub spec fn Stream.can_stop_with(self, bytes: [u8]) -> Bool {
+  any count in 0..=@updates.size { bytes == ended(@updates[..count], none) }
+}
+
 // These frames and then an ending, or nothing if there are no frames.
 pub spec fn ended(updates: [Update], idling: Idling?) -> [u8] {
   last = updates.last() else return []
