@@ -6,8 +6,6 @@
    `margin wrap` and no erase could blank its last cell by scrolling or by `delete_chars`.
 2. Should padding follow `--baud`? A `length` is a number of bytes at any speed, so on a faster line
    than its file gives, a slow command gets less time than the file allowed it.
-3. Should `play` tidy up after Ctrl-C? It stops at once, which can leave a color on and the cursor
-   inside the banner. It could finish the frame and send an ending.
 
 ## Rules that must always hold
 1. Playing the stream on the described terminal shows every frame, cell for cell, whatever was on
@@ -24,6 +22,9 @@
 7. A move without `over` leaves the sprite just where a `place` at its destination would.
 8. A script is refused for its length exactly when it would show over 100,000 frames, and before any
    frame is drawn.
+9. An interrupted `play` has sent only the stream's first frames, each whole, and then an ending made
+   of declared commands. If it has sent nothing, it sends no ending. Only a second Ctrl-C overrides
+   this.
 
 ## Other rules
 - A terminal's file spells each command out, and that gives its length. `length N` makes a slow one
@@ -57,3 +58,6 @@
 - A command has to begin with a control byte, so that it can't be mistaken for text.
 - A heavy frame delays the later ones. So does a stall of over 20 ms in `play`'s output, as after
   Ctrl-S. None is skipped or hurried to catch up.
+- An interrupted `play` waits for stalled output for as long as it takes, and another SIGTERM doesn't
+  hurry it. A Ctrl-C after either signal stops it, within 50 ms.
+- A signal that was ignored when `play` started, as Ctrl-C is after a script's `&`, stays ignored.

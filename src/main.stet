@@ -5,6 +5,7 @@ import system
 import ./animation { Animation }
 import ./compiler { Unshowable }
 import ./description
+import ./interrupt
 import ./pace { Pace }
 import ./player
 import ./report
@@ -170,7 +171,9 @@ fn play(script_file: cli.File, terminal_file: cli.File, options: PlayOptions) {
   }
 
   compiled = compile(script_file, terminal_file, options.baud, options.drop_colors)
-  player.play(compiled.stream, compiled.speed)
+
+  // Until now, a signal has ended the program at once.
+  interrupt.allow(() => player.play(compiled.stream, compiled.speed))
 }
 
 fn print_frames(script_file: cli.File) {

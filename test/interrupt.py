@@ -1,0 +1,109 @@
+#!/usr/bin/env python3
+"""Interrupts the built program with real signals."""
+import os
+import random
+import select
+import signal
+import subprocess
+import time
+from pathlib import Path
+
+PROJECT = Path(__file__).resolve().parent.parent
+PROGRAM = os.environ["PROGRAM"]
+XTERM = PROJECT / "terminals/xterm.term"
+
+# This is generous, for a busy machine. Whatever isn't stopped goes on for much longer.
+PROMPTLY = 5
+
+HELLO = "size 20 3\nfps 1\nsprite a red\n|hello\nplace a 1 1\n"
+Path("hello.anim").write_text(HELLO + "wait 1\n")
+Path("paused.anim").write_text(HELLO + "wait 60\nhide a\n")
+
+# Its first frame is more than a pipe holds.
+rng = random.Random(0)
+NOISE = "size 400 200\nfps 1\nsprite a red\n"
+NOISE += "".join("|" + "".join(rng.choices("abcdefgh", k=400)) + "\n" for _ in range(200))
+NOISE += "place a 1 1\n"
+Path("noise.anim").write_text(NOISE + "wait 1\n")
+Path("slow.anim").write_text(NOISE + "wait 100000\n")
+Path("large.term").write_text(XTERM.read_text().replace("size 80 24", "size 400 200"))
+FLOOD = ["noise.anim", "large.term", "--baud", "1000000000"]
+
+
+def compiled(*arguments):
+    return subprocess.run([PROGRAM, "compile", *arguments], check=True, capture_output=True).stdout
+
+
+def start(*arguments, on_ctrl_c=signal.SIG_DFL):
+    return subprocess.Popen(
+        [PROGRAM, "play", *arguments],
+        stdout=subprocess.PIPE,
+        stderr=subprocess.PIPE,
+        preexec_fn=lambda: signal.signal(signal.SIGINT, on_ctrl_c),
+    )
+
+
+def wait_for_output(line):
+    assert select.select([line], [], [], 60)[0]
+
+
+def outcome(player):
+    printed, logged = player.communicate(timeout=PROMPTLY)
+    assert logged == b"", logged
+    return player.returncode, printed
+
+
+def test_compiling_stops_with_nothing_written():
+    for kind in [signal.SIGINT, signal.SIGTERM]:
+        player = start("slow.anim", "large.term")
+        time.sleep(0.3)
+        player.send_signal(kind)
+        assert outcome(player) == (-kind, b"")
+
+
+def test_a_signal_that_is_passed_on_twice_still_ends_tidily():
+    for kind in [signal.SIGINT, signal.SIGTERM]:
+        player = start("paused.anim", XTERM, "--baud", "10")
+        wait_for_output(player.stdout)
+        player.send_signal(kind)
+        player.send_signal(kind)
+        assert outcome(player) == (-kind, compiled("hello.anim", XTERM))
+
+
+def test_a_stalled_frame_is_finished():
+    player = start(*FLOOD)
+    wait_for_output(player.stdout)
+    player.send_signal(signal.SIGTERM)
+    time.sleep(6)  # The runtime's usual time for cleaning up is five seconds.
+    assert outcome(player) == (-signal.SIGTERM, compiled(*FLOOD))
+
+
+def test_a_second_ctrl_c_stops_a_stalled_frame():
+    for gap in [0.1, 0.5]:
+        player = start(*FLOOD)
+        wait_for_output(player.stdout)
+        player.send_signal(signal.SIGINT)
+        time.sleep(gap)
+        player.send_signal(signal.SIGINT)
+        assert player.wait(timeout=1.5) == -signal.SIGINT
+
+
+def test_a_pipeline_that_ctrl_c_has_closed_gets_no_message():
+    player = start("paused.anim", XTERM, "--baud", "10")
+    wait_for_output(player.stdout)
+    player.stdout.close()
+    player.send_signal(signal.SIGINT)
+    assert player.wait(timeout=PROMPTLY) == -signal.SIGINT
+    assert player.stderr.read() == b""
+
+
+def test_a_ctrl_c_that_was_ignored_at_the_start_stays_ignored():
+    player = start("hello.anim", XTERM, on_ctrl_c=signal.SIG_IGN)
+    wait_for_output(player.stdout)
+    player.send_signal(signal.SIGINT)
+    assert outcome(player) == (0, compiled("hello.anim", XTERM))
+
+
+for name, test in list(globals().items()):
+    if name.startswith("test_"):
+        test()
