@@ -1,10 +1,12 @@
 #!/usr/bin/env python3
-"""Interrupts the built program with real signals."""
+"""Interrupts the built program with real signals, and with keys that are typed at a tty."""
+import fcntl
 import os
 import random
 import select
 import signal
 import subprocess
+import termios
 import time
 from pathlib import Path
 
@@ -102,6 +104,66 @@ def test_a_ctrl_c_that_was_ignored_at_the_start_stays_ignored():
     wait_for_output(player.stdout)
     player.send_signal(signal.SIGINT)
     assert outcome(player) == (0, compiled("hello.anim", XTERM))
+
+
+class Tty:
+    """An ordinary tty, with `play` in its foreground."""
+
+    def __init__(self, *arguments):
+        self.keyboard, self.line = os.openpty()
+        self.settings = termios.tcgetattr(self.line)
+        self.player = subprocess.Popen(
+            [PROGRAM, "play", *arguments],
+            stdin=subprocess.DEVNULL,
+            stdout=self.line,
+            start_new_session=True,
+            preexec_fn=self.attach,
+        )
+        wait_for_output(self.keyboard)
+
+    def attach(self):
+        fcntl.ioctl(1, termios.TIOCSCTTY, 0)
+        for kind in [signal.SIGINT, signal.SIGQUIT, signal.SIGHUP]:
+            signal.signal(kind, signal.SIG_DFL)
+
+    def type(self, keys):
+        os.write(self.keyboard, keys)
+
+    def read(self):
+        shown = b""
+        while select.select([self.keyboard], [], [], 0.2)[0]:
+            shown += os.read(self.keyboard, 4096)
+        return shown
+
+    def expect_end(self, code):
+        assert self.player.wait(timeout=PROMPTLY) == code
+        assert termios.tcgetattr(self.line) == self.settings
+
+
+def test_nothing_that_is_typed_gets_into_the_stream():
+    tty = Tty("paused.anim", XTERM, "--baud", "10")
+    shown = tty.read()
+    tty.type(b"x\r")
+    shown += tty.read()
+    tty.type(b"\x03")
+    tty.expect_end(-signal.SIGINT)
+    shown += tty.read()
+    assert shown == compiled("hello.anim", XTERM), shown
+
+
+def test_the_settings_are_restored_however_play_ends():
+    Tty("hello.anim", XTERM).expect_end(0)
+
+    for kind in [signal.SIGTERM, signal.SIGHUP, signal.SIGQUIT]:
+        tty = Tty("paused.anim", XTERM)
+        tty.player.send_signal(kind)
+        tty.expect_end(-kind)
+
+    tty = Tty(*FLOOD)
+    for _ in range(2):
+        tty.type(b"\x03")
+        time.sleep(0.1)
+    tty.expect_end(-signal.SIGINT)
 
 
 for name, test in list(globals().items()):

@@ -1,11 +1,15 @@
 #!/usr/bin/env python3
-"""Plays banners in a real terminal emulator, and compares its text after each frame."""
+"""Plays banners in a real terminal emulator, and compares its text after each frame.
+
+It also interrupts `play` there, under a shell."""
 import os
 import random
 import re
+import shlex
 import shutil
 import subprocess
 import sys
+import termios
 import time
 import tty
 from pathlib import Path
@@ -24,6 +28,8 @@ place text 31 1
 wait 1
 move text by 30 0
 """
+
+HELLO = "size 20 3\nfps 1\nsprite a red\n|hello\nplace a 1 1\nwait 30\n"
 
 
 def run(*command):
@@ -106,6 +112,55 @@ def play(line, script, terminal):
         wait_for(frame, f"{script.name} on {terminal.name}, frame {number}")
 
 
+def type_in(*keys):
+    tmux("send-keys", *keys)
+
+
+def wait_until(name, is_so):
+    deadline = time.monotonic() + 10
+    while not is_so():
+        if time.monotonic() > deadline:
+            sys.exit(f"{name}: tmux shows\n{tmux('capture-pane', '-p', '-e')}")
+        time.sleep(0.01)
+
+
+def start_in_shell(script, *options):
+    """Runs `play` in a new window. Its shell doesn't mend a tty's settings, as bash would."""
+    path = tmux("new-window", "-P", "-F", "#{pane_tty}", "env ENV= PS1='> ' sh -i").strip()
+    tmux("resize-window", "-x", "80", "-y", "24")
+    wait_for(">", "the shell")
+    command = [PROGRAM, "play", script.resolve(), PROJECT / "terminals/xterm.term", *options]
+    type_in(shlex.join(map(str, command)), "Enter")
+    return os.open(path, os.O_RDONLY | os.O_NOCTTY)
+
+
+def echoes(line):
+    return bool(termios.tcgetattr(line)[3] & termios.ECHO)
+
+
+def expect_prompt_below(frame, height, line):
+    """The shell starts a new line after a Ctrl-C, so one row is left blank."""
+    wait_for(frame + "\n" * (height - frame.count("\n") + 1) + ">", "after Ctrl-C")
+    prompt = tmux("capture-pane", "-p", "-e", "-S", str(height + 1), "-E", str(height + 1))
+    assert prompt.strip() == ">" and echoes(line), repr(prompt)
+
+
+def interrupt_a_pause():
+    line = start_in_shell(saved("hello.anim", HELLO))
+    wait_for("hello", "hello.anim")
+    type_in("C-c")
+    expect_prompt_below("hello", 3, line)
+    assert tmux("capture-pane", "-p", "-e").startswith("\x1b[31mhello")
+
+
+def interrupt_a_heavy_frame():
+    script = PROJECT / "examples/welcome.anim"
+    line = start_in_shell(script, "--baud", "300")
+    wait_until("the first frame", lambda: tmux("capture-pane", "-p").startswith("   ."))
+    type_in("C-c")
+    expect_prompt_below(frames_of(script)[0], 14, line)
+
+
 if not shutil.which("tmux"):
     Path(os.environ["SKIP_FILE"]).write_text("tmux isn't installed")
     sys.exit(0)
@@ -123,5 +178,8 @@ try:
         rng = random.Random(seed)
         script = saved(f"{seed}.anim", random_script(rng, 20, 8))
         play(line, script, saved(f"{seed}.term", random_terminal(rng, 20, 8)))
+
+    interrupt_a_pause()
+    interrupt_a_heavy_frame()
 finally:
     tmux("kill-server")
