@@ -25,6 +25,7 @@
 9. An interrupted `play` has sent only the stream's first frames, each whole, and then an ending made
    of declared commands. If it has sent nothing, it sends no ending. Only a second Ctrl-C overrides
    this.
+10. However `play` ends, short of a signal that it doesn't catch, the tty's settings are as they were.
 
 ## Other rules
 - A terminal's file spells each command out, and that gives its length. `length N` makes a slow one
@@ -59,5 +60,8 @@
 - A heavy frame delays the later ones. So does a stall of over 20 ms in `play`'s output, as after
   Ctrl-S. None is skipped or hurried to catch up.
 - An interrupted `play` waits for stalled output for as long as it takes, and another SIGTERM doesn't
-  hurry it. A Ctrl-C after either signal stops it, within 50 ms.
+  hurry it. A Ctrl-C after either signal stops it, in about 200 ms.
 - A signal that was ignored when `play` started, as Ctrl-C is after a script's `&`, stays ignored.
+- `play` turns echo off only if its standard output is the tty, and it's in the foreground. Keys that
+  are typed meanwhile are kept for the next program. SIGHUP, SIGQUIT and SIGXCPU turn echo back on,
+  and end it with no ending. They can take two seconds if the tty is stalled.

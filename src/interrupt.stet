@@ -3,24 +3,33 @@ import io
 import sockets { SignalQueue }
 import tasks
 import unix { SignalKind }
+import ./tty { Tty }
 
-// A parent may pass on a Ctrl-C that has already arrived. This is long enough for the work to
-// finish before that stops it, unless its output is stalled.
-const last_chance = 50ms
+// These cancel the work.
+const interrupts = [SignalKind.int, :term]
+
+// These end the program at once, and are only caught so that the tty can be restored first.
+const stops = [SignalKind.hup, :quit, :xcpu]
 
 // A signal cancels the work, which can then take as long as it needs. A second Ctrl-C stops it.
-pub fn allow(work: fn() fails io.Error) {
-  (failure, signal) = sockets.receive_signals(heeded([:int, :term]), signals => {
-    (failed, first) = tasks.race(() => failure_of(work), () => watch(signals))
+// The tty doesn't echo meanwhile.
+pub fn allow(work: concurrent fn() fails io.Error) {
+  keyboard = Tty.find()
+  caught = heeded(interrupts) + if keyboard is none { [] } else { heeded(stops) }
+  (failure, signal) = sockets.receive_signals(caught, signals => {
+    keyboard?.hide_typing()
+    (first, failed) = tasks.race(() => watch(signals, keyboard), () => failure_of(work))
+    keyboard?.restore()
     (failed, first else signals.next(wait: 0s))
   })
 
-  if signal is some(kind) { Signals.exit_with_signal(kind) }
   if failure is some(error) {
     // Ctrl-C also ends the rest of a pipeline, so a closed pipe isn't worth a message.
     if signal is some(kind) { end_by(kind) }
     fail error
   }
+
+  if signal is some(kind) { Signals.exit_with_signal(kind) }
 }
 
 fn failure_of(work: fn() fails io.Error) -> io.Error? {
@@ -29,11 +38,17 @@ fn failure_of(work: fn() fails io.Error) -> io.Error? {
 }
 
 // Runs until the work is over, and returns the signal that interrupted it.
-fn watch(signals: SignalQueue) -> SignalKind? {
-  first = try signals.next()
-  tasks.cancel_siblings()
+fn watch(signals: SignalQueue, keyboard: Tty?) -> SignalKind? {
+  var first: SignalKind? = none
   while signals.next() is some(signal) {
-    if signal == :int and tasks.sleep(last_chance) is :woke { end_by(signal) }
+    if first is none and interrupts.has(signal) {
+      first = signal
+      tasks.cancel_siblings()
+    } else if signal != :term {
+      keyboard?.restore()
+      if signal == :int { abandon_work() }
+      end_by(signal)
+    }
   }
 
   first
@@ -44,6 +59,21 @@ fn heeded(signals: [SignalKind]) -> List<SignalKind> {
   :held(level, caught) = Signals.catch(signals, false, 0) else return signals
   if Signals.release(level, false) is some(signal) { end_by(signal) }
   caught
+}
+
+// A quit would wait for stalled output, and then complain of it. But the runtime ends a program
+// quietly at a repeated Ctrl-C. That takes 200ms, in which work that isn't stalled can still
+// finish, as it should if a parent has only passed the first Ctrl-C on.
+fn abandon_work() {
+  _ = sockets.until_signal([:int], forever, () => tasks.uncanceled(forever, () => {
+    while raise(:int) and tasks.sleep(10ms) is :woke {}
+  }))
+}
+
+// Returns false if it can't, as when this is a container's first process.
+fn raise(signal: SignalKind) -> Bool {
+  pid = Process.pid()
+  pid > 1 and ProcessControl.signal(pid, signal) is :done
 }
 
 fn end_by(signal: SignalKind) -> never {

@@ -21,7 +21,7 @@ HELLO = "size 20 3\nfps 1\nsprite a red\n|hello\nplace a 1 1\n"
 Path("hello.anim").write_text(HELLO + "wait 1\n")
 Path("paused.anim").write_text(HELLO + "wait 60\nhide a\n")
 
-# Its first frame is more than a pipe holds.
+# Its first frame is more than a tty holds.
 rng = random.Random(0)
 NOISE = "size 400 200\nfps 1\nsprite a red\n"
 NOISE += "".join("|" + "".join(rng.choices("abcdefgh", k=400)) + "\n" for _ in range(200))
@@ -72,24 +72,6 @@ def test_a_signal_that_is_passed_on_twice_still_ends_tidily():
         assert outcome(player) == (-kind, compiled("hello.anim", XTERM))
 
 
-def test_a_stalled_frame_is_finished():
-    player = start(*FLOOD)
-    wait_for_output(player.stdout)
-    player.send_signal(signal.SIGTERM)
-    time.sleep(6)  # The runtime's usual time for cleaning up is five seconds.
-    assert outcome(player) == (-signal.SIGTERM, compiled(*FLOOD))
-
-
-def test_a_second_ctrl_c_stops_a_stalled_frame():
-    for gap in [0.1, 0.5]:
-        player = start(*FLOOD)
-        wait_for_output(player.stdout)
-        player.send_signal(signal.SIGINT)
-        time.sleep(gap)
-        player.send_signal(signal.SIGINT)
-        assert player.wait(timeout=1.5) == -signal.SIGINT
-
-
 def test_a_pipeline_that_ctrl_c_has_closed_gets_no_message():
     player = start("paused.anim", XTERM, "--baud", "10")
     wait_for_output(player.stdout)
@@ -116,6 +98,7 @@ class Tty:
             [PROGRAM, "play", *arguments],
             stdin=subprocess.DEVNULL,
             stdout=self.line,
+            stderr=self.line,
             start_new_session=True,
             preexec_fn=self.attach,
         )
@@ -159,11 +142,27 @@ def test_the_settings_are_restored_however_play_ends():
         tty.player.send_signal(kind)
         tty.expect_end(-kind)
 
+
+def test_a_stalled_frame_is_finished():
     tty = Tty(*FLOOD)
     for _ in range(2):
-        tty.type(b"\x03")
-        time.sleep(0.1)
-    tty.expect_end(-signal.SIGINT)
+        tty.player.send_signal(signal.SIGTERM)
+        time.sleep(3)  # The runtime's usual time for cleaning up is five seconds.
+    assert tty.player.poll() is None
+    assert tty.read() == compiled(*FLOOD)
+    tty.expect_end(-signal.SIGTERM)
+
+
+def test_a_second_ctrl_c_stops_a_stalled_frame():
+    for gap in [0.1, 0.5]:
+        tty = Tty(*FLOOD)
+        tty.player.send_signal(signal.SIGINT)  # The key would also empty the stalled line.
+        time.sleep(gap)
+        assert tty.player.poll() is None
+        tty.player.send_signal(signal.SIGINT)
+        tty.player.wait(timeout=1.5)
+        tty.expect_end(-signal.SIGINT)
+        assert compiled(*FLOOD).startswith(tty.read())
 
 
 for name, test in list(globals().items()):
