@@ -40,7 +40,7 @@ fn failure_of(work: fn() fails io.Error) -> io.Error? {
 // Runs until the work is over, and returns the signal that interrupted it.
 fn watch(signals: SignalQueue, keyboard: Tty?) -> SignalKind? {
   var first: SignalKind? = none
-  while signals.next() is some(signal) {
+  while next_signal(signals, keyboard) is some(signal) {
     if first is none and interrupts.has(signal) {
       first = signal
       tasks.cancel_siblings()
@@ -52,6 +52,26 @@ fn watch(signals: SignalQueue, keyboard: Tty?) -> SignalKind? {
   }
 
   first
+}
+
+fn next_signal(signals: SignalQueue, keyboard: Tty?) -> SignalKind? {
+  found = keyboard else return signals.next()
+  tasks.race(() => follow_job_control(found), () => signals.next()).1
+}
+
+// Gives the shell its echo back at Ctrl-Z, and turns it off again after `fg`.
+fn follow_job_control(keyboard: Tty) {
+  while sockets.receive_signals([:tstp, :cont], signals => signals.next()) is some(signal) {
+    if signal == :tstp {
+      keyboard.restore()
+
+      // Nothing catches it here. The program stops during the sleep, unless Ctrl-Z is being
+      // ignored.
+      if raise(:tstp) { _ = tasks.sleep(100ms) }
+    }
+
+    keyboard.hide_typing()
+  }
 }
 
 // Leaves out those that were ignored at the start, as Ctrl-C is after a shell script's `&`.
