@@ -3,21 +3,27 @@ import exec { TerminalFlag }
 import net
 import unix
 
-// `echoes` are the kinds of echo that were on when it was found.
-pub type Tty { line: net.ConnId, echoes: List<TerminalFlag> }
+// Line editing goes off with the echo. Otherwise the runtime would take what's typed ahead for a
+// password, and throw it away when the echo came back on.
+const typing_flags = [TerminalFlag.echo, :icanon]
 
-// Returns none unless standard output is a tty.
+// `flags` are those of them that were on when it was found.
+pub type Tty { line: net.ConnId, flags: List<TerminalFlag> }
+
+// Returns none unless standard output is a tty that echoes.
 pub fn Tty.find() -> Tty? {
   if not Terminal.is_terminal(:output) { return none }
   :ok(line) = Exec.standard_stream(:output) else return none
   :ok(modes) = Exec.modes(line) else return none
-  Tty { line, echoes: [TerminalFlag.echo, :echonl].filter(flag => modes.has(flag)) }
+  if not modes.has(:echo) { return none }
+
+  Tty { line, flags: typing_flags.filter(flag => modes.has(flag)) }
 }
 
-pub fn Tty.hide_typing(self) { @set_echoes(false) }
-pub fn Tty.restore(self) { @set_echoes(true) }
+pub fn Tty.hide_typing(self) { @set_flags(false) }
+pub fn Tty.restore(self) { @set_flags(true) }
 
-fn Tty.set_echoes(self, are_on: Bool) {
+fn Tty.set_flags(self, are_on: Bool) {
   // A background job gets no keys, and would be stopped if it changed a setting.
   if not (Exec.foreground(@line) is :ok(group) and group == Process.identity().process_group) {
     return
@@ -26,6 +32,6 @@ fn Tty.set_echoes(self, are_on: Bool) {
   // These only fail if the tty has hung up, and the next write reports that.
   :ok(found) = Exec.modes(@line) else return
   var modes = copy found
-  modes.set(@echoes, are_on)
+  modes.set(@flags, are_on)
   _ = Exec.set_modes(@line, modes)
 }

@@ -134,6 +134,14 @@ def test_nothing_that_is_typed_gets_into_the_stream():
     assert shown == compiled("hello.anim", XTERM), shown
 
 
+def test_what_is_typed_ahead_is_kept_for_the_next_program():
+    tty = Tty("hello.anim", XTERM)
+    tty.type(b"mail\r")
+    tty.expect_end(0)
+    assert select.select([tty.line], [], [], PROMPTLY)[0]
+    assert os.read(tty.line, 100) == b"mail\n"
+
+
 def test_the_settings_are_restored_however_play_ends():
     Tty("hello.anim", XTERM).expect_end(0)
 
