@@ -64,5 +64,5 @@
 - A signal that was ignored when `play` started, as Ctrl-C is after a script's `&`, stays ignored.
 - `play` turns echo off only if its standard output is the tty, and it's in the foreground. Keys that
   are typed meanwhile are kept for the next program. SIGHUP, SIGQUIT and SIGXCPU turn echo back on,
-  and end it with no ending. They can take two seconds if the tty is stalled.
+  and end it with no ending. SIGHUP can take two seconds if the tty is stalled.
 - Ctrl-Z turns echo back on until `fg`, and sends no ending.

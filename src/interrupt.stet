@@ -5,18 +5,11 @@ import tasks
 import unix { SignalKind }
 import ./tty { Tty }
 
-// These cancel the work.
-const interrupts = [SignalKind.int, :term]
-
-// These end the program at once, and are only caught so that the tty can be restored first.
-const stops = [SignalKind.hup, :quit, :xcpu]
-
 // A signal cancels the work, which can then take as long as it needs. A second Ctrl-C stops it.
 // The tty doesn't echo meanwhile.
 pub fn allow(work: concurrent fn() fails io.Error) {
   keyboard = Tty.find()
-  caught = heeded(interrupts) + if keyboard is none { [] } else { heeded(stops) }
-  (failure, signal) = sockets.receive_signals(caught, signals => {
+  (failure, signal) = sockets.receive_signals(heeded([:int, :term]), signals => {
     keyboard?.hide_typing()
     (first, failed) = tasks.race(() => watch(signals, keyboard), () => failure_of(work))
     keyboard?.restore()
@@ -33,21 +26,19 @@ pub fn allow(work: concurrent fn() fails io.Error) {
 }
 
 fn failure_of(work: fn() fails io.Error) -> io.Error? {
+  _ = tasks.sleep(0s)  // The watcher has to begin first.
   work() catch error { return error }
   none
 }
 
 // Runs until the work is over, and returns the signal that interrupted it.
 fn watch(signals: SignalQueue, keyboard: Tty?) -> SignalKind? {
-  var first: SignalKind? = none
+  first = try next_signal(signals, keyboard)
+  tasks.cancel_siblings()
   while next_signal(signals, keyboard) is some(signal) {
-    if first is none and interrupts.has(signal) {
-      first = signal
-      tasks.cancel_siblings()
-    } else if signal != :term {
+    if signal == :int {
       keyboard?.restore()
-      if signal == :int { abandon_work() }
-      end_by(signal)
+      abandon_work()
     }
   }
 
@@ -56,18 +47,19 @@ fn watch(signals: SignalQueue, keyboard: Tty?) -> SignalKind? {
 
 fn next_signal(signals: SignalQueue, keyboard: Tty?) -> SignalKind? {
   found = keyboard else return signals.next()
-  tasks.race(() => follow_job_control(found), () => signals.next()).1
+  tasks.race(() => pass_on_other_signals(found), () => signals.next()).1
 }
 
-// Gives the shell its echo back at Ctrl-Z, and turns it off again after `fg`.
-fn follow_job_control(keyboard: Tty) {
-  while sockets.receive_signals([:tstp, :cont], signals => signals.next()) is some(signal) {
-    if signal == :tstp {
+// Restores the tty before a signal suspends or ends the program, and hides typing again after `fg`.
+fn pass_on_other_signals(keyboard: Tty) {
+  others = [SignalKind.tstp, :cont, :hup, :quit, :xcpu]
+  while sockets.receive_signals(others, signals => signals.next()) is some(signal) {
+    if signal != :cont {
       keyboard.restore()
+      if signal == :hup { end_by(signal) }  // The runtime drops a repeated hangup.
 
-      // Nothing catches it here. The program stops during the sleep, unless Ctrl-Z is being
-      // ignored.
-      if raise(:tstp) { _ = tasks.sleep(100ms) }
+      // Nothing catches it here, so it has its usual effect during the sleep.
+      if raise(signal) { _ = tasks.sleep(100ms) }
     }
 
     keyboard.hide_typing()
@@ -84,10 +76,12 @@ fn heeded(signals: [SignalKind]) -> List<SignalKind> {
 // A quit would wait for stalled output, and then complain of it. But the runtime ends a program
 // quietly at a repeated Ctrl-C. That takes 200ms, in which work that isn't stalled can still
 // finish, as it should if a parent has only passed the first Ctrl-C on.
-fn abandon_work() {
+fn abandon_work() -> never {
   _ = sockets.until_signal([:int], forever, () => tasks.uncanceled(forever, () => {
     while raise(:int) and tasks.sleep(10ms) is :woke {}
   }))
+
+  end_by(:int)
 }
 
 // Returns false if it can't, as when this is a container's first process.
