@@ -5,30 +5,33 @@ import tasks
 import unix { SignalKind }
 import ./tty { Tty }
 
+type Outcome = finished | cut_short | failed(io.Error)
+
 // A signal cancels the work, which can then take as long as it needs. A second Ctrl-C stops it.
-// The tty doesn't echo meanwhile.
-pub fn allow(work: concurrent fn() fails io.Error) {
+// The tty doesn't echo meanwhile. The work returns false if it stopped early.
+pub fn allow(work: concurrent fn() -> Bool fails io.Error) {
   keyboard = Tty.find()
-  (failure, signal) = sockets.receive_signals(heeded([:int, :term]), signals => {
+  (outcome, signal) = sockets.receive_signals(heeded([:int, :term]), signals => {
     keyboard?.hide_typing()
-    (first, failed) = tasks.race(() => watch(signals, keyboard), () => failure_of(work))
+    (first, ended) = tasks.race(() => watch(signals, keyboard), () => outcome_of(work))
     keyboard?.restore()
-    (failed, first else signals.next(wait: 0s))
+    (ended, first else signals.next(wait: 0s))
   })
 
-  if failure is some(error) {
+  match (outcome, signal) {
+    (:finished, none) => {}
+    (:finished | :cut_short, some(kind)) => Signals.exit_with_signal(kind)
+    (:cut_short, none) => panic("only a signal cancels the work")
+    (:failed(error), none) => fail error
     // Ctrl-C also ends the rest of a pipeline, so a closed pipe isn't worth a message.
-    if signal is some(kind) { end_by(kind) }
-    fail error
+    (:failed(_), some(kind)) => end_by(kind)
   }
-
-  if signal is some(kind) { Signals.exit_with_signal(kind) }
 }
 
-fn failure_of(work: fn() fails io.Error) -> io.Error? {
+fn outcome_of(work: fn() -> Bool fails io.Error) -> Outcome {
   _ = tasks.sleep(0s)  // The watcher has to begin first.
-  work() catch error { return error }
-  none
+  is_finished = work() catch error { return :failed(error) }
+  if is_finished { :finished } else { :cut_short }
 }
 
 // Runs until the work is over, and returns the signal that interrupted it.

@@ -1,6 +1,7 @@
 // The marquee command.
 import cli
 import io
+import sockets
 import system
 import ./animation { Animation }
 import ./compiler { Unshowable }
@@ -166,7 +167,8 @@ fn play(script_file: cli.File, terminal_file: cli.File, options: PlayOptions) {
     }
   }
 
-  claim if succeeds and not player.is_interrupted returned true {
+  // It's the whole stream, unless the program is to end by a signal.
+  claim if succeeds and Signals.exit_with_signal never called {
     any compile(_, _, _, _) returned compiled { io.printed() == compiled.stream.bytes(none) }
   }
 

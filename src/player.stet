@@ -11,10 +11,12 @@ const pieces_per_second = 100
 const max_jitter = 20ms
 
 // A heavy frame or a stall makes the later frames late. None is skipped or hurried. If the task is
-// canceled, the rest of the frame under way goes at once, and then that frame's ending.
-pub fn play(stream: Stream, speed: Pace) {
+// canceled, the rest of the frame under way goes at once, and then that frame's ending. Returns
+// whether every frame was sent.
+pub fn play(stream: Stream, speed: Pace) -> Bool {
   claim if succeeds { io.printed() is some(out) and stream.can_stop_with(out) }
-  claim if succeeds and not is_interrupted returned true { io.printed() == stream.bytes(none) }
+  claim if succeeds and result { io.printed() == stream.bytes(none) }
+  claim if succeeds and not is_interrupted returned true { result }
 
   var start = Clock.monotonic(), count = 0
   while count < stream.updates.size and not is_interrupted() {
@@ -25,6 +27,7 @@ pub fn play(stream: Stream, speed: Pace) {
   }
 
   if count > 0 { send(stream.updates[count - 1].ending) }
+  count == stream.updates.size
 }
 
 // It yields, or else frames that leave no time to sleep would keep a signal from being noticed.

@@ -25,7 +25,7 @@ fn times_shown(stalls: List<Duration>) -> List<Duration> {
   updates = stalls.map(_ => Update { bytes: ['x'], redraw_size: 1, ending: ['\n'] })
   var line = FakeLine { stalls }
   with Stdout = edit line {
-    play(Stream { updates }, Pace { baud: 9600, frames_per_second: 10 })
+    expect play(Stream { updates }, Pace { baud: 9600, frames_per_second: 10 })
   }
 
   List.filled_by(stalls.size, index => line.arrivals[index + 1] - line.arrivals[index])
@@ -63,7 +63,7 @@ fn sent_if_canceled(after: Duration, stalls: List<Duration>) -> (Text, Duration)
   var line = FakeLine { stalls }
   start = Clock.monotonic()
   with Stdout = edit line {
-    tasks.cancel_when(
+    _ = tasks.cancel_when(
       () => play(Stream { updates }, Pace { baud: 100, frames_per_second: 1 }),
       () => if after > 0s { _ = tasks.sleep(after) },
     )
