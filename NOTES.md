@@ -1,11 +1,9 @@
 # Notes
 
 ## Open questions about the spec
-1. Should a terminal be served if it has no simple redraw (rule 3)? It's refused, though a trick
-   might do. One with only `carriage_return` and `linefeed` could scroll each frame in. One with
-   `margin wrap` and no erase could blank its last cell by scrolling or by `delete_chars`.
-2. Should padding follow `--baud`? A `length` is a number of bytes at any speed, so on a faster line
-   than its file gives, a slow command gets less time than the file allowed it.
+1. Should SIGTERM give up on output that's stalled? An interrupted `play` has to finish its frame
+   (rule 9), so it waits for as long as the stall lasts. Until that's settled, whatever ends a stuck
+   viewer's `play` has to follow SIGTERM with SIGHUP or SIGKILL.
 
 ## Rules that must always hold
 1. Playing the stream on the described terminal shows every frame, cell for cell, whatever was on
@@ -22,10 +20,11 @@
 7. A move without `over` leaves the sprite just where a `place` at its destination would.
 8. A script is refused for its length exactly when it would show over 100,000 frames, and before any
    frame is drawn.
-9. An interrupted `play` has sent only the stream's first frames, each whole, and then an ending made
-   of declared commands. If it has sent nothing, it sends no ending. Only a second Ctrl-C overrides
-   this.
-10. However `play` ends, short of a signal that it doesn't catch, the tty's settings are as they were.
+9. An interrupted `play` has sent only the stream's first frames, each whole, and then an ending
+   made of declared commands. If it has sent nothing, it sends no ending. Only a second Ctrl-C
+   overrides this.
+10. However `play` ends, the tty's settings are as they were, unless a signal that it doesn't catch
+    kills it.
 
 ## Other rules
 - A terminal's file spells each command out, and that gives its length. `length N` makes a slow one
@@ -59,10 +58,11 @@
 - A command has to begin with a control byte, so that it can't be mistaken for text.
 - A heavy frame delays the later ones. So does a stall of over 20 ms in `play`'s output, as after
   Ctrl-S. None is skipped or hurried to catch up.
-- An interrupted `play` waits for stalled output for as long as it takes, and another SIGTERM doesn't
-  hurry it. A Ctrl-C after either signal stops it, in about 200 ms.
+- An interrupted `play` waits for stalled output for as long as it takes, and another SIGTERM
+  doesn't hurry it. A Ctrl-C after either signal stops it, in about 200 ms.
 - A signal that was ignored when `play` started, as Ctrl-C is after a script's `&`, stays ignored.
-- `play` turns echo off only if its standard output is the tty, and it's in the foreground. Keys that
-  are typed meanwhile are kept for the next program. SIGHUP, SIGQUIT and SIGXCPU turn echo back on,
-  and end it with no ending. SIGHUP can take two seconds if the tty is stalled.
+- `play` turns echo and line editing off only if its standard output is the tty, and it's in the
+  foreground. Keys that are typed meanwhile are kept for the next program. SIGHUP, SIGQUIT and
+  SIGXCPU turn echo back on, and end it with no ending. SIGHUP can take two seconds if the tty is
+  stalled.
 - Ctrl-Z turns echo back on until `fg`, and sends no ending.
