@@ -398,7 +398,7 @@ test "whenever play is interrupted, it leaves the frame under way whole, and the
     length_ms = sizes.sum(size => max(size, setup.budget)) * 100 / setup.budget
 
     playing = start_command("play a.anim a.term --drop-colors")
-    _ = tasks.sleep(Duration.from_ms(rng.below(length_ms - 10)))
+    if rng.below(10) > 0 { _ = tasks.sleep(Duration.from_ms(rng.below(length_ms - 10))) }
     seen = playing.stdout_bytes().size
     playing.signal(signal)
     expect playing.wait_for_exit(10ms) == Int(signal.exit_code())
