@@ -1,19 +1,18 @@
 # Notes
 
 ## Open questions about the spec
-1. Should SIGTERM give up on output that's stalled? An interrupted `play` has to finish its frame
-   (rule 9), so it waits for as long as the stall lasts. Until that's settled, whatever ends a stuck
-   viewer's `play` has to follow SIGTERM with SIGHUP or SIGKILL.
+None.
 
 ## Rules that must always hold
 1. Playing the stream on the described terminal shows every frame, cell for cell, whatever was on
-   the screen before. The frames are the script's, each once and in order.
+   the screen before. The frames are the script's, each once and in order. `--keep-time` may skip
+   some, but never the first, the last or a held one.
 2. The stream has nothing in it but text and the commands that the terminal declares, each padded to
    its `length`.
 3. No frame costs more bytes than a simple redraw, and that's the figure in the report. It's the
    shortest of these that the terminal can do: any one of its wipes, followed by writing each row as
    far as its last character, or writing over every cell. Its moves and colors count too.
-4. A frame is flagged exactly when the line can't carry it in one frame's time.
+4. A frame that's sent is flagged exactly when the line can't carry it in one frame's time.
 5. Nobody's banner can slip a control character to the terminal of whoever views it.
 6. A banner that can't be compiled is refused with the reason, and no part of a stream is written. A
    script that's refused puts nothing on standard output, whichever the command.
@@ -25,6 +24,10 @@
    overrides this.
 10. However `play` ends, the tty's settings are as they were, unless a signal that it doesn't catch
     kills it.
+11. With `--keep-time`, no frame begins before it's due. Unless it's held or the last, none begins
+    after its time is over.
+12. A banner with no heavy frame gives the same stream with `--keep-time` as without it.
+13. A banner that's refused without `--keep-time` is refused with it, for the same reason.
 
 ## Other rules
 - A terminal's file spells each command out, and that gives its length. `length N` makes a slow one
@@ -56,8 +59,13 @@
   banner is refused. A simple redraw that has to blank that corner does so by the shortest of
   `erase_right`, `erase_below`, `erase_chars` and `insert_chars`.
 - A command has to begin with a control byte, so that it can't be mistaken for text.
-- A heavy frame delays the later ones. So does a stall of over 20 ms in `play`'s output, as after
-  Ctrl-S. None is skipped or hurried to catch up.
+- Without `--keep-time`, a heavy frame delays the later ones. With or without it, so does a stall of
+  over 20 ms in `play`'s output, as after Ctrl-S. None is skipped or hurried to make up that delay.
+- With `--keep-time`, a frame is skipped exactly when the line is busy as it falls due and for all
+  of its time, unless it's held or the last. That goes for a frame that changes nothing, too. One
+  whose time is less than a byte is still sent if the line is free as it falls due.
+- A held frame's time is as many bytes as it would have been after a `wait`. Whatever it's late by
+  moves the rest of the schedule back for good.
 - An interrupted `play` waits for stalled output for as long as it takes, and another SIGTERM
   doesn't hurry it. A Ctrl-C after either signal stops it, in about 200 ms.
 - A signal that was ignored when `play` started, as Ctrl-C is after a script's `&`, stays ignored.
