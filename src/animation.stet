@@ -11,12 +11,16 @@ data Glide { from: Point, to: Point, frames: Count, done: Int = 0 } where 0 <= d
 // What the script has done with one sprite so far. It has no position while it's hidden.
 type Actor { color: Color, position: Point? = none, glide: Glide? = none }
 
+// A frame as the script describes it. It's held if a `hold` shows it.
+pub spec data Scene { poses: [Pose?], is_held: Bool }
+
 // A script that's being run. It always has at least one frame.
 pub type Animation {
   pub readonly script: read Script,
   cues: Cues,
   actors: List<Actor>,
   pub readonly is_shown: Bool = false,  // There's been a frame since the last change.
+  pub readonly is_held: Bool = false,   // The latest frame is a held one.
 }
 
 pub fn Animation.new(script: Script) -> Animation {
@@ -33,7 +37,8 @@ pub fn Animation.next(edit self) -> Frame? fails Mistake {
     coming = (old self).remaining()
     match result {
       some(picture) => coming.size > 0
-        and is_rendering(picture, @script, coming[0])
+        and is_rendering(picture, @script, coming[0].poses)
+        and @is_held == coming[0].is_held
         and @remaining() == coming[1..]
       none => coming.is_empty() and old @is_shown
     }
@@ -55,7 +60,8 @@ fn Animation.step(edit self) -> Bool fails Mistake {
     coming = (old self).remaining()
     if result {
       coming.size > 0
-        and coming[0] == @actors.map(actor => actor.pose())
+        and coming[0].poses == @actors.map(actor => actor.pose())
+        and coming[0].is_held == @is_held
         and @remaining() == coming[1..]
     } else {
       coming.is_empty() and old @is_shown
@@ -71,7 +77,14 @@ fn Animation.step(edit self) -> Bool fails Mistake {
         @is_shown = false
       }
       none if @is_shown and @actors.all(actor => actor.glide is none) => return false
-      some(:frame) | none => break
+      some(:frame(is_held)) => {
+        @is_held = is_held
+        break
+      }
+      none => {
+        @is_held = false
+        break
+      }
     }
   }
 
@@ -80,18 +93,18 @@ fn Animation.step(edit self) -> Bool fails Mistake {
   true
 }
 
-// A script's frames, each as the poses of its sprites, which all begin hidden.
-pub spec fn scenes(script: Script) -> [List<Pose?>] {
+// A script's frames. Its sprites all begin hidden.
+pub spec fn scenes(script: Script) -> [Scene] {
   actors = script.sprites.map(sprite => Actor { color: sprite.color })
   scenes_from(actors, unrolled(script.statements, 0), false)
 }
 
-pub spec fn Animation.remaining(self) -> [List<Pose?>] {
+pub spec fn Animation.remaining(self) -> [Scene] {
   scenes_from(@actors, @cues.remaining(), @is_shown)
 }
 
 // They stop short at a mistake. After the last cue, they go on until every change has been shown.
-spec fn scenes_from(actors: [Actor], cues: [Cue], is_shown: Bool) -> [List<Pose?>] {
+spec fn scenes_from(actors: [Actor], cues: [Cue], is_shown: Bool) -> [Scene] {
   decreases (cues.size, actors.sum(actor => actor.frames_left()), Int(not is_shown))
 
   rest = cues[min(cues.size, 1)..]
@@ -103,7 +116,9 @@ spec fn scenes_from(actors: [Actor], cues: [Cue], is_shown: Bool) -> [List<Pose?
   if cues.is_empty() and is_shown and every actor in actors { actor.glide is none } { return [] }
 
   moved_on = actors.map(actor => actor.advanced())
-  [moved_on.map(actor => actor.pose())] + scenes_from(moved_on, rest, true)
+  is_held = cues.first() is some(:frame(true))
+  [Scene { poses: moved_on.map(actor => actor.pose()), is_held }]
+    + scenes_from(moved_on, rest, true)
 }
 
 spec fn Actor.frames_left(self) -> Int {

@@ -198,3 +198,23 @@ test "any script has the frames that a plain model of README.md gives" (seed: u6
     }
   }
 }
+
+fn holds_of(text: Str) -> List<Bool> {
+  banner = script.parse(text)
+  var running = Animation(banner), holds = List<Bool>()
+  while running.next() is not none { holds.push(running.is_held) }
+  holds
+}
+
+test "a hold shows frames as a wait does, and those after the last statement aren't held" {
+  statements = "place o 1 1; move o to 5 1 over 4; wait 1; hold 2"
+  expect film(statements) == "| o   |  o  |   o |    o|"
+  expect holds_of("size 5 1; sprite o; |o; {statements}".replace("; ", "\n"))
+    == [false, true, true, false]
+}
+
+test "any script holds the frames that the plain model does" (seed: u64) {
+  var rng = random.new(seed)
+  (text, some(shots)) = script_model.random_script_with_holds(edit rng) else return
+  expect holds_of(text) == shots.map(shot => shot.is_held)
+}

@@ -106,8 +106,8 @@ spec fn shows_scenes(
   every index, update in updates {
     viewed(described, joined(updates[..index], idling) + update.bytes) is some(shown)
       and viewed(described, joined(updates[..index + 1], idling)) == some(shown)
-      and scenes(banner).get(index) is some(poses)
-      and shows_scene(shown, banner, poses)
+      and scenes(banner).get(index) is some(scene)
+      and shows_scene(shown, banner, scene.poses)
   }
 }
 

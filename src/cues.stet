@@ -1,7 +1,7 @@
 // Follows a script's statements, with its repeats and waits spelled out.
 import ./script { Change, Count, Statement }
 
-pub type Cue = change(sprite: Size, Change, line: Int) | frame
+pub type Cue = change(sprite: Size, Change, line: Int) | frame(is_held: Bool)
 
 // A `repeat` that's running.
 data Repeat { first_statement: Size, times_left: Count }
@@ -11,6 +11,7 @@ pub type Cues {
   next_statement: Size = 0,
   repeats: List<Repeat> = [],
   frames_to_wait: Size = 0,
+  is_holding: Bool = false,
 }
   claim is_inside(@statements, @next_statement, @repeats)
 
@@ -32,7 +33,7 @@ pub fn Cues.next(edit self) -> Cue? {
     @next_statement += 1
     match statement.step {
       :change(sprite, change) => return :change(sprite, change, statement.line)
-      :wait(frames) => @frames_to_wait = frames
+      :wait(frames, is_held) => (@frames_to_wait, @is_holding) = (frames, is_held)
       :repeat(times) =>
         @repeats.push(Repeat { first_statement: @next_statement, times_left: times })
       :end_repeat => {
@@ -46,7 +47,7 @@ pub fn Cues.next(edit self) -> Cue? {
   }
 
   @frames_to_wait -= 1
-  :frame
+  :frame(@is_holding)
 }
 
 // What the statements mean, from `at` to the end of the block that it's in.
@@ -57,7 +58,7 @@ pub spec fn unrolled(statements: [Statement], at: Int) -> [Cue] {
   match statement.step {
     :change(sprite, change) =>
       [Cue.change(sprite, change, statement.line)] + unrolled(statements, at + 1)
-    :wait(frames) => repeated([Cue.frame], frames) + unrolled(statements, at + 1)
+    :wait(frames, is_held) => repeated([Cue.frame(is_held)], frames) + unrolled(statements, at + 1)
     :repeat(times) => {
       body = unrolled(statements, at + 1)
       end = block_end(statements, at + 1) else return body
@@ -84,7 +85,8 @@ spec fn repeated(cues: [Cue], times: Int) -> [Cue] {
 }
 
 pub spec fn Cues.remaining(self) -> [Cue] {
-  repeated([Cue.frame], @frames_to_wait) + resumed(@statements, @next_statement, @repeats)
+  repeated([Cue.frame(@is_holding)], @frames_to_wait)
+    + resumed(@statements, @next_statement, @repeats)
 }
 
 // The rest of this block, then its other turns, and so on outward.

@@ -10,7 +10,7 @@ pub fn is_too_long(statements: [Statement]) -> Bool {
   var waited_at_ends = List<Int>(), settled = Set<Size>()
   for statement in reverse statements {
     match statement.step {
-      :wait(frames) => waited += frames
+      :wait(frames, _) => waited += frames
       :end_repeat => waited_at_ends.push(waited)
       :repeat(times) => {
         afterward = waited_at_ends.pop() else panic("the parser refuses a `repeat` with no `end`")

@@ -250,7 +250,9 @@ const too_long = CommandResult {
 
 test "a script of over 100,000 frames is refused" with scenarios {
   with_tool(() => {
-    write_banner(each("wait 100001", "repeat 1000; wait 100; end; move a by 1 0"))
+    write_banner(
+      each("wait 100001", "wait 60000; hold 40001", "repeat 1000; wait 100; end; move a by 1 0")
+    )
     write_file("out", "old")
     expect run_command("compile b.anim strip.term -o out") == too_long
     expect read_file("out") == "old"

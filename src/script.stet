@@ -27,7 +27,7 @@ pub type Change =
 
 pub type Step =
   | change(sprite: Size, Change)
-  | wait(frames: Count)
+  | wait(frames: Count, is_held: Bool)
   | repeat(times: Count)
   | end_repeat
 
@@ -184,7 +184,8 @@ fn Parser.read_step(self, keyword: Str, edit line: Line) -> Step {
     "move" => :change(@read_sprite_name(edit line), read_move(edit line))
     "color" => :change(@read_sprite_name(edit line), :recolor(line.color()))
     "hide" => :change(@read_sprite_name(edit line), :hide)
-    "wait" => :wait(read_count(edit line))
+    "wait" => :wait(read_count(edit line), false)
+    "hold" => :wait(read_count(edit line), true)
     "repeat" => :repeat(read_count(edit line))
     "end" => :end_repeat
     else => fail line.mistake("`{keyword}` isn't a statement")
@@ -194,7 +195,7 @@ fn Parser.read_step(self, keyword: Str, edit line: Line) -> Step {
 fn Parser.add_step(edit self, line: Line, step: Step) {
   match step {
     :change(_, _) => {}
-    :wait(_) => @note_wait()
+    :wait(_, _) => @note_wait()
     :repeat(_) => @open_repeats.push(OpenRepeat { line: line.number })
     :end_repeat => {
       closed = @open_repeats.pop() else fail line.mistake("this `end` has no `repeat`")

@@ -18,6 +18,8 @@ test complaint {
   "hide a now"               => "3: didn't expect `now`"
   "color a pink"             => "3: `pink` isn't a color"
   "wait 0"                   => "3: expected a number from 1 to 1000000000, but found `0`"
+  "hold 0"                   => "3: expected a number from 1 to 1000000000, but found `0`"
+  "repeat 2\nhold 1\nend"    => "nothing"
   "move a 1 1"               => "3: expected `to` or `by`"
   "repeat 2\nwait 1"         => "3: this `repeat` has no `end`"
   "end"                      => "3: this `end` has no `repeat`"

@@ -12,15 +12,24 @@ type Action =
   | recolor(Size, Color)
   | hide(Size)
   | wait(Int)
+  | hold(Int)
   | repeat(Int, List<Action>)
 
 // `path` is where the coming frames will show it.
 data Puppet { art: List<Text>, color: Color, at: (Int, Int)? = none, path: List<(Int, Int)> = [] }
 
-type Stage { puppets: List<Puppet>, frames: List<Frame> = [], has_changed: Bool = true }
+pub data Shot { picture: Frame, is_held: Bool }
+
+type Stage { puppets: List<Puppet>, shots: List<Shot> = [], has_changed: Bool = true }
 
 // Returns a script's text and its frames. It has none if it moves a hidden sprite.
 pub fn random_script(edit rng: Rng) -> (Text, List<Frame>?) {
+  (text, shots) = random_script_with_holds(edit rng)
+  (text, shots?.map(shot => shot.picture))
+}
+
+// The same, but it also says which frames are held.
+pub fn random_script_with_holds(edit rng: Rng) -> (Text, List<Shot>?) {
   var text = "size {width} {height}\n", stage = Stage { puppets: [] }, actions = List<Action>()
   count = 1 + rng.below(3)
   for number in 0..count {
@@ -35,10 +44,10 @@ pub fn random_script(edit rng: Rng) -> (Text, List<Frame>?) {
   text.add(written(actions))
   stage.perform(actions) catch _ { return (text, none) }
   while stage.has_changed or stage.puppets.any(puppet => not puppet.path.is_empty()) {
-    stage.shoot()
+    stage.shoot(is_held: false)
   }
 
-  (text, stage.frames)
+  (text, stage.shots)
 }
 
 fn random_art(edit rng: Rng) -> List<Text> {
@@ -56,16 +65,17 @@ fn random_actions(edit rng: Rng, sprites: Int, depth: Int) -> List<Action> {
   List.filled_by(rng.below(6), _ => {
     (sprite, x, y) = (rng.below(sprites), rng.below(9) - 3, rng.below(6) - 2)
     over: Int? = if rng.below(3) == 0 { none } else { 1 + rng.below(4) }
-    match rng.below(12) {
+    match rng.below(13) {
       0 | 1 => :place(sprite, x, y)
       2..=5 => :move(sprite, rng.below(2) == 0, x, y, over)
       6 => :recolor(sprite, random_color(edit rng))
       7 => :hide(sprite)
       8 | 9 if depth > 0 => {
         var body = random_actions(edit rng, sprites, depth - 1)
-        body.insert(rng.below(body.size + 1), :wait(1))
+        body.insert(rng.below(body.size + 1), if rng.below(4) == 0 { :hold(1) } else { :wait(1) })
         :repeat(1 + rng.below(3), body)
       }
+      12 => :hold(1 + rng.below(2))
       else => :wait(1 + rng.below(2))
     }
   })
@@ -82,6 +92,7 @@ fn written(actions: [Action]) -> Text {
       :recolor(sprite, color) => "color s{sprite} {color.name}\n"
       :hide(sprite) => "hide s{sprite}  # for now\n"
       :wait(frames) => "wait {frames}\n"
+      :hold(frames) => "hold {frames}\n"
       :repeat(times, body) => "repeat {times}\n{written(body)}end\n"
     })
     .join("")
@@ -102,7 +113,8 @@ fn Stage.perform(edit self, actions: [Action]) fails Hidden {
         to = if is_relative { (from.0 + x, from.1 + y) } else { (x, y) }
         if over is some(frames) { puppet.path = path(from, to, frames) } else { puppet.put(to) }
       }
-      :wait(frames) => for _ in 0..frames { @shoot() }
+      :wait(frames) => for _ in 0..frames { @shoot(is_held: false) }
+      :hold(frames) => for _ in 0..frames { @shoot(is_held: true) }
       :repeat(times, body) => for _ in 0..times { @perform(body) }
     }
   }
@@ -124,7 +136,7 @@ fn share(distance: Int, done: Int, frames: Int) -> Int {
   (F64(distance * done) / F64(frames)).round().to_int() else panic("it's small")
 }
 
-fn Stage.shoot(edit self) {
+fn Stage.shoot(edit self, is_held: Bool) {
   for edit puppet in @puppets {
     if not puppet.path.is_empty() { puppet.at = puppet.path.remove(0) }
   }
@@ -134,7 +146,7 @@ fn Stage.shoot(edit self) {
     marks.last() else blank
   })
 
-  @frames.push(Frame { width, height, cells })
+  @shots.push(Shot { picture: Frame { width, height, cells }, is_held })
   @has_changed = false
 }
 

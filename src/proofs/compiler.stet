@@ -13,7 +13,8 @@ proof fn add_frame(
   require viewed(described, joined(updates, none)) == some(before)
   require shows_scenes(updates, none, described, banner), beats_redraws(updates, described)
   require before.playback(described, update.bytes) == some(after)
-  require scenes(banner).get(updates.size) is some(poses) and shows_scene(after, banner, poses)
+  require scenes(banner).get(updates.size) is some(scene)
+    and shows_scene(after, banner, scene.poses)
   require beats_redraw(update, before, described)
   require can_end_anywhere(updates, described, banner)
   require after.playback(described, update.ending) is some(ready)
