@@ -24,15 +24,21 @@ pub fn Pace.baud_needed(self, size: Size) -> i128 {
   i128(size) * bits_per_byte * @frames_per_second
 }
 
-// Returns how many bytes the line could carry in the rest of a frame's time. A frame seldom lasts
-// a whole number of bytes, so some get one more than the budget, which keeps the clock from
-// drifting.
+// Returns how many bytes the line could carry in the rest of a frame's time.
 pub fn Pace.idle_bytes(self, frame_index: Size, size: Size) -> Int {
   claim result >= 0 and size + result >= @budget()
   claim if @is_heavy(size) { result == 0 } else { size + result <= @budget() + 1 }
   claim result == max(@slot(frame_index) - size, 0)
 
-  max(@bytes_during(frame_index + 1) - @bytes_during(frame_index) - size, 0)
+  max(@bytes_in(frame_index) - size, 0)
+}
+
+// Returns a frame's time in whole bytes. A frame seldom lasts a whole number of them, so some get
+// one more than the budget, which keeps the clock from drifting.
+pub fn Pace.bytes_in(self, frame_index: Size) -> Int {
+  claim result == @slot(frame_index) and @budget() <= result <= @budget() + 1
+
+  @bytes_during(frame_index + 1) - @bytes_during(frame_index)
 }
 
 // How many bytes the line finishes sending between a frame's start and the next one's.

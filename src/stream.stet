@@ -4,9 +4,26 @@ import ./pace { Pace }
 import ./screen { Screen, playback_joins }
 import ./terminal { Terminal, plain }
 
+// A frame's place in the schedule. Its lag is how many bytes of earlier frames the line still has
+// to send when it falls due.
+pub type Timing =
+  | held  // Its time begins when it does, and the next waits for it. So do all without --keep-time.
+  | sent(lag: Size)
+  | skipped(lag: Size)  // It has no bytes, so the last frame that was sent stays on the screen.
+
 // The bytes that lead to a frame from the one before it. If no frame follows, the ending does. It
 // leaves the terminal ready for whatever comes next, and changes no cell.
-pub data Update { bytes: List<u8>, redraw_size: Size, ending: List<u8> }
+pub data Update { bytes: List<u8>, redraw_size: Size, ending: List<u8>, timing: Timing = :held }
+
+pub fn Update.is_skipped(self) -> Bool { @timing is :skipped(_) }
+
+// Returns how long the line is busy for, from when the frame's time begins.
+pub fn Update.busy_bytes(self) -> Size {
+  match @timing {
+    :held => @bytes.size
+    :sent(lag) | :skipped(lag) => lag + @bytes.size
+  }
+}
 
 pub data Stream { updates: List<Update> }
 
@@ -38,11 +55,11 @@ pub fn Stream.save(self, idling: Idling?, out: Path?) {
 }
 
 fn piece(update: Update, index: Size, idling: Idling?) -> List<u8> {
-  claim result == update.bytes + pause(idling, index, update.bytes.size)
+  claim result == update.bytes + pause(idling, index, update.busy_bytes())
 
   var bytes = update.bytes
   if idling is some(idle) {
-    bytes.grow_by(idle.speed.idle_bytes(index, bytes.size), idle.byte)
+    bytes.grow_by(idle.speed.idle_bytes(index, update.busy_bytes()), idle.byte)
   }
 
   bytes
@@ -66,12 +83,12 @@ pub spec fn ended(updates: [Update], idling: Idling?) -> [u8] {
 pub spec fn joined(updates: [Update], idling: Idling?) -> [u8] {
   last = updates.last() else return []
   index = updates.size - 1
-  joined(updates[..index], idling) + last.bytes + pause(idling, index, last.bytes.size)
+  joined(updates[..index], idling) + last.bytes + pause(idling, index, last.busy_bytes())
 }
 
-spec fn pause(idling: Idling?, index: Int, size: Int) -> [u8] {
+spec fn pause(idling: Idling?, index: Int, busy_bytes: Int) -> [u8] {
   idle = idling else return []
-  repeated_byte(idle.byte, idle.speed.slot(index) - size)
+  repeated_byte(idle.byte, idle.speed.slot(index) - busy_bytes)
 }
 
 // Idle bytes make no difference to what the frames leave on the screen.
@@ -98,10 +115,10 @@ pub proof fn idling_changes_nothing(
       start,
       described,
       joined(earlier, idling) + last.bytes,
-      pause(idling, earlier.size, last.bytes.size),
+      pause(idling, earlier.size, last.busy_bytes()),
     )
     if idling is some(idle) and start.playback(described, joined(updates, none)) is some(shown) {
-      fill_does_nothing(shown, described, idle, idle.speed.slot(earlier.size) - last.bytes.size)
+      fill_does_nothing(shown, described, idle, idle.speed.slot(earlier.size) - last.busy_bytes())
     }
   }
 }
