@@ -6,9 +6,12 @@ import ./plan
 import ./redraw { redraw }
 import ./render { Pose, seen }
 import ./route
+import ./schedule { Schedule }
 import ./screen { Screen, Spot, playback_joins }
 import ./script { Script }
-import ./stream { Idling, Stream, Update, ended, idling_changes_nothing, is_ignored, joined }
+import ./stream {
+  Idling, Stream, Timing, Update, ended, idling_changes_nothing, is_ignored, joined,
+}
 import ./terminal { Op, Terminal, colored }
 
 part proofs/compiler
@@ -23,7 +26,8 @@ pub type Obstacle =
 // The terminal can't show the frame that has this number, counting from 1.
 pub data Unshowable { frame: Int, obstacle: Obstacle }
 
-pub fn compile(banner: Script, described: Terminal) -> Stream {
+// With a schedule, it skips the frames that the line has no time for, and doesn't check them.
+pub fn compile(banner: Script, described: Terminal, schedule: Schedule? = none) -> Stream {
   // The whole stream shows the script's frames, with or without idle bytes between them.
   claim if succeeds {
     every idling: Idling? {
@@ -31,6 +35,7 @@ pub fn compile(banner: Script, described: Terminal) -> Stream {
     }
   }
 
+  claim if succeeds and schedule is none { result.holds_every_frame() }
   claim if succeeds { beats_redraws(result.updates, described) }
   claim if succeeds { can_end_anywhere(result.updates, described, banner) }
 
@@ -44,13 +49,22 @@ pub fn compile(banner: Script, described: Terminal) -> Stream {
         and is_left_ready(described, shown, after, banner.height)
     }
 
+    invariant if schedule is none {
+      every update in updates { update.timing is :held }
+    }
+
     invariant shows_scenes(updates, none, described, banner)
     invariant beats_redraws(updates, described)
     invariant can_end_anywhere(updates, described, banner)
 
     spec before = shown
-    update = advance(edit shown, described, picture) catch obstacle {
-      fail Unshowable { frame: updates.size + 1, obstacle }
+    timing = schedule?.timing(updates, frames.is_held) else :held
+    update = if timing is :skipped(_) {
+      Update { bytes: [], redraw_size: 0, ending: ending(described, shown, banner.height), timing }
+    } else {
+      advance(edit shown, described, picture, timing) catch obstacle {
+        fail Unshowable { frame: updates.size + 1, obstacle }
+      }
     }
 
     proof add_frame(updates, update, before, shown, described, banner)
@@ -72,8 +86,9 @@ spec fn viewed(described: Terminal, bytes: [u8]) -> Screen? {
   Screen(described).playback(described, bytes)
 }
 
-// The whole stream is text and declared commands. It shows each of the script's frames, once and in
-// order, and then leaves the last on a screen that's ready for whatever comes next.
+// The whole stream is text and declared commands. It shows each of the script's frames that isn't
+// skipped, once and in order, and then leaves the last on a screen that's ready for whatever comes
+// next.
 pub spec fn plays_back(
   compiled: Stream,
   idling: Idling?,
@@ -97,6 +112,7 @@ pub spec fn can_end_anywhere(updates: [Update], described: Terminal, banner: Scr
 }
 
 // Each frame is on the screen as soon as its bytes have arrived, and still is after its idle bytes.
+// Nothing is sent for one that's skipped.
 spec fn shows_scenes(
   updates: [Update],
   idling: Idling?,
@@ -107,7 +123,11 @@ spec fn shows_scenes(
     viewed(described, joined(updates[..index], idling) + update.bytes) is some(shown)
       and viewed(described, joined(updates[..index + 1], idling)) == some(shown)
       and scenes(banner).get(index) is some(scene)
-      and shows_scene(shown, banner, scene.poses)
+      and if update.is_skipped() {
+        update.bytes.is_empty()
+      } else {
+        shows_scene(shown, banner, scene.poses)
+      }
   }
 }
 
@@ -131,6 +151,8 @@ pub spec fn beats_redraws(updates: [Update], described: Terminal) -> Bool {
 }
 
 spec fn beats_redraw(update: Update, before: Screen, described: Terminal) -> Bool {
+  if update.is_skipped() { return update.bytes.is_empty() and update.redraw_size == 0 }
+
   before.playback(described, update.bytes) is some(after) and any target: Frame {
     after.shows(target)
       and redraw(described, before, target) is some(simple)
@@ -139,7 +161,12 @@ spec fn beats_redraw(update: Update, before: Screen, described: Terminal) -> Boo
 }
 
 // Returns the bytes that make a screen show a picture in its top left corner, and applies them.
-pub fn advance(edit shown: Screen, described: Terminal, picture: Frame) -> Update {
+pub fn advance(
+  edit shown: Screen,
+  described: Terminal,
+  picture: Frame,
+  timing: Timing = :held,
+) -> Update {
   // The bytes play back as declared commands, and the screen then shows the picture and no more.
   claim if succeeds {
     (old shown).playback(described, result.bytes) == some(shown)
@@ -162,6 +189,8 @@ pub fn advance(edit shown: Screen, described: Terminal, picture: Frame) -> Updat
     picture.width <= described.width and picture.height <= described.height
   }
 
+  claim if succeeds { result.timing == timing }
+
   if misfit(described, picture) is some(obstacle) { fail obstacle }
 
   target = picture.padded(described.width, described.height)
@@ -172,7 +201,7 @@ pub fn advance(edit shown: Screen, described: Terminal, picture: Frame) -> Updat
   if not after.shows(target) { panic("a frame's bytes draw that frame") }
 
   shown = after
-  Update { bytes, redraw_size, ending: ending(described, shown, picture.height) }
+  Update { bytes, redraw_size, ending: ending(described, shown, picture.height), timing }
 }
 
 fn shorter(take simple: List<u8>, take clever: List<u8>?) -> List<u8> {

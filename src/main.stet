@@ -10,6 +10,7 @@ import ./interrupt
 import ./pace { Pace }
 import ./player
 import ./report
+import ./schedule { Schedule }
 import ./script { Script }
 import ./source { Mistake }
 import ./stream { Idling, Stream, is_ignored }
@@ -25,6 +26,7 @@ data CompileOptions {
   out: cli.File?,     // write to FILE, and not to standard output
   baud: Baud?,        // use this line speed, and not the terminal's
   drop_colors: Bool,  // show the colors that the terminal lacks in its default one
+  keep_time: Bool,    // skip frames to stay on schedule
   verbose: Bool,      // list every frame's size, and not just the heavy ones
   pace: Bool,         // keep time, by sending `fill` while the line would be idle
 }
@@ -60,10 +62,17 @@ fn read_terminal(file: cli.File) -> Terminal {
 }
 
 // A script that's been compiled for a terminal and a line.
-type Compiled { banner: Script, terminal: Terminal, stream: Stream, speed: Pace }
+type Compiled {
+  banner: Script,
+  terminal: Terminal,
+  stream: Stream,
+  speed: Pace,
+  unskipped: Stream?,  // If the stream keeps time, this is what it would otherwise have been.
+}
   claim every idling: Idling? {
     if is_ignored(idling, @terminal) { compiler.plays_back(@stream, idling, @terminal, @banner) }
   }
+  claim (@unskipped else @stream).holds_every_frame()
   claim compiler.beats_redraws(@stream.updates, @terminal)
   claim compiler.can_end_anywhere(@stream.updates, @terminal, @banner)
 
@@ -72,6 +81,7 @@ fn compile(
   terminal_file: cli.File,
   baud: Baud?,
   drop_colors: Bool,
+  keep_time: Bool,
 ) -> Compiled {
   // The banner, the terminal and the speed are the ones that were asked for.
   claim if succeeds {
@@ -93,13 +103,37 @@ fn compile(
   claim if succeeds {
     result.speed.baud == (baud else result.terminal.baud)
       and result.speed.frames_per_second == result.banner.frames_per_second
+      and (result.unskipped is not none) == keep_time
   }
 
   var banner = read_script(script_file)
   described = read_terminal(terminal_file)
   if drop_colors { banner.keep_colors(color => described.has_color(color)) }
 
-  stream = compiler.compile(banner, described) catch failure {
+  // Every frame is compiled first, so that one which would be skipped is refused all the same.
+  whole = compile_frames(script_file, banner, described, none)
+  speed = Pace { baud: baud else described.baud, frames_per_second: banner.frames_per_second }
+  if not keep_time {
+    return Compiled { banner, terminal: described, stream: whole, speed, unskipped: none }
+  }
+
+  stream = if whole.updates.any(update => speed.is_heavy(update.bytes.size)) {
+    schedule = Schedule { speed, frame_count: whole.updates.size }
+    compile_frames(script_file, banner, described, schedule)
+  } else {
+    whole
+  }
+
+  Compiled { banner, terminal: described, stream, speed, unskipped: whole }
+}
+
+fn compile_frames(
+  script_file: cli.File,
+  banner: Script,
+  described: Terminal,
+  schedule: Schedule?,
+) -> Stream {
+  compiler.compile(banner, described, schedule) catch failure {
     fail match failure {
       Mistake(mistake) => refusal(script_file, mistake)
       Unshowable(e) => Refusal {
@@ -107,15 +141,12 @@ fn compile(
       }
     }
   }
-
-  speed = Pace { baud: baud else described.baud, frames_per_second: banner.frames_per_second }
-  Compiled { banner, terminal: described, stream, speed }
 }
 
 fn write_stream(script_file: cli.File, terminal_file: cli.File, options: CompileOptions) {
-  claim before compile(banner_from, terminal_from, baud, drop_colors) {
+  claim before compile(banner_from, terminal_from, baud, drop_colors, keep_time) {
     identical((banner_from, terminal_from), (script_file, terminal_file))
-      and (baud, drop_colors) == (options.baud, options.drop_colors)
+      and (baud, drop_colors, keep_time) == (options.baud, options.drop_colors, options.keep_time)
   }
 
   // Nothing is written until every frame has compiled.
@@ -143,7 +174,8 @@ fn write_stream(script_file: cli.File, terminal_file: cli.File, options: Compile
     fail Refusal { message: "--out would overwrite an input" }
   }
 
-  compiled = compile(script_file, terminal_file, options.baud, options.drop_colors)
+  compiled =
+    compile(script_file, terminal_file, options.baud, options.drop_colors, options.keep_time)
   var idling: Idling? = none
   if options.pace {
     idling = Idling.of(compiled.terminal, compiled.speed)
@@ -155,24 +187,25 @@ fn write_stream(script_file: cli.File, terminal_file: cli.File, options: Compile
 }
 
 fn play(script_file: cli.File, terminal_file: cli.File, options: PlayOptions) {
-  claim before compile(banner_from, terminal_from, baud, drop_colors) {
+  claim before compile(banner_from, terminal_from, baud, drop_colors, keep_time) {
     identical((banner_from, terminal_from), (script_file, terminal_file))
       and (baud, drop_colors) == (options.baud, options.drop_colors)
+      and not keep_time
   }
 
   claim before io.write_stdout(_) { compile returned _ }
   claim if succeeds {
-    any compile(_, _, _, _) returned compiled {
+    any compile(_, _, _, _, _) returned compiled {
       io.printed() is some(out) and compiled.stream.can_stop_with(out)
     }
   }
 
   // It's the whole stream, unless the program is to end by a signal.
   claim if succeeds and Signals.exit_with_signal never called {
-    any compile(_, _, _, _) returned compiled { io.printed() == compiled.stream.bytes(none) }
+    any compile(_, _, _, _, _) returned compiled { io.printed() == compiled.stream.bytes(none) }
   }
 
-  compiled = compile(script_file, terminal_file, options.baud, options.drop_colors)
+  compiled = compile(script_file, terminal_file, options.baud, options.drop_colors, false)
 
   // Until now, a signal has ended the program at once.
   interrupt.allow(() => player.play(compiled.stream, compiled.speed))

@@ -295,6 +295,87 @@ test "a long move that's cut short counts only for the frames that were shown" w
   })
 }
 
+// Writes a banner whose sprites are a word, B, C, D and a red R, on a line of three bytes a frame.
+fn write_slow_banner(word: Str, statements: Str) {
+  sprites = "sprite a; |{word}; sprite b; |B; sprite c; |C; sprite d; |D; sprite r red; |R"
+  write_file("s.anim", "size 12 1; fps 10; {sprites}; {statements}".replace("; ", "\n"))
+  lines = `size 12 1; baud 300; margin stay; clear \x1a; carriage_return \r; fill \0`
+  write_file("t.term", lines.replace("; ", "\n"))
+}
+
+// Runs a command on that banner. In what it prints, ^ is a `clear` and a dot is a `fill`.
+fn run_slow_banner(command: Str, options: Str) -> CommandResult {
+  result = run_command("{command} s.anim t.term {options}")
+  CommandResult { ..result, stdout: result.stdout.replace("\u{1a}", "^").replace("\u{0}", ".") }
+}
+
+const word_then_b = "place a 1 1; wait 1; hide a; place b 1 1; wait 1"
+const word_b_c = "{word_then_b}; hide b; place c 1 1"
+
+test "--keep-time skips a frame whose time is all taken, and draws the next without it"
+    with scenarios {
+  with_tool(() => {
+    write_slow_banner("hello", "{word_b_c}; wait 1")
+    result = run_slow_banner("compile", "--keep-time --verbose")
+    expect result.exit_code == 0 and result.stdout == "^hello^C\r"
+  })
+}
+
+test "--keep-time sends a frame that's only late, and fills only where the line is idle"
+    with scenarios {
+  with_tool(() => {
+    write_slow_banner("hell", "{word_then_b}; place c 2 1; wait 1")
+    result = run_slow_banner("compile", "--keep-time --pace")
+    expect result.exit_code == 0 and result.stdout == "^hell^BC.\r"
+  })
+}
+
+test "--keep-time sends the last frame, however late it is" with scenarios {
+  with_tool(() => {
+    write_slow_banner("greetings", word_b_c)
+    result = run_slow_banner("compile", "--keep-time --pace")
+    expect result.exit_code == 0 and result.stdout == "^greetings^C\r"
+  })
+}
+
+test "a held frame has all of its time, and moves the schedule back" with scenarios {
+  with_tool(() => {
+    write_slow_banner("greetings", "{word_b_c}; hold 2; place d 2 1; wait 1")
+    result = run_slow_banner("compile", "--keep-time --pace")
+    expect result.exit_code == 0 and result.stdout == "^greetings^C....D..\r"
+  })
+}
+
+test "without --keep-time, a hold is a wait" with scenarios {
+  with_tool(() => {
+    write_slow_banner("greetings", "{word_b_c}; repeat 2; hold 1; end; place d 2 1")
+    result = run_slow_banner("compile", "--pace")
+    expect result.exit_code == 0 and result.stdout == "^greetings^B.^C....D..\r"
+    expect result.stderr.contains("5 frames in 15 bytes")
+
+    write_slow_banner("greetings", "{word_b_c}; repeat 2; wait 1; end; place d 2 1")
+    expect run_slow_banner("compile", "--pace") == result
+  })
+}
+
+test "--keep-time refuses a banner for the same reason, even over a frame that it would skip"
+    with scenarios {
+  red = "place a 1 1; wait 1; hide a; place r 1 1; wait 1; hide r; place c 1 1; wait 1"
+  (statements, reason) = each(
+    (red, "can't show frame 2"),
+    ("{red}; move a by 1 0", "can't show frame 2"),
+    ("{word_b_c}; wait 1; move a by 1 0", "has to be placed"),
+    ("place a 1 1; wait 60000; hold 40001", "100,000"),
+  )
+
+  with_tool(() => {
+    write_slow_banner("hello", statements)
+    result = run_slow_banner("compile", "--keep-time")
+    expect result.exit_code == 1 and result.stdout == "" and result.stderr.contains(reason)
+    expect result == run_slow_banner("compile", "")
+  })
+}
+
 test "a missing file exits with 2" with scenarios {
   with_tool(() => {
     expect run_command("frames x")

@@ -27,6 +27,11 @@ pub fn Update.busy_bytes(self) -> Size {
 
 pub data Stream { updates: List<Update> }
 
+// No frame is skipped, or has its time cut short.
+pub spec fn Stream.holds_every_frame(self) -> Bool {
+  every update in @updates { update.timing is :held }
+}
+
 // Keeps time, by sending a byte after each frame for as long as the line would be idle.
 pub data Idling { speed: Pace, byte: u8 }
 

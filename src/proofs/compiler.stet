@@ -14,7 +14,7 @@ proof fn add_frame(
   require shows_scenes(updates, none, described, banner), beats_redraws(updates, described)
   require before.playback(described, update.bytes) == some(after)
   require scenes(banner).get(updates.size) is some(scene)
-    and shows_scene(after, banner, scene.poses)
+    and (update.is_skipped() or shows_scene(after, banner, scene.poses))
   require beats_redraw(update, before, described)
   require can_end_anywhere(updates, described, banner)
   require after.playback(described, update.ending) is some(ready)
