@@ -166,7 +166,9 @@ fn write_stream(script_file: cli.File, terminal_file: cli.File, options: Compile
   claim if succeeds { io.print_error called }
   claim before io.print_error(text) {
     last compile returned compiled
-      and report.is_report(text, compiled.stream.updates, compiled.speed, options.verbose)
+      and report.is_report(
+        text, compiled.stream.updates, compiled.speed, options.verbose, compiled.unskipped,
+      )
   }
 
   if options.out is some(out)
@@ -183,7 +185,9 @@ fn write_stream(script_file: cli.File, terminal_file: cli.File, options: Compile
   }
 
   compiled.stream.save(idling, options.out?.path())
-  io.print_error(report.describe(compiled.stream, compiled.speed, options.verbose))
+  io.print_error(
+    report.describe(compiled.stream, compiled.speed, options.verbose, compiled.unskipped)
+  )
 }
 
 fn play(script_file: cli.File, terminal_file: cli.File, options: PlayOptions) {

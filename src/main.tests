@@ -316,8 +316,17 @@ test "--keep-time skips a frame whose time is all taken, and draws the next with
     with scenarios {
   with_tool(() => {
     write_slow_banner("hello", "{word_b_c}; wait 1")
-    result = run_slow_banner("compile", "--keep-time --verbose")
-    expect result.exit_code == 0 and result.stdout == "^hello^C\r"
+    stderr = """
+      frame 1: 6 bytes (a redraw takes 6), too heavy by 3
+      frame 2: skipped
+      frame 3: 2 bytes (a redraw takes 2)
+      2 frames in 8 bytes. Redrawing each would take 8.
+      300 baud carries 3 bytes a frame, so 1 frame is too heavy. All would fit at 600 baud.
+      Skipped 1 of 3 frames, and ends 0.0 s late.
+
+      """
+    expect run_slow_banner("compile", "--keep-time --verbose")
+      == CommandResult { stdout: "^hello^C\r", stderr }
   })
 }
 
@@ -327,6 +336,7 @@ test "--keep-time sends a frame that's only late, and fills only where the line 
     write_slow_banner("hell", "{word_then_b}; place c 2 1; wait 1")
     result = run_slow_banner("compile", "--keep-time --pace")
     expect result.exit_code == 0 and result.stdout == "^hell^BC.\r"
+    expect result.stderr.ends_with("\nSkipped 0 of 3 frames, and ends 0.0 s late.\n")
   })
 }
 
@@ -335,6 +345,7 @@ test "--keep-time sends the last frame, however late it is" with scenarios {
     write_slow_banner("greetings", word_b_c)
     result = run_slow_banner("compile", "--keep-time --pace")
     expect result.exit_code == 0 and result.stdout == "^greetings^C\r"
+    expect result.stderr.ends_with("\nSkipped 1 of 3 frames, and ends 0.1 s late.\n")
   })
 }
 
@@ -343,6 +354,25 @@ test "a held frame has all of its time, and moves the schedule back" with scenar
     write_slow_banner("greetings", "{word_b_c}; hold 2; place d 2 1; wait 1")
     result = run_slow_banner("compile", "--keep-time --pace")
     expect result.exit_code == 0 and result.stdout == "^greetings^C....D..\r"
+    expect result.stderr.ends_with("\nSkipped 1 of 5 frames, and ends 0.2 s late.\n")
+  })
+}
+
+test "the speed that --keep-time suggests also fits the frames that it skipped" with scenarios {
+  with_tool(() => {
+    write_slow_banner(
+      "greetings",
+      "place d 5 1; wait 1; place a 1 1; wait 1; hide a; hide d; place c 1 1",
+    )
+    stderr = """
+      frame 1: 6 bytes, too heavy by 3
+      2 frames in 8 bytes. Redrawing each would take 8.
+      300 baud carries 3 bytes a frame, so 1 frame is too heavy. All would fit at 1000 baud.
+      Skipped 1 of 3 frames, and ends 0.0 s late.
+
+      """
+    expect run_slow_banner("compile", "--keep-time")
+      == CommandResult { stdout: "^    D^C\r", stderr }
   })
 }
 

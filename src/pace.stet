@@ -47,7 +47,8 @@ pub spec fn Pace.slot(self, frame_index: Int) -> Int {
     - frame_index * @baud / (10 * @frames_per_second)
 }
 
-fn Pace.bytes_during(self, frames: Int) -> Int {
+// Returns how many whole bytes the first frames last.
+pub fn Pace.bytes_during(self, frames: Int) -> Int {
   frames * @baud / (bits_per_byte * @frames_per_second)
 }
 

@@ -25,6 +25,29 @@ test "a verbose report lists the light frames too" {
   ]
 }
 
+// Returns the last line for one frame that keeps time, where a byte takes a hundredth of a second.
+fn timekeeping_of(size: Size) -> Text {
+  update = Update {
+    bytes: List.filled(size, u8(0)),
+    redraw_size: size,
+    ending: [],
+    timing: :sent(0),
+  }
+
+  stream = Stream { updates: [update] }
+  report = describe(stream, Pace { baud: 1000, frames_per_second: 10 }, false, stream)
+  report.lines().last() else panic("it has totals")
+}
+
+test timekeeping_of {
+  0    => "Skipped 0 of 1 frames, and ends 0.0 s late."
+  10   => "Skipped 0 of 1 frames, and ends 0.0 s late."
+  11   => "Skipped 0 of 1 frames, and ends 0.1 s late."
+  20   => "Skipped 0 of 1 frames, and ends 0.1 s late."
+  21   => "Skipped 0 of 1 frames, and ends 0.2 s late."
+  1001 => "Skipped 0 of 1 frames, and ends 10.0 s late."
+}
+
 type Load = Int where 0 <= it <= 30
 
 test "the speed that the report suggests is the slowest that flags nothing" (sizes: [Load]) {

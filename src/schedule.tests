@@ -57,7 +57,7 @@ test "any frames begin when a plain model says, or are skipped" (
   var now = 0
   for index, update in scheduled(loads, speed) {
     expect expected.beginnings[index] == if update.is_skipped() { none } else { some(now) }
-    now += update.bytes.size + speed.idle_bytes(index, update.busy_bytes())
+    now += update.span(index, speed)
   }
 
   expect now == expected.end

@@ -25,11 +25,37 @@ pub fn Update.busy_bytes(self) -> Size {
   }
 }
 
+// Returns how long it is from this frame's first byte to the next frame's, counted in bytes.
+pub fn Update.span(self, index: Size, speed: Pace) -> Size {
+  @bytes.size + speed.idle_bytes(index, @busy_bytes())
+}
+
 pub data Stream { updates: List<Update> }
 
 // No frame is skipped, or has its time cut short.
 pub spec fn Stream.holds_every_frame(self) -> Bool {
   every update in @updates { update.timing is :held }
+}
+
+// Returns how long it is until the last frame has been sent and its time is over, counted in bytes.
+pub fn Stream.duration(self, speed: Pace) -> Int {
+  claim result == elapsed(@updates, speed)
+
+  var total = 0
+  for index, update in @updates {
+    invariant total == elapsed(@updates[..index], speed)
+
+    total += update.span(index, speed)
+  }
+
+  total
+}
+
+// How many bytes' time these frames take, with the line's idle time.
+pub spec fn elapsed(updates: [Update], speed: Pace) -> Int {
+  last = updates.last() else return 0
+  index = updates.size - 1
+  elapsed(updates[..index], speed) + last.bytes.size + max(speed.slot(index) - last.busy_bytes(), 0)
 }
 
 // Keeps time, by sending a byte after each frame for as long as the line would be idle.
