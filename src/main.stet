@@ -34,6 +34,7 @@ data CompileOptions {
 data PlayOptions {
   baud: Baud?,        // use this line speed, and not the terminal's
   drop_colors: Bool,  // show the colors that the terminal lacks in its default one
+  keep_time: Bool,    // skip frames to stay on schedule
 }
 
 Command is cli.Cli
@@ -193,8 +194,7 @@ fn write_stream(script_file: cli.File, terminal_file: cli.File, options: Compile
 fn play(script_file: cli.File, terminal_file: cli.File, options: PlayOptions) {
   claim before compile(banner_from, terminal_from, baud, drop_colors, keep_time) {
     identical((banner_from, terminal_from), (script_file, terminal_file))
-      and (baud, drop_colors) == (options.baud, options.drop_colors)
-      and not keep_time
+      and (baud, drop_colors, keep_time) == (options.baud, options.drop_colors, options.keep_time)
   }
 
   claim before io.write_stdout(_) { compile returned _ }
@@ -209,10 +209,11 @@ fn play(script_file: cli.File, terminal_file: cli.File, options: PlayOptions) {
     any compile(_, _, _, _, _) returned compiled { io.printed() == compiled.stream.bytes(none) }
   }
 
-  compiled = compile(script_file, terminal_file, options.baud, options.drop_colors, false)
+  compiled =
+    compile(script_file, terminal_file, options.baud, options.drop_colors, options.keep_time)
 
   // Until now, a signal has ended the program at once.
-  interrupt.allow(() => player.play(compiled.stream, compiled.speed))
+  interrupt.allow(() => player.play(compiled.stream, compiled.speed, options.keep_time))
 }
 
 fn print_frames(script_file: cli.File) {

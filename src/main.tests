@@ -388,6 +388,17 @@ test "without --keep-time, a hold is a wait" with scenarios {
   })
 }
 
+test "play --keep-time skips by the line speed that's asked for, and ends on time" with scenarios {
+  with_tool(() => {
+    sim.set_max_delay(0ms)
+    write_slow_banner("hell", "place d 1 1; wait 2; hide d; {word_b_c}; wait 1; place d 2 1")
+    start = Clock.monotonic()
+    expect run_slow_banner("play", "--keep-time --baud 250")
+      == CommandResult { stdout: "^D^hell^CD\r" }
+    expect 600ms <= Clock.monotonic() - start < 640ms
+  })
+}
+
 test "--keep-time refuses a banner for the same reason, even over a frame that it would skip"
     with scenarios {
   red = "place a 1 1; wait 1; hide a; place r 1 1; wait 1; hide r; place c 1 1; wait 1"
@@ -400,7 +411,7 @@ test "--keep-time refuses a banner for the same reason, even over a frame that i
 
   with_tool(() => {
     write_slow_banner("hello", statements)
-    result = run_slow_banner("compile", "--keep-time")
+    result = run_slow_banner(each("compile", "play"), "--keep-time")
     expect result.exit_code == 1 and result.stdout == "" and result.stderr.contains(reason)
     expect result == run_slow_banner("compile", "")
   })

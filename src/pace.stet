@@ -54,4 +54,9 @@ pub fn Pace.bytes_during(self, frames: Int) -> Int {
 
 pub fn Pace.frame_time(self) -> Duration { 1s / @frames_per_second }
 
-pub fn Pace.time_to_send(self, size: Size) -> Duration { 1s * (size * bits_per_byte) / @baud }
+// The whole seconds are taken apart, since a Duration can't hold a second for each bit of a long
+// banner on a fast line.
+pub fn Pace.time_to_send(self, size: Size) -> Duration {
+  bits = size * bits_per_byte
+  1s * (bits / @baud) + 1s * (bits % @baud) / @baud
+}

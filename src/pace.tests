@@ -9,3 +9,8 @@ test "the speed that a huge frame needs doesn't overflow" {
   speed = Pace { baud: 300, frames_per_second: 1_000_000_000 }
   expect "{speed.baud_needed(1_000_000_000)}" == "10000000000000000000"
 }
+
+test "the longest banner's time on the fastest line doesn't overflow" {
+  speed = Pace { baud: 1_000_000_000, frames_per_second: 1 }
+  expect speed.time_to_send(speed.bytes_during(100_000) + 100) == 100_000s + 1us
+}

@@ -10,19 +10,29 @@ const pieces_per_second = 100
 // A delay up to this long is made up, so that a timer which wakes late doesn't cause drift.
 const max_jitter = 20ms
 
-// A heavy frame or a stall makes the later frames late. None is skipped or hurried. If the task is
-// canceled, the rest of the frame under way goes at once, and then that frame's ending. Returns
-// whether every frame was sent.
-pub fn play(stream: Stream, speed: Pace) -> Bool {
+// A stall makes the later frames late, and so does a heavy frame unless the stream keeps time. It
+// skips only what the stream does. If the task is canceled, the rest of the frame under way goes at
+// once, and then that frame's ending. Returns whether it got through every frame.
+pub fn play(stream: Stream, speed: Pace, keeps_time: Bool = false) -> Bool {
   claim if succeeds { io.printed() is some(out) and stream.can_stop_with(out) }
   claim if succeeds and result { io.printed() == stream.bytes(none) }
   claim if succeeds and not is_interrupted returned true { result }
 
-  var start = Clock.monotonic(), count = 0
+  var start = Clock.monotonic(), count = 0, position: Size = 0
   while count < stream.updates.size and not is_interrupted() {
     invariant io.printed() == joined(stream.updates[..count], none)
 
-    send_frame(stream.updates[count].bytes, speed, edit start)
+    update = stream.updates[count]
+    span = update.span(count, speed)
+    length = if keeps_time {
+      // Both ends are measured from the first frame, so that rounding doesn't cause drift.
+      speed.time_to_send(position + span) - speed.time_to_send(position)
+    } else {
+      max(speed.frame_time(), speed.time_to_send(update.bytes.size))
+    }
+
+    send_frame(update.bytes, length, speed, edit start)
+    position += span
     count += 1
   }
 
@@ -33,8 +43,8 @@ pub fn play(stream: Stream, speed: Pace) -> Bool {
 // It yields, or else frames that leave no time to sleep would keep a signal from being noticed.
 fn is_interrupted() -> Bool { not tasks.yield_now() }
 
-// Takes the frame's time, and moves `start` on to the next frame's.
-fn send_frame(bytes: [u8], speed: Pace, edit start: MonotonicTime) {
+// Takes as long as `length`, and moves `start` on to the next frame's.
+fn send_frame(bytes: [u8], length: Duration, speed: Pace, edit start: MonotonicTime) {
   claim if succeeds { io.printed() == bytes }
 
   piece_size = speed.baud.ceil_div(pace.bits_per_byte * pieces_per_second)
@@ -51,7 +61,7 @@ fn send_frame(bytes: [u8], speed: Pace, edit start: MonotonicTime) {
     sleep_until(start + speed.time_to_send(sent))
   }
 
-  start += max(speed.frame_time(), speed.time_to_send(sent))
+  start += length
   sleep_until(start)
 }
 

@@ -1,5 +1,5 @@
 import sim
-import ./stream { Update }
+import ./stream { Timing, Update }
 
 // Each write is held up for its stall, as when the terminal sends XOFF or the viewer types Ctrl-S.
 type FakeLine { stalls: List<Duration>, arrivals: List<MonotonicTime> = [], text: Text = "" }
@@ -83,4 +83,47 @@ test "there's no ending if nothing was sent" { expect sent_if_canceled(0s, []) =
 
 test "a cancel doesn't give up on a frame while the line is stalled" {
   expect sent_if_canceled(1s, [1h]) == ("abc1", 1h - 1s)
+}
+
+// Plays frames that keep time, and returns when each byte arrived, and then the ending.
+fn arrivals_keeping_time(
+  frames: [(Str, Timing)],
+  speed: Pace,
+  stalls: List<Duration>,
+) -> List<Duration> {
+  sim.set_max_delay(0ms)
+  updates = frames.map(((text, timing)) => Update {
+    bytes: copy text.bytes,
+    redraw_size: 9,
+    ending: ['\n'],
+    timing,
+  })
+
+  var line = FakeLine { stalls }
+  start = Clock.monotonic()
+  with Stdout = edit line { expect play(Stream { updates }, speed, keeps_time: true) }
+
+  expect line.text == frames.map(frame => frame.0).join("") + "\n"
+  line.arrivals.map(time => time - start)
+}
+
+test "a stream that keeps time is played on its schedule, which a stall puts back" {
+  // A byte takes 50ms, and a frame lasts two.
+  speed = Pace { baud: 200, frames_per_second: 10 }
+  frames: List<(Str, Timing)> = [
+    ("abcde", :sent(0)),
+    ("", :skipped(3)),
+    ("", :sent(1)),
+    ("f", :sent(0)),
+    ("g", :held),
+  ]
+  expect arrivals_keeping_time(frames, speed, []).map(time => time.ms())
+    == [0, 50, 100, 150, 200, 300, 400, 500]
+  expect arrivals_keeping_time(frames, speed, [0s, 2s]).map(time => time.ms())
+    == [0, 2050, 2100, 2150, 2200, 2300, 2400, 2500]
+}
+
+test "a stream that keeps time doesn't drift, though a byte isn't a whole number of microseconds" {
+  frames = List<(Str, Timing)>.filled(3000, ("", :sent(0)))
+  expect arrivals_keeping_time(frames, Pace { baud: 300, frames_per_second: 30 }, []) == [100s]
 }
