@@ -7,7 +7,8 @@ import tasks
 import unix { SignalKind }
 import ./emulator { Emulator }
 import ./frame { Cell, Frame }
-import ./script_model
+import ./schedule_model { Load, Timetable }
+import ./script_model { Shot }
 import ./terminal { Margin }
 
 const hello = """
@@ -424,9 +425,12 @@ test "a missing file exits with 2" with scenarios {
   })
 }
 
-// Returns each frame's size, and whether it's flagged, from a verbose report.
+// Returns each frame's size, and whether it's flagged, from a verbose report. A skipped frame has
+// no bytes.
 fn listed_frames(text: Str) -> List<(Int, Bool)> {
   text.lines().filter(line => line.starts_with("frame ")).map(line => {
+    if line.ends_with(": skipped") { return (0, false) }
+
     size = line.words().get(2)?.to_int() else panic("it's a small size")
     (size, line.contains("too heavy"))
   })
@@ -503,25 +507,139 @@ test "any script's saved stream shows its frames in an emulator, on time unless 
   })
 }
 
+// Returns when the model would send the frames, if they have these sizes.
+fn timetable_for(shots: [Shot], sizes: [Int], baud: Int) -> Timetable {
+  expect sizes.size == shots.size
+  loads = List.filled_by(shots.size, at => Load { size: sizes[at], is_held: shots[at].is_held })
+  schedule_model.timetable(loads, baud, 10)
+}
+
+test "with --keep-time, any script's frames are skipped or shown in an emulator when a model says" (
+  seed: u64,
+  margin: Margin,
+) with scenarios {
+  var rng = random.new(seed)
+  (text, some(shots)) = script_model.random_script_with_holds(edit rng) else return
+  setup = random_setup(edit rng, margin)
+  baud = 20 + rng.below(100 * setup.budget)  // A frame may last less than a byte.
+  with_tool(() => {
+    write_file("a.anim", text)
+    write_file("a.term", setup.file())
+    options = "a.anim a.term --keep-time --drop-colors --baud {baud}"
+    summary = run_command("compile {options} -o paced --pace --verbose").stderr
+    paced = read_file_bytes("paced") else panic("it's saved")
+    listed = listed_frames(summary)
+    expected = timetable_for(shots, listed.map(entry => entry.0), baud)
+
+    var viewer = setup.viewer(), at = 0, unpaced = List<u8>()
+    for index, (size, is_flagged) in listed {
+      expect summary.contains("frame {index + 1}: skipped") == (expected.beginnings[index] is none)
+      expect is_flagged == (size * 100 > baud)
+      beginning = expected.beginnings[index] else continue
+      expect paced[at..beginning].all(byte => byte == 0)
+      at = beginning + size
+      viewer.receive(paced[beginning..at])
+      unpaced.extend(paced[beginning..at])
+      expect viewer.shows(without_blue(shots[index].picture).padded(setup.width, setup.height))
+    }
+
+    expect paced[at..expected.end].all(byte => byte == 0)
+    setup.expect_ending(viewer, paced[expected.end..])
+    unpaced.extend(paced[expected.end..])
+    expect run_command("compile {options} -o out --verbose").stderr == summary
+    expect read_file_bytes("out") == unpaced
+
+    skipped = expected.beginnings.count(beginning => beginning is none)
+    seconds = (F64(expected.late_by * 100) / F64(baud)).ceil() / 10
+    expect summary.lines().last()
+      == "Skipped {skipped} of {shots.size} frames, and ends {seconds.to_fixed(1)} s late."
+  })
+}
+
+test "with --keep-time, play begins each of any script's frames within a byte of the model's time" (
+  seed: u64,
+  margin: Margin,
+) with scenarios {
+  var rng = random.new(seed)
+  (text, some(shots)) = script_model.random_script_with_holds(edit rng) else return
+  setup = random_setup(edit rng, margin)
+  baud = 20 + rng.below(980)  // At these speeds, `play` writes a byte at a time.
+  with_tool(() => {
+    sim.set_max_delay(0ms)
+    write_file("a.anim", text)
+    write_file("a.term", setup.file())
+    options = "a.anim a.term --keep-time --drop-colors --baud {baud}"
+    sizes = listed_frames(run_command("compile {options} -o out -v").stderr).map(entry => entry.0)
+    whole = read_file_bytes("out") else panic("it's saved")
+    expected = timetable_for(shots, sizes, baud)
+
+    start = Clock.monotonic()
+    playing = start_command("play {options}")
+    half_a_byte = 5s / baud
+    for index, time in expected.beginnings + [some(expected.end)] {
+      size = sizes.get(index) else whole.size - sizes.sum()
+      if time is some(beginning) and size > 0 {
+        if beginning > 0 {
+          _ = tasks.sleep(start + 10s * beginning / baud - half_a_byte - Clock.monotonic())
+          expect playing.stdout_bytes().size == sizes[..index].sum()
+        }
+
+        _ = tasks.sleep(start + 10s * beginning / baud + half_a_byte / 2 - Clock.monotonic())
+        expect playing.stdout_bytes().size > sizes[..index].sum()
+      }
+    }
+
+    expect playing.wait_for_exit(1s) == 0 and playing.stdout_bytes() == whole
+  })
+}
+
+test "at the speed that the report suggests, --keep-time changes nothing in any script's stream" (
+  seed: u64,
+  margin: Margin,
+  is_paced: Bool,
+) with scenarios {
+  var rng = random.new(seed)
+  (text, some(pictures)) = script_model.random_script(edit rng) else return
+  setup = random_setup(edit rng, margin)
+  with_tool(() => {
+    write_file("a.anim", text)
+    write_file("a.term", setup.file())
+    command = "compile a.anim a.term --drop-colors{if is_paced { " --pace" } else { "" }}"
+    advice = run_command("{command} --keep-time --baud 1").stderr.cut_text("would fit at ").1
+    baud = advice?.words().first() else panic("the first frame is too heavy")
+    usual = run_command("{command} --baud {baud}")
+    expect usual.stderr.ends_with("no frame is too heavy.\n")
+
+    stderr = "{usual.stderr}Skipped 0 of {pictures.size} frames, and ends 0.0 s late.\n"
+    expect run_command("{command} --baud {baud} --keep-time") == CommandResult { ..usual, stderr }
+  })
+}
+
 test "whenever play is interrupted, it leaves the frame under way whole, and the terminal ready" (
   seed: u64,
   margin: Margin,
 ) with scenarios {
   var rng = random.new(seed)
-  (text, frames) = script_model.random_script(edit rng)
-  pictures = frames else return
+  (text, some(shots)) = script_model.random_script_with_holds(edit rng) else return
+  keeps_time = each(false, true)
   setup = random_setup(edit rng, margin)
   signal = [SignalKind.int, :term][rng.below(2)]
   with_tool(() => {
     sim.set_max_delay(0ms)  // A signal that came late could find the next frame under way.
     write_file("a.anim", text)
     write_file("a.term", setup.file())
-    sizes = listed_frames(run_command("compile a.anim a.term -o out -v --drop-colors").stderr)
-      .map(listed => listed.0)
+    options = "a.anim a.term --drop-colors{if keeps_time { " --keep-time" } else { "" }}"
+    sizes = listed_frames(run_command("compile {options} -o out -v").stderr).map(entry => entry.0)
     whole = read_file_bytes("out") else panic("it's saved")
-    length_ms = sizes.sum(size => max(size, setup.budget)) * 100 / setup.budget
+    length = if keeps_time {
+      timetable_for(shots, sizes, 100 * setup.budget).end
+    } else {
+      sizes.sum(size => max(size, setup.budget))
+    }
 
-    playing = start_command("play a.anim a.term --drop-colors")
+    length_ms = length * 100 / setup.budget
+
+    playing = start_command("play {options}")
     if rng.below(10) > 0 { _ = tasks.sleep(Duration.from_ms(rng.below(length_ms - 10))) }
     seen = playing.stdout_bytes().size
     playing.signal(signal)
@@ -539,7 +657,7 @@ test "whenever play is interrupted, it leaves the frame under way whole, and the
     expect sent.starts_with(whole[..end])
     var viewer = setup.viewer()
     viewer.receive(sent[..end])
-    expect viewer.shows(without_blue(pictures[begun - 1]).padded(setup.width, setup.height))
+    expect viewer.shows(without_blue(shots[begun - 1].picture).padded(setup.width, setup.height))
     setup.expect_ending(viewer, sent[end..])
   })
 }
