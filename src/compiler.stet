@@ -36,6 +36,7 @@ pub fn compile(banner: Script, described: Terminal, schedule: Schedule? = none) 
   }
 
   claim if succeeds and schedule is none { result.holds_every_frame() }
+  claim if succeeds and schedule is some(timer) { timer.has_timed(result.updates, scenes(banner)) }
   claim if succeeds { beats_redraws(result.updates, described) }
   claim if succeeds { can_end_anywhere(result.updates, described, banner) }
 
@@ -53,6 +54,7 @@ pub fn compile(banner: Script, described: Terminal, schedule: Schedule? = none) 
       every update in updates { update.timing is :held }
     }
 
+    invariant if schedule is some(timer) { timer.has_timed(updates, scenes(banner)) }
     invariant shows_scenes(updates, none, described, banner)
     invariant beats_redraws(updates, described)
     invariant can_end_anywhere(updates, described, banner)

@@ -3,14 +3,14 @@ import cli
 import io
 import sockets
 import system
-import ./animation { Animation }
+import ./animation { Animation, scenes }
 import ./compiler { Unshowable }
 import ./description
 import ./interrupt
 import ./pace { Pace }
 import ./player
 import ./report
-import ./schedule { Schedule }
+import ./schedule { Schedule, follows_schedule, is_punctual }
 import ./script { Script }
 import ./source { Mistake }
 import ./stream { Idling, Stream, is_ignored }
@@ -76,6 +76,11 @@ type Compiled {
   claim (@unskipped else @stream).holds_every_frame()
   claim compiler.beats_redraws(@stream.updates, @terminal)
   claim compiler.can_end_anywhere(@stream.updates, @terminal, @banner)
+  claim if @unskipped is some(whole) {
+    follows_schedule(@stream.updates, scenes(@banner), @speed)
+      and is_punctual(@stream.updates, scenes(@banner), @speed)
+      and (@stream == whole or any update in whole.updates { @speed.is_heavy(update.bytes.size) })
+  }
 
 fn compile(
   script_file: cli.File,
@@ -107,6 +112,15 @@ fn compile(
       and (result.unskipped is not none) == keep_time
   }
 
+  // Whether or not it keeps time, all of the banner has compiled, as it does with no schedule.
+  claim if succeeds {
+    any compile_frames(_, banner, described, timer) returned whole {
+      identical((banner, described), (result.banner, result.terminal))
+        and timer is none
+        and whole == (result.unskipped else result.stream)
+    }
+  }
+
   var banner = read_script(script_file)
   described = read_terminal(terminal_file)
   if drop_colors { banner.keep_colors(color => described.has_color(color)) }
@@ -119,12 +133,16 @@ fn compile(
   }
 
   stream = if whole.updates.any(update => speed.is_heavy(update.bytes.size)) {
-    schedule = Schedule { speed, frame_count: whole.updates.size }
-    compile_frames(script_file, banner, described, schedule)
+    timer = Schedule { speed, frame_count: whole.updates.size }
+    timed = compile_frames(script_file, banner, described, timer)
+    proof schedule.timings_follow_schedule(timer, timed.updates, scenes(banner))
+    timed
   } else {
+    proof schedule.light_frames_follow_schedule(whole.updates, scenes(banner), speed)
     whole
   }
 
+  proof schedule.schedule_is_punctual(stream.updates, scenes(banner), speed)
   Compiled { banner, terminal: described, stream, speed, unskipped: whole }
 }
 
@@ -132,9 +150,9 @@ fn compile_frames(
   script_file: cli.File,
   banner: Script,
   described: Terminal,
-  schedule: Schedule?,
+  timer: Schedule?,
 ) -> Stream {
-  compiler.compile(banner, described, schedule) catch failure {
+  compiler.compile(banner, described, timer) catch failure {
     fail match failure {
       Mistake(mistake) => refusal(script_file, mistake)
       Unshowable(e) => Refusal {

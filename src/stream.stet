@@ -18,7 +18,7 @@ pub data Update { bytes: List<u8>, redraw_size: Size, ending: List<u8>, timing: 
 pub fn Update.is_skipped(self) -> Bool { @timing is :skipped(_) }
 
 // Returns how long the line is busy for, from when the frame's time begins.
-pub fn Update.busy_bytes(self) -> Size {
+pub fn Update.busy_bytes(self) -> Int {
   match @timing {
     :held => @bytes.size
     :sent(lag) | :skipped(lag) => lag + @bytes.size
@@ -112,6 +112,8 @@ pub spec fn ended(updates: [Update], idling: Idling?) -> [u8] {
 
 // Each frame's bytes in turn, with its idle bytes after it.
 pub spec fn joined(updates: [Update], idling: Idling?) -> [u8] {
+  claim if idling is some(idle) { result.size == elapsed(updates, idle.speed) }
+
   last = updates.last() else return []
   index = updates.size - 1
   joined(updates[..index], idling) + last.bytes + pause(idling, index, last.busy_bytes())
