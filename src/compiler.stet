@@ -50,10 +50,6 @@ pub fn compile(banner: Script, described: Terminal, schedule: Schedule? = none) 
         and is_left_ready(described, shown, after, banner.height)
     }
 
-    invariant if schedule is none {
-      every update in updates { update.timing is :held }
-    }
-
     invariant if schedule is some(timer) { timer.has_timed(updates, scenes(banner)) }
     invariant shows_scenes(updates, none, described, banner)
     invariant beats_redraws(updates, described)

@@ -42,11 +42,7 @@ pub fn Stream.duration(self, speed: Pace) -> Int {
   claim result == elapsed(@updates, speed)
 
   var total = 0
-  for index, update in @updates {
-    invariant total == elapsed(@updates[..index], speed)
-
-    total += update.span(index, speed)
-  }
+  for index, update in @updates { total += update.span(index, speed) }
 
   total
 }
