@@ -676,7 +676,7 @@ const busy_script = """
     color a default
   end
   move a to -1 0
-  wait 1
+  hold 1
   hide a
   """
 
@@ -702,5 +702,8 @@ test "every part of both formats works together" with scenarios {
   scenarios.run(main, autostart: false, files: files.map(x => (x.0, x.1.bytes)), () => {
     result = run_command("compile a.anim a.term --pace")
     expect result.exit_code == 0 and result.stderr.contains("6 frames in ")
+
+    timed = run_command("compile a.anim a.term --pace --keep-time")
+    expect timed.exit_code == 0 and timed.stderr.contains(" of 6 frames, and ends ")
   })
 }

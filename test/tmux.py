@@ -78,10 +78,15 @@ def frames_of(script):
     return ["\n".join(row[1:-1].rstrip() for row in sketch.splitlines()) for sketch in sketches[1:]]
 
 
-def updates_of(script, terminal):
-    result = run(PROGRAM, "compile", script, terminal, "--drop-colors", "--verbose")
+def updates_of(script, terminal, options):
+    """Yields each frame's bytes, or None if it's skipped."""
+    result = run(PROGRAM, "compile", script, terminal, "--drop-colors", "--verbose", *options)
     start = 0
-    for size in re.findall(r"^frame \d+: ([\d,]+)", result.stderr.decode(), flags=re.M):
+    for size in re.findall(r"^frame \d+: ([\d,]+|skipped)", result.stderr.decode(), flags=re.M):
+        if size == "skipped":
+            assert "--keep-time" in options
+            yield None
+            continue
         end = start + int(size.replace(",", ""))
         yield result.stdout[start:end]
         start = end
@@ -104,10 +109,12 @@ def wait_for(frame, name):
         time.sleep(0.01)
 
 
-def play(line, script, terminal):
-    frames, updates = frames_of(script), list(updates_of(script, terminal))
+def play(line, script, terminal, *options):
+    frames, updates = frames_of(script), list(updates_of(script, terminal, options))
     assert len(frames) == len(updates) > 0
     for number, (frame, update) in enumerate(zip(frames, updates), 1):
+        if update is None:
+            continue
         os.write(line, update)
         wait_for(frame, f"{script.name} on {terminal.name}, frame {number}")
 
@@ -191,6 +198,7 @@ try:
     for script in scripts:
         for terminal in ["xterm.term", "vt100.term"]:
             play(line, script, PROJECT / "terminals" / terminal)
+            play(line, script, PROJECT / "terminals" / terminal, "--keep-time")
 
     line = open_window(20, 8)
     for seed in range(300):
