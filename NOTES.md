@@ -66,6 +66,8 @@ None.
   whose time is less than a byte is still sent if the line is free as it falls due.
 - A held frame's time is as many bytes as it would have been after a `wait`. Whatever it's late by
   moves the rest of the schedule back for good.
+- The report's last line under `--keep-time` has commas in its counts of frames, as the totals do,
+  and none in its seconds.
 - An interrupted `play` waits for stalled output for as long as it takes, and another SIGTERM
   doesn't hurry it. A Ctrl-C after either signal stops it, in about 200 ms.
 - A signal that was ignored when `play` started, as Ctrl-C is after a script's `&`, stays ignored.
