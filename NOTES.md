@@ -1,7 +1,11 @@
 # Notes
 
 ## Open questions about the spec
-None.
+- Should a name that can't be shown still get a banner? The ticket says that a name is shown as it's
+  given, but rules 1 and 5 forbid that if it has a control character, or one that isn't one cell
+  wide, as in 李 or an accent that's typed apart from its letter. For now, a banner that has
+  `{name}` is refused for such a name, and so is José on an ASCII terminal. Showing `?` for those
+  characters would greet everyone, but not by the name that they gave.
 
 ## Rules that must always hold
 1. Playing the stream on the described terminal shows every frame, cell for cell, whatever was on
@@ -13,7 +17,7 @@ None.
    shortest of these that the terminal can do: any one of its wipes, followed by writing each row as
    far as its last character, or writing over every cell. Its moves and colors count too.
 4. A frame that's sent is flagged exactly when the line can't carry it in one frame's time.
-5. Nobody's banner can slip a control character to the terminal of whoever views it.
+5. Nobody's banner or name can slip a control character to the terminal of whoever views it.
 6. A banner that can't be compiled is refused with the reason, and no part of a stream is written. A
    script that's refused puts nothing on standard output, whichever the command.
 7. A move without `over` leaves the sprite just where a `place` at its destination would.
@@ -28,12 +32,19 @@ None.
     after its time is over.
 12. A banner with no heavy frame gives the same stream with `--keep-time` as without it.
 13. A banner that's refused without `--keep-time` is refused with it, for the same reason.
+14. A name changes only the rows that have `{name}` in them. The number of frames, and each sprite's
+    place and color in them, stay the same.
+15. Without `--name`, `{name}` is six ordinary characters. A script that has none in its rows is
+    shown as it is, whatever the name holds.
 
 ## Other rules
 - A terminal's file spells each command out, and that gives its length. `length N` makes a slow one
   longer. A file with any `length` needs a `fill`, even if nothing has to be padded.
 - A character's width is the one that Unicode 17 gives it, with the ambiguous ones as one cell. A
   code that has no character is refused, but one for private use is accepted.
+- A name's characters are held to the same rule as a sprite's, if any row has `{name}`. That's so
+  even if the row is cut off or never shown. A mistake in the script's text is reported first.
+- The argument after `--name` is the name, even if it looks like an option.
 - "Cell for cell" is strict, so a banner that's too large, or has a color or a character that the
   terminal lacks, is refused. With `--drop-colors`, the frames themselves are rendered without the
   missing colors.
