@@ -20,7 +20,7 @@ import ./terminal { Baud, Terminal }
 type Command =
   | compile(script: cli.File, terminal: cli.File, CompileOptions)  // write the stream
   | play(script: cli.File, terminal: cli.File, PlayOptions)  // show it here, at the line's speed
-  | frames(script: cli.File)  // print a script's frames as plain text
+  | frames(script: cli.File, FramesOptions)  // print a script's frames as plain text
 
 data CompileOptions {
   out: cli.File?,     // write to FILE, and not to standard output
@@ -37,9 +37,14 @@ data PlayOptions {
   keep_time: Bool,    // skip frames to stay on schedule
 }
 
+data FramesOptions {
+  name: cli.AnyText?,  // show TEXT for each {name} in a sprite's rows
+}
+
 Command is cli.Cli
 CompileOptions is cli.Cli { out as "-o --out FILE", verbose as "-v --verbose" }
 PlayOptions is cli.Cli
+FramesOptions is cli.Cli { name as "--name TEXT" }
 
 // An input that was read, and can't be used.
 data Refusal { message: Text }
@@ -52,9 +57,18 @@ fn refusal(file: cli.File, mistake: Mistake) -> Refusal {
   Refusal { message: "{place}: {mistake.message}" }
 }
 
-fn read_script(file: cli.File) -> Script {
+fn read_script(file: cli.File, name: cli.AnyText?) -> Script {
   text = io.read_text(file.path())
-  script.parse(text) catch mistake { fail refusal(file, mistake) }
+  var banner = script.parse(text) catch mistake { fail refusal(file, mistake) }
+  if name?.text() is some(given) {
+    banner.fill_in_name(given) catch bad {
+      is_utf8 = system.raw_name_bytes(given).utf8() is not none
+      reason = if is_utf8 { bad.explain() } else { "it isn't UTF-8" }
+      fail Refusal { message: "can't show the name: {reason}" }
+    }
+  }
+
+  banner
 }
 
 fn read_terminal(file: cli.File) -> Terminal {
@@ -91,7 +105,7 @@ fn compile(
 ) -> Compiled {
   // The banner, the terminal and the speed are the ones that were asked for.
   claim if succeeds {
-    any read_script(file) returned banner {
+    any read_script(file, _) returned banner {
       identical(file, script_file)
         and result.banner.has_colors_of(
           banner,
@@ -121,7 +135,7 @@ fn compile(
     }
   }
 
-  var banner = read_script(script_file)
+  var banner = read_script(script_file, none)
   described = read_terminal(terminal_file)
   if drop_colors { banner.keep_colors(color => described.has_color(color)) }
 
@@ -234,8 +248,8 @@ fn play(script_file: cli.File, terminal_file: cli.File, options: PlayOptions) {
   interrupt.allow(() => player.play(compiled.stream, compiled.speed, options.keep_time))
 }
 
-fn print_frames(script_file: cli.File) {
-  banner = read_script(script_file)
+fn print_frames(script_file: cli.File, options: FramesOptions) {
+  banner = read_script(script_file, options.name)
   animation.rehearse(banner) catch mistake { fail refusal(script_file, mistake) }
 
   var frames = Animation(banner), number = 0
@@ -265,7 +279,7 @@ fn run(command: Command) {
     :compile(script_file, terminal_file, options) =>
       write_stream(script_file, terminal_file, options)
     :play(script_file, terminal_file, options) => play(script_file, terminal_file, options)
-    :frames(script_file) => print_frames(script_file)
+    :frames(script_file, options) => print_frames(script_file, options)
   }
 }
 

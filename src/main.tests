@@ -2,6 +2,7 @@ import random
 import server/scenarios {
   CommandResult, read_file, read_file_bytes, run_command, start_command, write_file,
 }
+import shlex
 import sim
 import tasks
 import unix { SignalKind }
@@ -415,6 +416,106 @@ test "--keep-time refuses a banner for the same reason, even over a frame that i
     result = run_slow_banner(each("compile", "play"), "--keep-time")
     expect result.exit_code == 1 and result.stdout == "" and result.stderr.contains(reason)
     expect result == run_slow_banner("compile", "")
+  })
+}
+
+// Writes a script, from lines with "; " between them.
+fn write_script(lines: Str) { write_file("a.anim", lines.replace("; ", "\n")) }
+
+fn run_with_name(command: Str, name: Str) -> CommandResult {
+  run_command("{command} --name {shlex.join([name])}")
+}
+
+// Returns what `frames` prints for a script and a name.
+fn frames_for(name: Str, lines: Str) -> Text {
+  write_script(lines)
+  result = run_with_name("frames a.anim", name)
+  expect result.exit_code == 0 and result.stderr == ""
+  result.stdout
+}
+
+const greeting = `size 10 1; sprite s;   |Hi {name}!; place s 1 1`
+
+test "--name fills in a row, which is otherwise shown as it's written" with scenarios {
+  with_tool(() => {
+    expect frames_for("Ada", greeting) == "frame 1\n|Hi Ada!   |\n"
+    expect run_command("frames a.anim") == CommandResult { stdout: "frame 1\n|Hi \{name}!|\n" }
+  })
+}
+
+test "a name is only text, and so is every other use of braces" with scenarios {
+  lines = `size 24 3; sprite {name}; |{name}+{name}.; |{Name} {user} {nam; |{{name}}; `
+    + `place {name} 1 1`
+  with_tool(() => {
+    expect frames_for(`# |{name}`, lines).lines() == [
+      "frame 1",
+      `|# |{name}+# |{name}.    |`,
+      `|{Name} {user} {nam      |`,
+      `|{# |{name}}             |`,
+    ]
+
+    expect frames_for("name", `size 6 1; sprite s; |{{name}}; place s 1 1`)
+      == "frame 1\n|\{name}|\n"
+  })
+}
+
+test "the see-through spaces are those at the ends of a row once the name is in it" with scenarios {
+  lines = `size 6 3; sprite dots; |......; |......; |......; `
+    + `sprite s; |{name} hi; |{name}; |a {name} b; place dots 1 1; place s 1 1`
+  with_tool(() => {
+    expect frames_for("", lines) == "frame 1\n|.hi...|\n|......|\n|a  b..|\n"
+    expect frames_for(" x ", lines) == "frame 1\n|.x  hi|\n|.x....|\n|a  x  |\n"
+  })
+}
+
+test "a row with a name is cut off at the banner's edges" with scenarios {
+  lines = `size 8 1; sprite s; |<{name}>; place s 1 1; wait 1; move s by -4 0`
+  with_tool(() => {
+    expect frames_for("José María", lines) == "frame 1\n|<José Ma|\nframe 2\n|é María>|\n"
+  })
+}
+
+test "a name may look like an option" with scenarios {
+  name = each("-h", "--help", "--", "-", "--name", "-o x")
+  with_tool(() => {
+    expect frames_for(name, greeting) == "frame 1\n|{"Hi {name}!".pad_end(10)}|\n"
+  })
+}
+
+// Each has the code of its first character that doesn't fill one cell.
+const bad_names: List<(Text, Text)> = [
+  ("\u{1b}[2J", "001B"),
+  ("Ada\nwait 5", "000A"),
+  ("Ada\r", "000D"),
+  ("\tAda", "0009"),
+  ("A\u{7f}", "007F"),
+  ("\u{9b}2J", "009B"),
+  ("\u{202e}adA", "202E"),
+  ("Jose\u{301}", "0301"),
+  ("李", "674E"),
+]
+
+test "a name is refused if it has a character that art can't hold" with scenarios {
+  (name, code) = each(bad_names)
+  stderr = "marquee: can't show the name: the character U+{code} doesn't fill one cell\n"
+  with_tool(() => {
+    write_script(greeting)
+    expect run_with_name("frames a.anim", name) == CommandResult { exit_code: 1, stderr }
+  })
+}
+
+test "a name is refused if it isn't UTF-8" with scenarios {
+  with_tool(() => {
+    write_script(greeting)
+    expect run_with_name("frames a.anim", system.decode_file_name(['J', 'o', 's', 0xe9]))
+      == CommandResult { exit_code: 1, stderr: "marquee: can't show the name: it isn't UTF-8\n" }
+  })
+}
+
+test "a script that doesn't ask for the name is shown as it is, whatever the name" with scenarios {
+  name = each(["Ada", system.decode_file_name([0xe9])] + bad_names.map(bad => bad.0))
+  with_tool(() => {
+    expect run_with_name("frames hello.anim", name) == run_command("frames hello.anim")
   })
 }
 

@@ -13,8 +13,9 @@ pub type Count = Int where 1 <= it <= max_number
 // The top left cell is at 1, 1.
 pub data Point { x: Coordinate, y: Coordinate }
 
-// A sprite hides what's behind it from the first character of each row to the last.
-pub data ArtRow { indent: Size, glyphs: List<Glyph> }
+// A sprite hides what's behind it from the first character of each row to the last. `text` is
+// the whole row, as it was written.
+pub data ArtRow { text: Text, indent: Size, glyphs: List<Glyph> }
 pub data Sprite { name: Text, color: Color, rows: List<ArtRow> = [] }
 
 // A move without `over` has no frames, and happens at once.
@@ -73,6 +74,18 @@ pub spec fn Script.has_colors_of(self, original: Script, is_kept: fn(Color) -> B
     })
 }
 
+const placeholder = `{name}`
+
+// Puts a viewer's name in the rows that ask for it. The script has been parsed by now, so nothing
+// in a name can be taken for a statement or a comment. It fails if those rows can't hold the name.
+pub fn Script.fill_in_name(edit self, name: Str) {
+  for edit sprite in @sprites {
+    for edit row in sprite.rows {
+      if row.text.contains(placeholder) { row = art_row(row.text.replace(placeholder, name)) }
+    }
+  }
+}
+
 const default_frames_per_second = 10
 
 data OpenRepeat { line: Int, has_wait: Bool = false }
@@ -119,14 +132,15 @@ pub fn parse(text: Str) -> Script {
 fn Parser.read_art(edit self, line: Line, art: Str) {
   if not @is_reading_art { fail line.mistake("a row of art has to follow `sprite`") }
 
-  row = art_row(art) catch bad {
-    fail line.mistake("the character U+{Int(bad.char).hex(4).upper_ascii()} doesn't fill one cell")
-  }
-
+  row = art_row(art) catch bad { fail line.mistake(bad.explain()) }
   @sprites[@sprites.size - 1].rows.push(row)
 }
 
-data BadChar { char: Char }
+pub data BadChar { char: Char }
+
+pub fn BadChar.explain(self) -> Text {
+  "the character U+{Int(@char).hex(4).upper_ascii()} doesn't fill one cell"
+}
 
 fn art_row(art: Str) -> ArtRow {
   // The row is the text without the spaces at its ends, and each character keeps its column.
@@ -144,7 +158,7 @@ fn art_row(art: Str) -> ArtRow {
     glyphs.push(as_glyph(char) else fail BadChar { char })
   }
 
-  ArtRow { indent: art.skip(0, " "), glyphs }
+  ArtRow { text: art, indent: art.skip(0, " "), glyphs }
 }
 
 fn as_glyph(char: Char) -> Glyph? {

@@ -53,7 +53,7 @@ test "a script needs a size that's in range" {
 test "a byte-order mark and CR LF are accepted" {
   read = parse("\u{feff}size 3 1\r\nfps 4\r\nsprite a\r\n| x\r\n")
   expect read.frames_per_second == 4
-  expect read.sprites[0].rows == [ArtRow { indent: 1, glyphs: ['x'] }]
+  expect read.sprites[0].rows == [ArtRow { text: " x", indent: 1, glyphs: ['x'] }]
 }
 
 test "any script can be drawn out to 100,000 frames, and no further" (seed: u64) {
