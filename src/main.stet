@@ -23,18 +23,20 @@ type Command =
   | frames(script: cli.File, FramesOptions)  // print a script's frames as plain text
 
 data CompileOptions {
-  out: cli.File?,     // write to FILE, and not to standard output
-  baud: Baud?,        // use this line speed, and not the terminal's
-  drop_colors: Bool,  // show the colors that the terminal lacks in its default one
-  keep_time: Bool,    // skip frames to stay on schedule
-  verbose: Bool,      // list every frame's size, and not just the heavy ones
-  pace: Bool,         // keep time, by sending `fill` while the line would be idle
+  out: cli.File?,      // write to FILE, and not to standard output
+  name: cli.AnyText?,  // show TEXT for each {name} in a sprite's rows
+  baud: Baud?,         // use this line speed, and not the terminal's
+  drop_colors: Bool,   // show the colors that the terminal lacks in its default one
+  keep_time: Bool,     // skip frames to stay on schedule
+  verbose: Bool,       // list every frame's size, and not just the heavy ones
+  pace: Bool,          // keep time, by sending `fill` while the line would be idle
 }
 
 data PlayOptions {
-  baud: Baud?,        // use this line speed, and not the terminal's
-  drop_colors: Bool,  // show the colors that the terminal lacks in its default one
-  keep_time: Bool,    // skip frames to stay on schedule
+  name: cli.AnyText?,  // show TEXT for each {name} in a sprite's rows
+  baud: Baud?,         // use this line speed, and not the terminal's
+  drop_colors: Bool,   // show the colors that the terminal lacks in its default one
+  keep_time: Bool,     // skip frames to stay on schedule
 }
 
 data FramesOptions {
@@ -42,8 +44,12 @@ data FramesOptions {
 }
 
 Command is cli.Cli
-CompileOptions is cli.Cli { out as "-o --out FILE", verbose as "-v --verbose" }
-PlayOptions is cli.Cli
+
+CompileOptions is cli.Cli {
+  out as "-o --out FILE", name as "--name TEXT", verbose as "-v --verbose"
+}
+
+PlayOptions is cli.Cli { name as "--name TEXT" }
 FramesOptions is cli.Cli { name as "--name TEXT" }
 
 // An input that was read, and can't be used.
@@ -99,14 +105,15 @@ type Compiled {
 fn compile(
   script_file: cli.File,
   terminal_file: cli.File,
+  name: cli.AnyText?,
   baud: Baud?,
   drop_colors: Bool,
   keep_time: Bool,
 ) -> Compiled {
   // The banner, the terminal and the speed are the ones that were asked for.
   claim if succeeds {
-    any read_script(file, _) returned banner {
-      identical(file, script_file)
+    any read_script(file, viewer) returned banner {
+      identical((file, viewer), (script_file, name))
         and result.banner.has_colors_of(
           banner,
           color => not drop_colors or result.terminal.forms.any(form => form.color == color),
@@ -135,7 +142,7 @@ fn compile(
     }
   }
 
-  var banner = read_script(script_file, none)
+  var banner = read_script(script_file, name)
   described = read_terminal(terminal_file)
   if drop_colors { banner.keep_colors(color => described.has_color(color)) }
 
@@ -177,8 +184,8 @@ fn compile_frames(
 }
 
 fn write_stream(script_file: cli.File, terminal_file: cli.File, options: CompileOptions) {
-  claim before compile(banner_from, terminal_from, baud, drop_colors, keep_time) {
-    identical((banner_from, terminal_from), (script_file, terminal_file))
+  claim before compile(banner_from, terminal_from, name, baud, drop_colors, keep_time) {
+    identical((banner_from, terminal_from, name), (script_file, terminal_file, options.name))
       and (baud, drop_colors, keep_time) == (options.baud, options.drop_colors, options.keep_time)
   }
 
@@ -209,8 +216,9 @@ fn write_stream(script_file: cli.File, terminal_file: cli.File, options: Compile
     fail Refusal { message: "--out would overwrite an input" }
   }
 
-  compiled =
-    compile(script_file, terminal_file, options.baud, options.drop_colors, options.keep_time)
+  compiled = compile(
+    script_file, terminal_file, options.name, options.baud, options.drop_colors, options.keep_time,
+  )
   var idling: Idling? = none
   if options.pace {
     idling = Idling.of(compiled.terminal, compiled.speed)
@@ -224,25 +232,26 @@ fn write_stream(script_file: cli.File, terminal_file: cli.File, options: Compile
 }
 
 fn play(script_file: cli.File, terminal_file: cli.File, options: PlayOptions) {
-  claim before compile(banner_from, terminal_from, baud, drop_colors, keep_time) {
-    identical((banner_from, terminal_from), (script_file, terminal_file))
+  claim before compile(banner_from, terminal_from, name, baud, drop_colors, keep_time) {
+    identical((banner_from, terminal_from, name), (script_file, terminal_file, options.name))
       and (baud, drop_colors, keep_time) == (options.baud, options.drop_colors, options.keep_time)
   }
 
   claim before io.write_stdout(_) { compile returned _ }
   claim if succeeds {
-    any compile(_, _, _, _, _) returned compiled {
+    any compile(_, _, _, _, _, _) returned compiled {
       io.printed() is some(out) and compiled.stream.can_stop_with(out)
     }
   }
 
   // It's the whole stream, unless the program is to end by a signal.
   claim if succeeds and Signals.exit_with_signal never called {
-    any compile(_, _, _, _, _) returned compiled { io.printed() == compiled.stream.bytes(none) }
+    any compile(_, _, _, _, _, _) returned compiled { io.printed() == compiled.stream.bytes(none) }
   }
 
-  compiled =
-    compile(script_file, terminal_file, options.baud, options.drop_colors, options.keep_time)
+  compiled = compile(
+    script_file, terminal_file, options.name, options.baud, options.drop_colors, options.keep_time,
+  )
 
   // Until now, a signal has ended the program at once.
   interrupt.allow(() => player.play(compiled.stream, compiled.speed, options.keep_time))

@@ -479,8 +479,54 @@ test "a name may look like an option" with scenarios {
   name = each("-h", "--help", "--", "-", "--name", "-o x")
   with_tool(() => {
     expect frames_for(name, greeting) == "frame 1\n|{"Hi {name}!".pad_end(10)}|\n"
+    write_file("t.term", slow_strip)
+    expect run_with_name("{each("compile", "play")} a.anim t.term", name).stdout
+      == "\u{1a}Hi {name}!\r"
   })
 }
+
+// It carries three bytes a frame.
+const slow_strip = "size 12 1\nbaud 300\nmargin stay\nclear \\x1a\ncarriage_return \\r\nfill \\0\n"
+
+test "compile sends the name, and counts it in the report" with scenarios {
+  with_tool(() => {
+    write_script(greeting)
+    write_file("t.term", slow_strip)
+    result = run_with_name("compile a.anim t.term", "Bo")
+    expect result.exit_code == 0 and result.stdout == "\u{1a}Hi Bo!\r"
+    expect result.stderr.starts_with("frame 1: 7 bytes, too heavy by 4\n")
+    expect run_command("{each("compile", "play")} a.anim t.term").stdout == "\u{1a}Hi \{name}!\r"
+  })
+}
+
+test "--keep-time skips the frames that the name leaves no time for" with scenarios {
+  with_tool(() => {
+    write_script(
+      `size 10 1; sprite s; |Hi {name}; sprite dot; |.; `
+        + `place s 1 1; wait 1; place dot 7 1; wait 1; hide dot; wait 1`
+    )
+    write_file("t.term", slow_strip)
+    expect run_with_name("play a.anim t.term --keep-time", "Ada")
+      == CommandResult { stdout: "\u{1a}Hi Ada\r" }
+    expect run_with_name("play a.anim t.term --keep-time", "A").stdout.contains(".")
+  })
+}
+
+test "a name that the terminal can't show is refused, unless that part is cut off" with scenarios {
+  command = "{each("compile", "play")} a.anim t.term"
+  with_tool(() => {
+    write_script(greeting)
+    write_file("t.term", slow_strip)
+    expect run_with_name(command, "José") == CommandResult {
+      exit_code: 1,
+      stderr: "marquee: can't show frame 1: the terminal only shows ASCII, and not `é`\n",
+    }
+
+    expect run_with_name(command, "Ana María").stdout == "\u{1a}Hi Ana Mar\r"
+  })
+}
+
+const commands = ["frames a.anim", "compile a.anim t.term", "play a.anim t.term"]
 
 // Each has the code of its first character that doesn't fill one cell.
 const bad_names: List<(Text, Text)> = [
@@ -500,7 +546,8 @@ test "a name is refused if it has a character that art can't hold" with scenario
   stderr = "marquee: can't show the name: the character U+{code} doesn't fill one cell\n"
   with_tool(() => {
     write_script(greeting)
-    expect run_with_name("frames a.anim", name) == CommandResult { exit_code: 1, stderr }
+    write_file("t.term", "{slow_strip}charset utf8")
+    expect run_with_name(each(commands), name) == CommandResult { exit_code: 1, stderr }
   })
 }
 
@@ -515,7 +562,10 @@ test "a name is refused if it isn't UTF-8" with scenarios {
 test "a script that doesn't ask for the name is shown as it is, whatever the name" with scenarios {
   name = each(["Ada", system.decode_file_name([0xe9])] + bad_names.map(bad => bad.0))
   with_tool(() => {
-    expect run_with_name("frames hello.anim", name) == run_command("frames hello.anim")
+    write_script(`size 10 1; sprite s  # no {name} here; |hi; place s 1 1`)
+    write_file("t.term", slow_strip)
+    expect run_with_name("compile a.anim t.term", name).stdout == "\u{1a}hi\r"
+    for command in commands { expect run_with_name(command, name) == run_command(command) }
   })
 }
 
