@@ -813,6 +813,65 @@ test "whenever play is interrupted, it leaves the frame under way whole, and the
   })
 }
 
+test "with a name, any script has the frames that the plain model gives" (seed: u64)
+    with scenarios {
+  var rng = random.new(seed)
+  name = script_model.random_name(edit rng)
+  (text, shots) = script_model.random_script_with_holds(edit rng, name)
+  pictures = (shots else []).map(shot => shot.picture)
+  sketches = List.filled_by(pictures.size, index => "frame {index + 1}\n{pictures[index].sketch()}")
+  with_tool(() => {
+    write_file("a.anim", text)
+    result = run_with_name("frames a.anim", name)
+    expect result.exit_code == Int(shots is none) and result.stdout == sketches.join("")
+  })
+}
+
+test "with any other options, a name gives just what a copy of the script for that viewer would" (
+  seed: u64,
+  margin: Margin,
+) with scenarios {
+  var rng = random.new(seed)
+  name = script_model.random_name(edit rng)
+  (text, _) = script_model.random_script(edit rng)
+  setup = random_setup(edit rng, margin)
+  for_play: List<Text> = ["--drop-colors", "--keep-time", "--baud 450"]
+  for_compile = for_play + ["--pace", "--verbose"]
+  with_tool(() => {
+    write_file("a.term", setup.file())
+    for (verb, options) in [("compile", for_compile), ("play", for_play)] {
+      var command = "{verb} a.anim a.term"
+      for option in options {
+        if rng.below(3) > 0 { command.add(" {option}") }
+      }
+
+      write_file("a.anim", text)
+      result = run_with_name(command, name)
+      write_file("a.anim", text.replace(`{name}`, name))
+      expect result == run_command(command)
+    }
+  })
+}
+
+test "any name is either refused, or shown in its own row with no control character" (name: Text)
+    with scenarios {
+  if name.contains("\u{0}") { return }  // No argument can hold one.
+
+  with_tool(() => {
+    write_script(`size 10 2; sprite s; |<{name}; |second; place s 1 1`)
+    result = run_with_name("frames a.anim", name)
+    if result.exit_code == 0 {
+      shown = "<{name}{" ".repeat(9)}".char_list()[..10]
+      expect shown.all(char => not char.is_unsafe_to_print())
+      expect result.stdout == "frame 1\n|{shown.map(char => "{char}").join("")}|\n|second    |\n"
+    } else {
+      expect result.exit_code == 1 and result.stdout == ""
+      expect name.bytes.any(byte => byte is not ' '..='~')
+      expect result.stderr.trim_suffix("\n").bytes.all(byte => byte is ' '..='~')
+    }
+  })
+}
+
 // A thorough run damages these files, so they have every part of both formats.
 const busy_script = """
   size 8 3  # a comment

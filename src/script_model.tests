@@ -28,14 +28,15 @@ pub fn random_script(edit rng: Rng) -> (Text, List<Frame>?) {
   (text, shots?.map(shot => shot.picture))
 }
 
-// The same, but it also says which frames are held.
-pub fn random_script_with_holds(edit rng: Rng) -> (Text, List<Shot>?) {
+// The same, but it also says which frames are held. They're the frames for a viewer of this name.
+pub fn random_script_with_holds(edit rng: Rng, name: Str? = none) -> (Text, List<Shot>?) {
   var text = "size {width} {height}\n", stage = Stage { puppets: [] }, actions = List<Action>()
   count = 1 + rng.below(3)
   for number in 0..count {
-    puppet = Puppet { art: random_art(edit rng), color: random_color(edit rng) }
+    rows = List.filled_by(rng.below(4), _ => random_pieces(edit rng))
+    puppet = Puppet { art: rows.map(row => filled_in(row, name)), color: random_color(edit rng) }
     text.add("sprite s{number} {puppet.color.name}\n")
-    for row in puppet.art { text.add("  |{row}\n") }
+    for row in rows { text.add("  |{row.join("")}\n") }
     stage.puppets.push(puppet)
     actions.insert(0, :place(number, rng.below(width), rng.below(height)))
   }
@@ -50,13 +51,22 @@ pub fn random_script_with_holds(edit rng: Rng) -> (Text, List<Shot>?) {
   (text, stage.shots)
 }
 
-fn random_art(edit rng: Rng) -> List<Text> {
-  List.filled_by(
-    rng.below(4),
-    _ => List
-      .filled_by(rng.below(8), _ => [" ", " ", "a", "b", "#", "|", "█"][rng.below(7)])
-      .join(""),
-  )
+// No run of the others spells {name}, so the model never has to search for it.
+const pieces: List<Text> = [" ", " ", " ", "a", "b", "#", "|", "█", "\{", "}", `{name}`]
+
+fn random_pieces(edit rng: Rng) -> List<Text> {
+  List.filled_by(rng.below(8), _ => pieces[rng.below(pieces.size)])
+}
+
+pub fn random_name(edit rng: Rng) -> Text { random_pieces(edit rng).first_items(3).join("") }
+
+fn filled_in(row: [Text], name: Str?) -> Text {
+  var art = ""
+  for piece in row {
+    art.add(if piece == `{name}` { name else piece } else { piece })
+  }
+
+  art
 }
 
 fn random_color(edit rng: Rng) -> Color { [Color.default, :red, :blue][rng.below(3)] }
