@@ -64,6 +64,23 @@ fn refusal(file: cli.File, mistake: Mistake) -> Refusal {
 }
 
 fn read_script(file: cli.File, name: cli.AnyText?) -> Script {
+  // It's the script as it was parsed, with the name in it if there is one.
+  claim if succeeds {
+    any script.parse(_) returned written {
+      if name is some(given) { result.greets(written, given.text()) } else { result == written }
+    }
+  }
+
+  // A name never changes how many frames there are, or any sprite's place or color in them.
+  claim if succeeds {
+    any script.parse(_) returned written { scenes(result) == scenes(written) }
+  }
+
+  // Whatever the name holds, it makes no difference to a script that doesn't ask for it.
+  claim every script.parse(_) returned written {
+    if not written.asks_for_name() { succeeds and result == written }
+  }
+
   text = io.read_text(file.path())
   var banner = script.parse(text) catch mistake { fail refusal(file, mistake) }
   if name?.text() is some(given) {

@@ -79,11 +79,54 @@ const placeholder = `{name}`
 // Puts a viewer's name in the rows that ask for it. The script has been parsed by now, so nothing
 // in a name can be taken for a statement or a comment. It fails if those rows can't hold the name.
 pub fn Script.fill_in_name(edit self, name: Str) {
-  for edit sprite in @sprites {
-    for edit row in sprite.rows {
-      if row.text.contains(placeholder) { row = art_row(row.text.replace(placeholder, name)) }
-    }
+  claim if succeeds { @greets(old self, name) }
+  claim if not (old self).asks_for_name() { succeeds and self == old self }
+
+  for number, edit sprite in @sprites {
+    invariant every done in 0..number { @sprites[done].greets(old @sprites[done], name) }
+    invariant if not (old self).asks_for_name() { self == old self }
+
+    sprite.fill_in_name(name)
   }
+}
+
+fn Sprite.fill_in_name(edit self, name: Str) {
+  claim if succeeds { @greets(old self, name) }
+  claim if not (old self).asks_for_name() { succeeds and self == old self }
+
+  for down, edit row in @rows {
+    invariant every done in 0..down { @rows[done].greets(old @rows[done], name) }
+    invariant if not (old self).asks_for_name() { self == old self }
+
+    if row.text.contains(placeholder) { row = art_row(row.text.replace(placeholder, name)) }
+  }
+}
+
+// It's the original, but for the rows that have {name} in them, which have the name in its place.
+pub spec fn Script.greets(self, original: Script, name: Str) -> Bool {
+  self == Script { ..original, sprites: @sprites }
+    and @sprites.size == original.sprites.size
+    and every number, sprite in @sprites { sprite.greets(original.sprites[number], name) }
+}
+
+spec fn Sprite.greets(self, original: Sprite, name: Str) -> Bool {
+  self == Sprite { ..original, rows: @rows }
+    and @rows.size == original.rows.size
+    and every down, row in @rows { row.greets(original.rows[down], name) }
+}
+
+spec fn ArtRow.greets(self, original: ArtRow, name: Str) -> Bool {
+  if not original.text.contains(`{name}`) { return self == original }
+
+  @text == original.text.replace(`{name}`, name) and @shows_its_text()
+}
+
+pub spec fn Script.asks_for_name(self) -> Bool {
+  any sprite in @sprites { sprite.asks_for_name() }
+}
+
+spec fn Sprite.asks_for_name(self) -> Bool {
+  any row in @rows { row.text.contains(`{name}`) }
 }
 
 const default_frames_per_second = 10
@@ -142,14 +185,16 @@ pub fn BadChar.explain(self) -> Text {
   "the character U+{Int(@char).hex(4).upper_ascii()} doesn't fill one cell"
 }
 
+// The row is the text without the spaces at its ends, and each character keeps its column.
+spec fn ArtRow.shows_its_text(self) -> Bool {
+  @glyphs.map(glyph => Int(glyph)) == utf8_chars(@text.trim_chars(" "))
+    and @indent <= @text.size
+    and (every at in 0..@indent { @text[at] == ' ' })
+    and @text.get(@indent) != ' '
+}
+
 fn art_row(art: Str) -> ArtRow {
-  // The row is the text without the spaces at its ends, and each character keeps its column.
-  claim if succeeds {
-    result.glyphs.map(glyph => Int(glyph)) == utf8_chars(art.trim_chars(" "))
-      and result.indent <= art.size
-      and (every at in 0..result.indent { art[at] == ' ' })
-      and art.get(result.indent) != ' '
-  }
+  claim if succeeds { result.text == art and result.shows_its_text() }
 
   var glyphs = List<Glyph>()
   for char in art.trim_chars(" ").chars {
