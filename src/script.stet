@@ -82,22 +82,14 @@ pub fn Script.fill_in_name(edit self, name: Str) {
   claim if succeeds { @greets(old self, name) }
   claim if not (old self).asks_for_name() { succeeds and self == old self }
 
-  for number, edit sprite in @sprites {
-    invariant every done in 0..number { @sprites[done].greets(old @sprites[done], name) }
-    invariant if not (old self).asks_for_name() { self == old self }
-
-    sprite.fill_in_name(name)
-  }
+  for edit sprite in @sprites { sprite.fill_in_name(name) }
 }
 
 fn Sprite.fill_in_name(edit self, name: Str) {
   claim if succeeds { @greets(old self, name) }
   claim if not (old self).asks_for_name() { succeeds and self == old self }
 
-  for down, edit row in @rows {
-    invariant every done in 0..down { @rows[done].greets(old @rows[done], name) }
-    invariant if not (old self).asks_for_name() { self == old self }
-
+  for edit row in @rows {
     if row.text.contains(placeholder) { row = art_row(row.text.replace(placeholder, name)) }
   }
 }
