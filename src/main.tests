@@ -401,6 +401,18 @@ test "play --keep-time skips by the line speed that's asked for, and ends on tim
   })
 }
 
+test "play --keep-time lasts as long as a heavy last frame, even if its ending is empty"
+    with scenarios {
+  with_tool(() => {
+    sim.set_max_delay(0ms)
+    write_slow_banner("greetings", "place a 1 1")
+    write_file("t.term", "size 12 1\nbaud 50\nmargin stay\nclear \\x1a")
+    start = Clock.monotonic()
+    expect run_slow_banner("play", "--keep-time") == CommandResult { stdout: "^greetings" }
+    expect 2s <= Clock.monotonic() - start < 2040ms
+  })
+}
+
 test "--keep-time refuses a banner for the same reason, even over a frame that it would skip"
     with scenarios {
   red = "place a 1 1; wait 1; hide a; place r 1 1; wait 1; hide r; place c 1 1; wait 1"
@@ -740,7 +752,10 @@ test "with --keep-time, play begins each of any script's frames within a byte of
       }
     }
 
-    expect playing.wait_for_exit(1s) == 0 and playing.stdout_bytes() == whole
+    // An ending may have no bytes, so it's the exit that marks the end.
+    end = start + 10s * expected.end / baud
+    expect playing.wait_for_exit(end + half_a_byte - Clock.monotonic()) == 0
+    expect Clock.monotonic() > end - half_a_byte and playing.stdout_bytes() == whole
   })
 }
 
