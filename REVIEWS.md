@@ -80,3 +80,73 @@ README.md or NOTES.md names or allows each of these, but they could hurt a user.
   script, `-o` through a link or onto an input, and full or closed output.
 - Signals on a real tty, both ignored and not.
 - Compile times for dense banners on four terminals, at 80 by 24 and 200 by 60.
+
+## 2027-01-09, a second review, at 0ffd37e
+
+Two more bugs, both in how `play` handles a tty's echo. None was found in the streams or the report.
+The code is as it was at the review above, so its bugs and questions still stand.
+
+### Bugs
+
+Both were seen in an 80 by 24 window of tmux 3.3a, with bash 5.2 or dash as the viewer's shell.
+
+**1. When a script runs `play`, SIGTERM or Ctrl-Z can leave the viewer's tty with no echo.** Make
+this login.sh executable:
+
+    #!/bin/sh
+    ./marquee play examples/welcome.anim terminals/xterm.term
+    echo "You have mail."
+
+The right answer is a shell that shows what's typed. Rule 10 in NOTES.md says "However `play` ends,
+the tty's settings are as they were, unless a signal that it doesn't catch kills it", and it catches
+SIGTERM. NOTES.md also says "Ctrl-Z turns echo back on until `fg`".
+
+| At the prompt | Shell | Left with no echo |
+|-|-|-|
+| `timeout 2 ./login.sh`, with Ctrl-S at 1 s and Ctrl-Q at 2.5 s | bash or dash | 5 of 5 runs in each |
+| `timeout 1 ./login.sh`, with no keys | bash | 4 of 30 |
+| `timeout 1 ./login.sh`, with no keys | dash | 3 of 30 |
+| `./login.sh`, and Ctrl-Z | dash | 28 of 50 |
+| `./login.sh`, and Ctrl-\\ | dash | 2 of 50 |
+
+After `timeout`, `stty -a` showed `-icanon -echo`, and the viewer had to type later commands blind.
+The prompt had also landed inside the banner. After Ctrl-Z, `fg` mended the tty once the banner had
+ended, but `bg` or `kill %1` left it that way. A `#!/bin/bash` script fails too.
+
+It didn't happen with Ctrl-C (100 runs of the script), or when the shell or `timeout` ran `play`
+directly (130 runs).
+
+**2. In bash, `fg` doesn't turn echo off if `play` was running in the background.** This one is
+small. Press Ctrl-Z during this, and then type `bg` and `fg`, or else start it with `&` and type `fg`:
+
+    ./marquee play examples/welcome.anim terminals/xterm.term
+
+Echo should be off, since `play` is in the foreground with a tty for its output, and it is off after
+just Ctrl-Z and `fg`. It stayed on, and typed letters landed in the banner. After `&` and `fg`, so
+did `^C`.
+
+The first review's bug 2 also needs no `trap`. Where no shell has job control, as when `play` is a
+tmux window's own command, holding Ctrl-Z left `^Z^Z^Z^Z^Z^Z              e, Ada!` from its w.anim.
+
+### For the owner to decide
+
+- **Should Backspace work on keys that are typed during a banner?** They're kept, but with line
+  editing off. Typing `lz`, Backspace, `s` and Enter gave a script's next `read` the four bytes
+  `lz\x7fs`. Ctrl-D arrives as the byte 4, and two typed lines arrive in one read.
+- **Should a terminal's file be refused if it has `\033`?** That's how `printf` spells Escape, but
+  here it's `\0` and then `33`. Unless the file also has `fill \0`, it's accepted with no warning.
+  xterm.term, spelled that way and without its `fill`, showed `33[@33[@33[@…` and exited with 0.
+
+### What was tried
+
+- About 7,800 random banners in tmux, at seven sizes from 2 by 2 to 132 by 43, with random parts of
+  xterm.term and sometimes `repeat`. All 62,816 frames matched a new renderer in text and in color,
+  which the tests don't compare there.
+- `play` under scripts, `timeout` and job control, twice at once on one tty, through a hangup, on 19
+  sets of `stty` settings, and with 23 signals. Its timing was within 20 ms from 7 to 30,000 fps.
+- About 50 oddly written scripts and 40 terminal files: line ends, odd spaces, escapes, byte fields
+  at their limits, and 100,000 nested repeats. No error message let a control character through.
+- Repeated and misspelled options. Output to a socket and a non-blocking pipe, and `-o` to a tty, a
+  named pipe, a hard link of an input and a file over the size limit.
+- Compile times for a flipbook, 10,000 sprites, a 20,000-column ticker and 100,000 still frames. The
+  slowest took 12 s, and none took 20 MB.
