@@ -1,0 +1,104 @@
+#!/usr/bin/env python3
+"""Runs the built program as a login does: on an ordinary tty, under a viewer's shell."""
+import contextlib
+import fcntl
+import os
+import select
+import shlex
+import signal
+import subprocess
+import termios
+import time
+from pathlib import Path
+
+PROJECT = Path(__file__).resolve().parent.parent
+PROGRAM = os.environ["PROGRAM"]
+XTERM = PROJECT / "terminals/xterm.term"
+
+# Neither edits lines itself, so the tty's settings at a prompt are those that a command would get.
+SH = ["sh", "-i"]
+BASH = ["bash", "--norc", "--noediting", "-i"]
+PROMPT = b"ready> "
+
+# It writes in every frame, for a minute.
+Path("moving.anim").write_text(
+    "size 20 1\nsprite a\n|hello\nplace a 1 1\n"
+    "repeat 300\nwait 1\nmove a by 1 0\nwait 1\nmove a by -1 0\nend\n"
+)
+PLAY = shlex.join([PROGRAM, "play", "moving.anim", str(XTERM)])
+
+
+def write_login_script(text):
+    Path("login.sh").write_text(text + "\n")
+    Path("login.sh").chmod(0o755)
+
+
+class Viewer:
+    """Someone who has logged in, and is at their shell's prompt."""
+
+    def __init__(self, shell):
+        self.keyboard, self.line = os.openpty()
+        self.settings = termios.tcgetattr(self.line)
+        self.unread = b""
+        self.shell = subprocess.Popen(
+            shell,
+            env={"PATH": os.environ["PATH"], "PS1": PROMPT, "HISTFILE": ""},
+            stdin=self.line,
+            stdout=self.line,
+            stderr=self.line,
+            start_new_session=True,
+            preexec_fn=self.attach,
+        )
+
+    def attach(self):
+        fcntl.ioctl(0, termios.TIOCSCTTY, 0)
+        for kind in signal.valid_signals() - {signal.SIGKILL, signal.SIGSTOP}:
+            signal.signal(kind, signal.SIG_DFL)
+
+    def __enter__(self):
+        self.read_until(PROMPT)
+        return self
+
+    def __exit__(self, *_):
+        """Ends all that the shell started, since a banner can outlive its script."""
+        for pid in [int(entry.name) for entry in Path("/proc").glob("[0-9]*")]:
+            with contextlib.suppress(ProcessLookupError):
+                if os.getsid(pid) == self.shell.pid:
+                    os.kill(pid, signal.SIGKILL)
+        self.shell.wait()
+        os.close(self.keyboard)
+        os.close(self.line)
+
+    def type(self, keys):
+        os.write(self.keyboard, keys.encode())
+
+    def read_until(self, text):
+        """Returns what the terminal gets before the text."""
+        deadline = time.monotonic() + 20
+        while text not in self.unread:
+            assert time.monotonic() < deadline, (text, self.unread)
+            if select.select([self.keyboard], [], [], 0.1)[0]:
+                self.unread += os.read(self.keyboard, 4096)
+        before, _, self.unread = self.unread.partition(text)
+        return before
+
+    def has_settings_back(self):
+        return termios.tcgetattr(self.line) == self.settings
+
+
+def test_a_script_that_times_out_after_ctrl_s_leaves_the_echo_on():
+    write_login_script(f"#!/bin/sh\n{PLAY}\necho You have mail.")
+    for shell in [SH, BASH]:
+        with Viewer(shell) as viewer:
+            viewer.type("timeout 2 ./login.sh\r")
+            viewer.read_until(b"hello")
+            viewer.type("\x13")
+            time.sleep(2.5)
+            viewer.type("\x11")
+            viewer.read_until(PROMPT)
+            assert viewer.has_settings_back(), shell
+
+
+for name, test in list(globals().items()):
+    if name.startswith("test_"):
+        test()
