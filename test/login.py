@@ -2,6 +2,7 @@
 """Runs the built program as a login does: on an ordinary tty, under a viewer's shell."""
 import contextlib
 import fcntl
+import itertools
 import os
 import select
 import shlex
@@ -97,6 +98,40 @@ def test_a_script_that_times_out_after_ctrl_s_leaves_the_echo_on():
             viewer.type("\x11")
             viewer.read_until(PROMPT)
             assert viewer.has_settings_back(), shell
+
+
+# Each is a script's first line, and the way that it runs `play`.
+SCRIPTS = [
+    ("#!/bin/sh", PLAY),
+    ("#!/usr/bin/env bash", PLAY),
+    ("#!/bin/sh", f"({PLAY}; true)"),
+    ("#!/bin/sh", f"true | {PLAY}"),
+    ("#!/bin/sh", f"{PLAY} & wait"),
+    ("#!/bin/sh", f"exec {PLAY}"),
+    ("#!/bin/sh -m", PLAY),
+]
+
+STOPS = {
+    "Ctrl-C": lambda viewer, _script: viewer.type("\x03"),
+    "Ctrl-\\": lambda viewer, _script: viewer.type("\x1c"),
+    "Ctrl-Z": lambda viewer, _script: viewer.type("\x1a"),
+    "SIGTERM to the job": lambda _viewer, script: os.killpg(script, signal.SIGTERM),
+    "SIGTERM to the script alone": lambda _viewer, script: os.kill(script, signal.SIGTERM),
+}
+
+
+def test_however_a_script_runs_play_and_is_stopped_the_shell_gets_the_tty_as_it_was():
+    failures = []
+    for shell, (first_line, command), stop in itertools.product([SH, BASH], SCRIPTS, STOPS):
+        write_login_script(f"{first_line}\necho $$ > pid\n{command}\necho You have mail.")
+        with Viewer(shell) as viewer:
+            viewer.type("./login.sh\r")
+            viewer.read_until(b"hello")
+            STOPS[stop](viewer, int(Path("pid").read_text()))
+            viewer.read_until(PROMPT)
+            if not viewer.has_settings_back():
+                failures.append(f"{shell[0]}, {first_line}, {command.replace(PLAY, 'play')}, {stop}")
+    assert not failures, "\n".join(failures)
 
 
 for name, test in list(globals().items()):
