@@ -27,7 +27,8 @@
    made of declared commands. If it has sent nothing, it sends no ending. Only a second Ctrl-C
    overrides this.
 10. However `play` ends, the tty's settings are as they were, unless a signal that it doesn't catch
-    kills it.
+    kills it. When a key or SIGTERM ends or suspends a script that runs `play`, the viewer's shell
+    gets the tty as it was. That comes before keeping typed keys out of the banner.
 11. With `--keep-time`, no frame begins before it's due. Unless it's held or the last, none begins
     after its time is over.
 12. A banner with no heavy frame gives the same stream with `--keep-time` as without it.
@@ -82,8 +83,8 @@
 - An interrupted `play` waits for stalled output for as long as it takes, and another SIGTERM
   doesn't hurry it. A Ctrl-C after either signal stops it, in about 200 ms.
 - A signal that was ignored when `play` started, as Ctrl-C is after a script's `&`, stays ignored.
-- `play` turns echo and line editing off only if its standard output is the tty, and it's in the
-  foreground. Keys that are typed meanwhile are kept for the next program. SIGHUP, SIGQUIT and
-  SIGXCPU turn echo back on, and end it with no ending. SIGHUP can take two seconds if the tty is
-  stalled.
+- `play` turns echo and line editing off only if its standard output is the tty, it's in the
+  foreground, and it's the session's first process or leads a job of that one's. Keys that are typed
+  meanwhile are kept for the next program. SIGHUP, SIGQUIT and SIGXCPU turn echo back on, and end it
+  with no ending. SIGHUP can take two seconds if the tty is stalled.
 - Ctrl-Z turns echo back on until `fg`, and sends no ending.

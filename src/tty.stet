@@ -10,14 +10,22 @@ const typing_flags = [TerminalFlag.echo, :icanon]
 // `flags` are those of them that were on when it was found.
 pub type Tty { line: net.ConnId, flags: List<TerminalFlag> }
 
-// Returns none unless standard output is a tty that echoes.
+// Returns none unless standard output is a tty that echoes, and whose settings are ours to change.
 pub fn Tty.find() -> Tty? {
-  if not Terminal.is_terminal(:output) { return none }
+  if not Terminal.is_terminal(:output) or not is_login_job() { return none }
   :ok(line) = Exec.standard_stream(:output) else return none
   :ok(modes) = Exec.modes(line) else return none
   if not modes.has(:echo) { return none }
 
   Tty { line, flags: typing_flags.filter(flag => modes.has(flag)) }
+}
+
+// A shell takes the tty back as soon as the process that it started ends or stops. If that's a
+// script, the settings couldn't be restored in time. Leading a job isn't enough, since a script
+// that has `set -m` starts jobs too. So this has to be the login shell's job, or take its place.
+fn is_login_job() -> Bool {
+  (pid, identity) = (Process.pid(), Process.identity())
+  identity.process_group == pid and [pid, identity.parent].has(identity.session)
 }
 
 pub fn Tty.hide_typing(self) { @set_flags(false) }

@@ -134,6 +134,16 @@ def test_however_a_script_runs_play_and_is_stopped_the_shell_gets_the_tty_as_it_
     assert not failures, "\n".join(failures)
 
 
+def test_typing_is_hidden_just_when_the_login_shell_waits_for_play_itself():
+    write_login_script(f"#!/bin/sh\n{PLAY}\necho You have mail.")
+    commands = {PLAY: True, f"exec {PLAY}": True, f'sh -c "exec {PLAY}"': True, "./login.sh": False}
+    for shell, (command, is_hidden) in itertools.product([SH, BASH], commands.items()):
+        with Viewer(shell) as viewer:
+            viewer.type(f"{command}\r")
+            viewer.read_until(b"hello")
+            assert viewer.has_settings_back() != is_hidden, (shell, command)
+
+
 for name, test in list(globals().items()):
     if name.startswith("test_"):
         test()
