@@ -239,6 +239,21 @@ test "a mistake is reported with its file and line, and can't reach the terminal
   })
 }
 
+test "a refusal gives a character beyond ASCII by its code" with scenarios {
+  with_tool(() => {
+    write_file("t.term", slow_strip)
+    write_script("size 5 1; Û2J")
+    expect run_command("play a.anim t.term")
+      == CommandResult { exit_code: 1, stderr: "marquee: a.anim:2: `U+00DB2J` isn't a statement\n" }
+
+    write_script(`size 11 1; sprite s; |Ú {name}; place s 1 1`)
+    expect run_command("compile a.anim t.term --name Ada") == CommandResult {
+      exit_code: 1,
+      stderr: "marquee: can't show frame 1: the terminal only shows ASCII, and not `U+00DA`\n",
+    }
+  })
+}
+
 // Has a sprite to play with, on the terminal in strip.term.
 fn write_banner(statements: Str) {
   write_file("b.anim", "size 5 1\nsprite a\n|hi\nplace a 1 1\n{statements.replace("; ", "\n")}")
