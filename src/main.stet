@@ -310,6 +310,12 @@ fn run(command: Command) {
 }
 
 fn main() -> u8 {
+  // Whatever the inputs hold, all that it sends to standard error is printable ASCII, in lines.
+  claim never uses Log except [io.print_error]
+  claim before io.print_error(text) {
+    every byte in text.bytes { byte is ' '..='~' | '\n' }
+  }
+
   command = cli.read<Command>("marquee") catch e { return cli.report(e) }
   run(command) catch failure {
     return match failure {

@@ -254,6 +254,46 @@ test "a refusal gives a character beyond ASCII by its code" with scenarios {
   })
 }
 
+// Has a message quote the word, from each place that one can come from.
+fn messages_about(word: Str) -> List<Text> {
+  write_file("word.anim", word)
+  write_file("color.anim", "sprite a {word}")
+  write_file("word.term", word)
+  write_file(word, "jump")
+  command_lines: List<List<Text>> = [
+    ["frames", "word.anim"],
+    ["frames", "color.anim"],
+    ["play", "hello.anim", "word.term"],
+    ["frames", word],
+    ["frames", "{word}.anim"],
+    ["compile", "hello.anim", "tiny.term", "-o", "no/{word}"],
+    ["frames", "--{word}"],
+    [word],
+  ]
+
+  command_lines.map(words => run_command(shlex.join(words)).stderr)
+}
+
+fn expect_printable_messages(char: Char) {
+  for text in messages_about("x{char}x") {
+    expect text.strip_suffix("\n") is some(line) and line.bytes.all(byte => byte is ' '..='~')
+    if Int(char) > 0x7f { expect text.contains("xU+{Int(char).hex(4).upper_ascii()}x") }
+  }
+}
+
+test "every message is a line of printable ASCII, with the code of any character beyond it" (
+  char: Char,
+) with scenarios {
+  if char is '\u{0}' | '/' { return }  // No file's name can hold one.
+
+  with_tool(() => expect_printable_messages(char))
+}
+
+test "that goes for the characters that the libraries escape in their own way" with scenarios {
+  char: Char = each('\t', '\n', '\u{1b}', '\u{7f}', '\u{9b}', '\u{202e}', '\u{10fee9}', '\\')
+  with_tool(() => expect_printable_messages(char))
+}
+
 // Has a sprite to play with, on the terminal in strip.term.
 fn write_banner(statements: Str) {
   write_file("b.anim", "size 5 1\nsprite a\n|hi\nplace a 1 1\n{statements.replace("; ", "\n")}")
