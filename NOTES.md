@@ -17,7 +17,8 @@
    shortest of these that the terminal can do: any one of its wipes, followed by writing each row as
    far as its last character, or writing over every cell. Its moves and colors count too.
 4. A frame that's sent is flagged exactly when the line can't carry it in one frame's time.
-5. Nobody's banner or name can slip a control character to the terminal of whoever views it.
+5. Nobody's banner or name can slip a control byte to the terminal of whoever views it, even through
+   a message. Every message is printable ASCII.
 6. A banner that can't be compiled is refused with the reason, and no part of a stream is written. A
    script that's refused puts nothing on standard output, whichever the command.
 7. A move without `over` leaves the sprite just where a `place` at its destination would.

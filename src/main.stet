@@ -7,6 +7,7 @@ import ./animation { Animation, scenes }
 import ./compiler { Unshowable }
 import ./description
 import ./interrupt
+import ./message { is_printable, is_printable_lines, printable }
 import ./pace { Pace }
 import ./player
 import ./report
@@ -59,7 +60,8 @@ const refused: u8 = 1
 const file_failed: u8 = 2
 
 fn refusal(file: cli.File, mistake: Mistake) -> Refusal {
-  place = if mistake.line is some(line) { "{file.text()}:{line}" } else { "{file.text()}" }
+  name = printable(system.raw_name_bytes(file.text()))
+  place = if mistake.line is some(line) { "{name}:{line}" } else { name }
   Refusal { message: "{place}: {mistake.message}" }
 }
 
@@ -221,6 +223,7 @@ fn write_stream(script_file: cli.File, terminal_file: cli.File, options: Compile
 
   // The report that follows is about that stream.
   claim if succeeds { io.print_error called }
+  claim before io.print_error(text) { is_printable_lines(text) }
   claim before io.print_error(text) {
     last compile returned compiled
       and report.is_report(
@@ -309,18 +312,27 @@ fn run(command: Command) {
   }
 }
 
+// Prints one line, and returns the exit code.
+fn complain(exit_code: u8, reason: [u8]) -> u8 {
+  claim before io.print_error(text) { is_printable(text) }
+
+  io.print_error("marquee: {printable(reason)}")
+  exit_code
+}
+
 fn main() -> u8 {
   // Whatever the inputs hold, all that it sends to standard error is printable ASCII, in lines.
   claim never uses Log except [io.print_error]
-  claim before io.print_error(text) {
-    every byte in text.bytes { byte is ' '..='~' | '\n' }
+  claim before io.print_error(text) { is_printable_lines(text) }
+
+  command = cli.read<Command>("marquee") catch e {
+    return complain(e.exit_code(), message.unescaped("{e} (see --help)"))
   }
 
-  command = cli.read<Command>("marquee") catch e { return cli.report(e) }
   run(command) catch failure {
     return match failure {
-      Refusal(reason) => io.report(refused, "marquee: {system.unquoted_line(reason.message)}")
-      io.Error(reason) => io.report(file_failed, "marquee: {reason}")
+      Refusal(reason) => complain(refused, reason.message)
+      io.Error(reason) => complain(file_failed, message.unescaped("{reason}"))
     }
   }
 

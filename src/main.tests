@@ -193,7 +193,7 @@ test "nothing is written if a later frame can't be shown" with scenarios {
 test "a banner that a terminal can't show is refused with the reason" with scenarios {
   (art, lines, reason) = each(
     ("ab", `size 1 1; margin stay`, "it's 2 by 1, and the screen is 1 by 1"),
-    ("é", `size 2 1; margin stay; clear \eZ`, "the terminal only shows ASCII, and not `é`"),
+    ("é", `size 2 1; margin stay; clear \eZ`, "the terminal only shows ASCII, and not `U+00E9`"),
     ("ab", `size 2 1; margin stay`, "the terminal's commands aren't enough to redraw its screen"),
     (
       "ab",
@@ -259,16 +259,17 @@ fn messages_about(word: Str) -> List<Text> {
   write_file("word.anim", word)
   write_file("color.anim", "sprite a {word}")
   write_file("word.term", word)
-  write_file(word, "jump")
+  argument = system.decode_file_name(word)  // That's how a scene takes an argument's bytes.
+  write_file(argument, "jump")
   command_lines: List<List<Text>> = [
     ["frames", "word.anim"],
     ["frames", "color.anim"],
     ["play", "hello.anim", "word.term"],
-    ["frames", word],
-    ["frames", "{word}.anim"],
-    ["compile", "hello.anim", "tiny.term", "-o", "no/{word}"],
-    ["frames", "--{word}"],
-    [word],
+    ["frames", argument],
+    ["frames", "{argument}.anim"],
+    ["compile", "hello.anim", "tiny.term", "-o", "no/{argument}"],
+    ["frames", "--{argument}"],
+    [argument],
   ]
 
   command_lines.map(words => run_command(shlex.join(words)).stderr)
@@ -586,7 +587,7 @@ test "a name that the terminal can't show is refused, unless that part is cut of
     write_file("t.term", slow_strip)
     expect run_with_name(command, "José") == CommandResult {
       exit_code: 1,
-      stderr: "marquee: can't show frame 1: the terminal only shows ASCII, and not `é`\n",
+      stderr: "marquee: can't show frame 1: the terminal only shows ASCII, and not `U+00E9`\n",
     }
 
     expect run_with_name(command, "Ana María").stdout == "\u{1a}Hi Ana Mar\r"
@@ -633,6 +634,15 @@ test "a script that doesn't ask for the name is shown as it is, whatever the nam
     write_file("t.term", slow_strip)
     expect run_with_name("compile a.anim t.term", name).stdout == "\u{1a}hi\r"
     for command in commands { expect run_with_name(command, name) == run_command(command) }
+  })
+}
+
+test "a wrong option exits with 2" with scenarios {
+  with_tool(() => {
+    expect run_command("frames --é") == CommandResult {
+      exit_code: 2,
+      stderr: "marquee: unknown option \"--U+00E9\" (see --help)\n",
+    }
   })
 }
 

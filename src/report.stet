@@ -1,4 +1,5 @@
 // Tells the author what a stream costs, and which frames are too heavy.
+import ./message { is_printable_lines }
 import ./pace { Pace }
 import ./stream { Stream, Update, elapsed }
 
@@ -6,6 +7,7 @@ import ./stream { Stream, Update, elapsed }
 // stream keeps time, `unskipped` is what it would otherwise have been.
 pub fn describe(stream: Stream, speed: Pace, is_verbose: Bool, unskipped: Stream? = none) -> Text {
   claim is_report(result, stream.updates, speed, is_verbose, unskipped)
+  claim is_printable_lines(result)
 
   var report = "", heavy_count = 0
   for index, update in stream.updates {
