@@ -119,12 +119,22 @@ def play(line, script, terminal, *options):
         wait_for(frame, f"{script.name} on {terminal.name}, frame {number}")
 
 
+def play_on_an_ordinary_tty(script, terminal):
+    """Runs `play` from a script, on a tty that turns \\n into \\r\\n."""
+    command = [PROGRAM, "play", script, terminal, "--drop-colors"]
+    tmux("new-window", f"read go; {shlex.join(map(str, command))}; touch played; sleep 120")
+    tmux("resize-window", "-x", "80", "-y", "24")
+    type_in("Enter")
+    wait_until("the end of the banner", Path("played").exists, patience=60)
+    wait_for(frames_of(script)[-1], f"{script.name} on {terminal.name}, with opost")
+
+
 def type_in(*keys):
     tmux("send-keys", *keys)
 
 
-def wait_until(name, is_so):
-    deadline = time.monotonic() + 10
+def wait_until(name, is_so, patience=10):
+    deadline = time.monotonic() + patience
     while not is_so():
         if time.monotonic() > deadline:
             sys.exit(f"{name}: tmux shows\n{tmux('capture-pane', '-p', '-e')}")
@@ -206,6 +216,7 @@ try:
         script = saved(f"{seed}.anim", random_script(rng, 20, 8))
         play(line, script, saved(f"{seed}.term", random_terminal(rng, 20, 8)))
 
+    play_on_an_ordinary_tty(PROJECT / "examples/credits.anim", PROJECT / "terminals/vt100.term")
     interrupt_a_pause()
     interrupt_a_heavy_frame()
     suspend_and_resume()
