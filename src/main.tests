@@ -1,3 +1,4 @@
+import exec { TerminalModes }
 import random
 import server/scenarios {
   CommandResult, read_file, read_file_bytes, run_command, start_command, write_file,
@@ -10,6 +11,7 @@ import ./emulator { Emulator }
 import ./frame { Cell, Frame }
 import ./schedule_model { Load, Timetable }
 import ./script_model { Shot }
+import ./screen { Screen }
 import ./terminal { Margin }
 
 const hello = """
@@ -890,6 +892,99 @@ test "whenever play is interrupted, it leaves the frame under way whole, and the
     viewer.receive(sent[..end])
     expect viewer.shows(without_blue(shots[begun - 1].picture).padded(setup.width, setup.height))
     setup.expect_ending(viewer, sent[end..])
+  })
+}
+
+// Plays a.anim on a tty that adds \r, over a line so fast that each frame arrives as it falls due.
+// Returns the exit code, and what the terminal gets for each frame, and then after the last.
+fn play_through_tty(frame_count: Int, frames_per_second: Int = 10) -> (Int?, List<Text>) {
+  sim.set_max_delay(0ms)
+  start = Clock.monotonic()
+  playing = start_command("play a.anim a.term --drop-colors --baud 1000000000", has_terminal: true)
+  var arrivals = List<Text>(), seen = 0
+  for index in 0..=frame_count {
+    _ = tasks.sleep(start + 500ms * (2 * index + 1) / frames_per_second - Clock.monotonic())
+    written = playing.stdout()
+    arrivals.push(written[seen..].replace("\n", "\r\n"))
+    seen = written.size
+  }
+
+  (playing.exit_code(), arrivals)
+}
+
+test "on an ordinary tty, any terminal shows each of any script's frames, or is sent none" (
+  seed: u64,
+  margin: Margin,
+) with scenarios {
+  var rng = random.new(seed)
+  (text, some(pictures)) = script_model.random_script(edit rng) else return
+
+  // It has some of the commands, and its line feed is cheap enough to be tempting.
+  var setup = random_setup(edit rng, margin)
+  richness = 2 + rng.below(8)
+  setup.lengths.retain((command, _) => command.starts_with("color") or rng.below(10) < richness)
+  if rng.below(2) == 0 { setup.lengths[`carriage_return \r`] = 1 }
+  setup.lengths.swap_remove(`linefeed \n`)
+  without_linefeed = setup.file()
+  setup.lengths[`linefeed \n`] = 1 + rng.below(2)
+
+  with_tool(() => {
+    write_file("a.anim", text)
+    write_file("a.term", without_linefeed)
+    needs_linefeed = run_command("compile a.anim a.term --drop-colors").exit_code != 0
+    write_file("a.term", setup.file())
+    compiled = run_command("compile a.anim a.term --drop-colors")
+
+    Exec.terminal = TerminalModes {}
+    (exit_code, arrivals) = play_through_tty(pictures.size)
+    if compiled.exit_code != 0 {
+      expect exit_code == 1 and arrivals.join("") == compiled.stderr.replace("\n", "\r\n")
+    } else if needs_linefeed and exit_code == 2 {
+      expect arrivals.join("").lines() is [line]
+        and line.starts_with("marquee: ")
+        and line.contains("`stty -opost`")
+    } else {
+      expect exit_code == 0
+      var viewer = setup.viewer()
+      for index, picture in pictures {
+        viewer.receive(arrivals[index])
+        expect viewer.shows(without_blue(picture).padded(setup.width, setup.height))
+      }
+
+      viewer.receive(arrivals[pictures.size])
+      expect viewer.shows(
+        without_blue(pictures[pictures.size - 1]).padded(setup.width, setup.height)
+      )
+    }
+  })
+}
+
+const bundled_terminals = embed "../terminals/"
+const bundled_examples = embed "../examples/"
+
+test "on an ordinary tty, each bundled terminal shows every frame of each example" with scenarios {
+  terminal_text = bundled_terminals[each(0..bundled_terminals.size)].1.utf8_lossy()
+  text = bundled_examples[each(0..bundled_examples.size)].1.utf8_lossy()
+  described = description.parse(terminal_text)
+  var banner = script.parse(text)
+  banner.keep_colors(color => described.has_color(color))
+  var frames = Animation(banner), pictures = List<Frame>()
+  while frames.next() is some(picture) { pictures.push(picture.padded(80, 24)) }
+
+  with_tool(() => {
+    write_file("a.anim", text)
+    write_file("a.term", terminal_text)
+    Exec.terminal = TerminalModes {}
+    (exit_code, arrivals) = play_through_tty(pictures.size, banner.frames_per_second)
+    expect exit_code == 0
+
+    var shown = Screen(described)
+    for index, arrived in arrivals {
+      shown = shown.played(described, arrived) else panic("it's sent only declared commands")
+      expect shown.shows(pictures[min(index, pictures.size - 1)])
+    }
+
+    expect shown.cursor == screen.cursor_at(min(banner.height, 23), 0)
   })
 }
 
