@@ -10,12 +10,14 @@
 ## Rules that must always hold
 1. Playing the stream on the described terminal shows every frame, cell for cell, whatever was on
    the screen before. The frames are the script's, each once and in order. `--keep-time` may skip
-   some, but never the first, the last or a held one.
+   some, but never the first, the last or a held one. On a tty that turns `\n` into `\r\n`, `play`'s
+   stream is what reaches the terminal, and all of these rules are about that.
 2. The stream has nothing in it but text and the commands that the terminal declares, each padded to
    its `length`.
 3. No frame costs more bytes than a simple redraw, and that's the figure in the report. It's the
    shortest of these that the terminal can do: any one of its wipes, followed by writing each row as
-   far as its last character, or writing over every cell. Its moves and colors count too.
+   far as its last character, or writing over every cell. Its moves and colors count too. For `play`
+   on such a tty, that leaves out the commands that the tty would change.
 4. A frame that's sent is flagged exactly when the line can't carry it in one frame's time.
 5. Nobody's banner or name can slip a control byte to the terminal of whoever views it, even through
    a message. Every message is printable ASCII.
@@ -71,6 +73,11 @@
   writing it there would scroll. Without that command, or a move to the cell beside the corner, the
   banner is refused. A simple redraw that has to blank that corner does so by the shortest of
   `erase_right`, `erase_below`, `erase_chars` and `insert_chars`.
+- On a tty with `opost` and `onlcr`, `play` uses a line feed only after an unpadded `\r` that the
+  terminal declares. It does without each spelling that has any other `\n`, or a `:byte` field that
+  might be one, unless the banner needs it. If the stream then has a `\n` with no `\r` before it,
+  `play` exits with 2. A banner that `compile` refuses is refused as usual, with 1.
+- `play` looks at the tty's settings once, when it starts.
 - A command has to begin with a control byte, so that it can't be mistaken for text.
 - Without `--keep-time`, a heavy frame delays the later ones. With or without it, so does a stall of
   over 20 ms in `play`'s output, as after Ctrl-S. None is skipped or hurried to make up that delay.

@@ -3,14 +3,13 @@ import io
 import sockets { SignalQueue }
 import tasks
 import unix { SignalKind }
-import ./tty { Tty }
+import ./tty { Keyboard }
 
 type Outcome = finished | cut_short | failed(io.Error)
 
 // A signal cancels the work, which can then take as long as it needs. A second Ctrl-C stops it.
 // The tty doesn't echo meanwhile. The work returns false if it stopped early.
-pub fn allow(work: concurrent fn() -> Bool fails io.Error) {
-  keyboard = Tty.find()
+pub fn allow(keyboard: Keyboard?, work: concurrent fn() -> Bool fails io.Error) {
   (outcome, signal) = sockets.receive_signals(heeded([:int, :term]), signals => {
     keyboard?.hide_typing()
     (first, ended) = tasks.race(() => watch(signals, keyboard), () => outcome_of(work))
@@ -35,7 +34,7 @@ fn outcome_of(work: fn() -> Bool fails io.Error) -> Outcome {
 }
 
 // Runs until the work is over, and returns the signal that interrupted it.
-fn watch(signals: SignalQueue, keyboard: Tty?) -> SignalKind? {
+fn watch(signals: SignalQueue, keyboard: Keyboard?) -> SignalKind? {
   first = try next_signal(signals, keyboard)
   tasks.cancel_siblings()
   while next_signal(signals, keyboard) is some(signal) {
@@ -48,13 +47,13 @@ fn watch(signals: SignalQueue, keyboard: Tty?) -> SignalKind? {
   first
 }
 
-fn next_signal(signals: SignalQueue, keyboard: Tty?) -> SignalKind? {
+fn next_signal(signals: SignalQueue, keyboard: Keyboard?) -> SignalKind? {
   found = keyboard else return signals.next()
   tasks.race(() => pass_on_other_signals(found), () => signals.next()).1
 }
 
 // Restores the tty before a signal suspends or ends the program, and hides typing again after `fg`.
-fn pass_on_other_signals(keyboard: Tty) {
+fn pass_on_other_signals(keyboard: Keyboard) {
   others = [SignalKind.tstp, :cont, :hup, :quit, :xcpu]
   while sockets.receive_signals(others, signals => signals.next()) is some(signal) {
     if signal != :cont {

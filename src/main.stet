@@ -8,6 +8,7 @@ import ./compiler { Unshowable }
 import ./description
 import ./interrupt
 import ./message { is_printable, is_printable_lines, printable }
+import ./newlines { Newlines }
 import ./pace { Pace }
 import ./player
 import ./report
@@ -16,6 +17,7 @@ import ./script { Script }
 import ./source { Mistake }
 import ./stream { Idling, Stream, is_ignored }
 import ./terminal { Baud, Terminal }
+import ./tty { Tty }
 
 // Compiles text animations into short streams of terminal commands.
 type Command =
@@ -53,11 +55,11 @@ CompileOptions is cli.Cli {
 PlayOptions is cli.Cli { name as "--name TEXT" }
 FramesOptions is cli.Cli { name as "--name TEXT" }
 
-// An input that was read, and can't be used.
-data Refusal { message: Text }
+// Why nothing can be shown, though the inputs were read.
+data Refusal { message: Text, exit_code: u8 = refused }
 
 const refused: u8 = 1
-const file_failed: u8 = 2
+const file_failed: u8 = 2  // That includes the tty.
 
 fn refusal(file: cli.File, mistake: Mistake) -> Refusal {
   name = printable(system.raw_name_bytes(file.text()))
@@ -128,6 +130,7 @@ fn compile(
   baud: Baud?,
   drop_colors: Bool,
   keep_time: Bool,
+  newlines: Newlines,
 ) -> Compiled {
   // The banner, the terminal and the speed are the ones that were asked for.
   claim if succeeds {
@@ -142,7 +145,9 @@ fn compile(
 
   claim if succeeds {
     any read_terminal(file) returned described {
-      identical(file, terminal_file) and identical(result.terminal, described)
+      identical(file, terminal_file)
+        and (identical(result.terminal, described)
+          or identical(result.terminal, newlines.fit(described)))
     }
   }
 
@@ -165,9 +170,25 @@ fn compile(
   described = read_terminal(terminal_file)
   if drop_colors { banner.keep_colors(color => described.has_color(color)) }
 
+  speed = Pace { baud: baud else described.baud, frames_per_second: banner.frames_per_second }
+  fitted = newlines.fit(described)
+  compile_banner(script_file, banner, fitted, speed, keep_time) catch reason {
+    if fitted == described { fail reason }
+
+    // If the banner is at fault and not the tty, this gives the usual reason.
+    compile_banner(script_file, banner, described, speed, keep_time)
+  }
+}
+
+fn compile_banner(
+  script_file: cli.File,
+  banner: Script,
+  described: Terminal,
+  speed: Pace,
+  keep_time: Bool,
+) -> Compiled {
   // Every frame is compiled first, so that one which would be skipped is refused all the same.
   whole = compile_frames(script_file, banner, described, none)
-  speed = Pace { baud: baud else described.baud, frames_per_second: banner.frames_per_second }
   if not keep_time {
     return Compiled { banner, terminal: described, stream: whole, speed, unskipped: none }
   }
@@ -203,9 +224,10 @@ fn compile_frames(
 }
 
 fn write_stream(script_file: cli.File, terminal_file: cli.File, options: CompileOptions) {
-  claim before compile(banner_from, terminal_from, name, baud, drop_colors, keep_time) {
+  claim before compile(banner_from, terminal_from, name, baud, drop_colors, keep_time, newlines) {
     identical((banner_from, terminal_from, name), (script_file, terminal_file, options.name))
       and (baud, drop_colors, keep_time) == (options.baud, options.drop_colors, options.keep_time)
+      and newlines == :unchanged
   }
 
   // Nothing is written until every frame has compiled.
@@ -238,6 +260,7 @@ fn write_stream(script_file: cli.File, terminal_file: cli.File, options: Compile
 
   compiled = compile(
     script_file, terminal_file, options.name, options.baud, options.drop_colors, options.keep_time,
+    :unchanged,
   )
   var idling: Idling? = none
   if options.pace {
@@ -252,29 +275,47 @@ fn write_stream(script_file: cli.File, terminal_file: cli.File, options: Compile
 }
 
 fn play(script_file: cli.File, terminal_file: cli.File, options: PlayOptions) {
-  claim before compile(banner_from, terminal_from, name, baud, drop_colors, keep_time) {
+  claim before compile(banner_from, terminal_from, name, baud, drop_colors, keep_time, newlines) {
     identical((banner_from, terminal_from, name), (script_file, terminal_file, options.name))
       and (baud, drop_colors, keep_time) == (options.baud, options.drop_colors, options.keep_time)
+      and any Tty.find() returned found { newlines == (found?.newlines() else :unchanged) }
   }
 
   claim before io.write_stdout(_) { compile returned _ }
   claim if succeeds {
-    any compile(_, _, _, _, _, _) returned compiled {
-      io.printed() is some(out) and compiled.stream.can_stop_with(out)
+    any compile(_, _, _, _, _, _, newlines) returned compiled {
+      io.printed() is some(out) and compiled.stream.can_stop_with(newlines.received(out))
     }
   }
 
-  // It's the whole stream, unless the program is to end by a signal.
+  // The terminal receives the whole stream, unless the program is to end by a signal.
   claim if succeeds and Signals.exit_with_signal never called {
-    any compile(_, _, _, _, _, _) returned compiled { io.printed() == compiled.stream.bytes(none) }
+    any compile(_, _, _, _, _, _, newlines) returned compiled {
+      io.printed() is some(out) and newlines.received(out) == compiled.stream.bytes(none)
+    }
   }
 
+  output = Tty.find()
+  newlines = output?.newlines() else :unchanged
   compiled = compile(
     script_file, terminal_file, options.name, options.baud, options.drop_colors, options.keep_time,
+    newlines,
   )
 
+  // A frame that would be skipped counts too, as it does for any other refusal.
+  if not newlines.can_carry(compiled.stream)
+      or (compiled.unskipped is some(whole) and not newlines.can_carry(whole)) {
+    fail Refusal {
+      message: "this tty turns \\n into \\r\\n, which would garble the banner (try `stty -opost`)",
+      exit_code: file_failed,
+    }
+  }
+
   // Until now, a signal has ended the program at once.
-  interrupt.allow(() => player.play(compiled.stream, compiled.speed, options.keep_time))
+  interrupt.allow(
+    output?.keyboard(),
+    () => player.play(compiled.stream, compiled.speed, options.keep_time, newlines),
+  )
 }
 
 fn print_frames(script_file: cli.File, options: FramesOptions) {
@@ -331,7 +372,7 @@ fn main() -> u8 {
 
   run(command) catch failure {
     return match failure {
-      Refusal(reason) => complain(refused, reason.message)
+      Refusal(reason) => complain(reason.exit_code, reason.message)
       io.Error(reason) => complain(file_failed, message.unescaped("{reason}"))
     }
   }

@@ -1,7 +1,7 @@
 import exec { TerminalModes }
 import random
 import server/scenarios {
-  CommandResult, read_file, read_file_bytes, run_command, start_command, write_file,
+  CommandResult, HostProcess, read_file, read_file_bytes, run_command, start_command, write_file,
 }
 import shlex
 import sim
@@ -895,10 +895,18 @@ test "whenever play is interrupted, it leaves the frame under way whole, and the
   })
 }
 
-// Plays a.anim on a tty that adds \r, over a line so fast that each frame arrives as it falls due.
-// Returns the exit code, and what the terminal gets for each frame, and then after the last.
-fn play_through_tty(frame_count: Int, frames_per_second: Int = 10) -> (Int?, List<Text>) {
+// Gives the next command's tty these settings. A scene has no Conn for it, so a pipe stands in.
+fn set_tty(modes: TerminalModes) {
+  :ok(stand_in, _) = Exec.pipe() else panic("a fake has pipes to spare")
+  Exec.standard_stream.answer_next(:ok(stand_in.id()))
+  Exec.modes.answer_next(:ok(modes))
+}
+
+// Plays a.anim on an ordinary tty, over a line so fast that each frame arrives as it falls due.
+// Returns the process, and what the terminal gets for each frame, and then after the last.
+fn play_through_tty(frame_count: Int, frames_per_second: Int = 10) -> (HostProcess, List<Text>) {
   sim.set_max_delay(0ms)
+  set_tty(TerminalModes {})
   start = Clock.monotonic()
   playing = start_command("play a.anim a.term --drop-colors --baud 1000000000", has_terminal: true)
   var arrivals = List<Text>(), seen = 0
@@ -909,7 +917,7 @@ fn play_through_tty(frame_count: Int, frames_per_second: Int = 10) -> (Int?, Lis
     seen = written.size
   }
 
-  (playing.exit_code(), arrivals)
+  (playing, arrivals)
 }
 
 test "on an ordinary tty, any terminal shows each of any script's frames, or is sent none" (
@@ -935,16 +943,15 @@ test "on an ordinary tty, any terminal shows each of any script's frames, or is 
     write_file("a.term", setup.file())
     compiled = run_command("compile a.anim a.term --drop-colors")
 
-    Exec.terminal = TerminalModes {}
-    (exit_code, arrivals) = play_through_tty(pictures.size)
+    (played, arrivals) = play_through_tty(pictures.size)
     if compiled.exit_code != 0 {
-      expect exit_code == 1 and arrivals.join("") == compiled.stderr.replace("\n", "\r\n")
-    } else if needs_linefeed and exit_code == 2 {
-      expect arrivals.join("").lines() is [line]
-        and line.starts_with("marquee: ")
-        and line.contains("`stty -opost`")
+      expect played.exit_code() == 1
+        and played.stdout() == ""
+        and played.stderr() == compiled.stderr
+    } else if needs_linefeed and played.exit_code() == 2 {
+      expect played.stdout() == "" and played.stderr().contains("`stty -opost`")
     } else {
-      expect exit_code == 0
+      expect played.exit_code() == 0
       var viewer = setup.viewer()
       for index, picture in pictures {
         viewer.receive(arrivals[index])
@@ -974,9 +981,8 @@ test "on an ordinary tty, each bundled terminal shows every frame of each exampl
   with_tool(() => {
     write_file("a.anim", text)
     write_file("a.term", terminal_text)
-    Exec.terminal = TerminalModes {}
-    (exit_code, arrivals) = play_through_tty(pictures.size, banner.frames_per_second)
-    expect exit_code == 0
+    (played, arrivals) = play_through_tty(pictures.size, banner.frames_per_second)
+    expect played.exit_code() == 0
 
     var shown = Screen(described)
     for index, arrived in arrivals {
@@ -985,6 +991,66 @@ test "on an ordinary tty, each bundled terminal shows every frame of each exampl
     }
 
     expect shown.cursor == screen.cursor_at(min(banner.height, 23), 0)
+  })
+}
+
+// Plays two letters on a slant, on a terminal that has these commands, through such a tty.
+fn play_slant(commands_declared: Str, modes: TerminalModes, options: Str = "") -> CommandResult {
+  write_script("size 2 2; sprite s; |a; | b; place s 1 1")
+  lines = "size 12 12; baud 9600; margin stay; clear \\x1a; {commands_declared}"
+  write_file("t.term", lines.replace("; ", "\n"))
+  set_tty(modes)
+  run_command("play a.anim t.term {options}", has_terminal: true)
+}
+
+test "play leaves it to the tty to add the \\r before each \\n" with scenarios {
+  lines = each(`carriage_return \r; linefeed \n`, `carriage_return \r; newline \n`, `newline \r\n`)
+  with_tool(() => {
+    expect play_slant(lines, TerminalModes {}) == CommandResult { stdout: "\u{1a}a\n b\n" }
+  })
+}
+
+test "play sends the usual stream to a tty that doesn't change \\n" with scenarios {
+  var modes = TerminalModes {}
+  modes.set([each(:opost, :onlcr)], false)
+  with_tool(() => {
+    expect play_slant(`carriage_return \r; linefeed \n`, modes).stdout == "\u{1a}a\nb\r\n"
+  })
+}
+
+test "a one-byte field is used on an ordinary tty only if it's needed and isn't \\n"
+    with scenarios {
+  goto = `goto \x10{row-1:byte}{column-1:byte}`
+  with_tool(() => {
+    expect play_slant("{goto}; newline \\eEEEE", TerminalModes {}).stdout
+      == "\u{1a}a\u{1b}EEEE b\u{1b}EEEE"
+    expect play_slant(goto, TerminalModes {}).stdout == "\u{1a}a\u{10}\u{1}\u{1}b\u{10}\u{2}\u{0}"
+  })
+}
+
+test "play sends nothing to a terminal that can't do without a bare \\n" with scenarios {
+  lines = each(
+    `newline \n`,
+    `carriage_return \r length 3; linefeed \n; fill \0`,
+    `goto \x10{row+8:byte}{column+31:byte}`,
+    `newline \eE; color default \e\n`,
+    `newline \eE length 3; fill \n`,
+  )
+
+  stderr =
+    `marquee: this tty turns \n into \r\n, which would garble the banner (try ` + "`stty -opost`)\n"
+  with_tool(() => {
+    expect play_slant(lines, TerminalModes {}, each("", "--keep-time"))
+      == CommandResult { exit_code: 2, stderr }
+  })
+}
+
+test "the \\r that a tty adds takes its time on the line" with scenarios {
+  with_tool(() => {
+    sim.set_max_delay(0ms)
+    start = Clock.monotonic()
+    _ = play_slant(`newline \r\n`, TerminalModes {}, "--baud 10 {each("", "--keep-time")}")
+    expect 6s <= Clock.monotonic() - start < 6050ms
   })
 }
 

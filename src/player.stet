@@ -1,6 +1,7 @@
 // Shows a stream as someone at the other end of the line would see it.
 import io
 import tasks
+import ./newlines { Newlines }
 import ./pace { Pace }
 import ./stream { Stream, joined }
 
@@ -13,14 +14,27 @@ const max_jitter = 20ms
 // A stall makes the later frames late, and so does a heavy frame unless the stream keeps time. It
 // skips only what the stream does. If the task is canceled, the rest of the frame under way goes at
 // once, and then that frame's ending. Returns whether it got through every frame.
-pub fn play(stream: Stream, speed: Pace, keeps_time: Bool = false) -> Bool {
-  claim if succeeds { io.printed() is some(out) and stream.can_stop_with(out) }
-  claim if succeeds and result { io.printed() == stream.bytes(none) }
+pub fn play(
+  stream: Stream,
+  speed: Pace,
+  keeps_time: Bool = false,
+  newlines: Newlines = :unchanged,
+) -> Bool {
+  proved require newlines.can_carry(stream)
+  claim if succeeds {
+    io.printed() is some(out) and stream.can_stop_with(newlines.received(out))
+  }
+
+  claim if succeeds and result {
+    io.printed() is some(out) and newlines.received(out) == stream.bytes(none)
+  }
+
   claim if succeeds and not is_interrupted returned true { result }
 
   var start = Clock.monotonic(), count = 0, position: Size = 0
   while count < stream.updates.size and not is_interrupted() {
-    invariant io.printed() == joined(stream.updates[..count], none)
+    invariant io.printed() is some(out)
+      and newlines.received(out) == joined(stream.updates[..count], none)
 
     update = stream.updates[count]
     span = update.span(count, speed)
@@ -31,13 +45,17 @@ pub fn play(stream: Stream, speed: Pace, keeps_time: Bool = false) -> Bool {
       max(speed.frame_time(), speed.time_to_send(update.bytes.size))
     }
 
-    send_frame(update.bytes, length, speed, edit start)
+    send_frame(written(update.bytes, newlines), length, speed, edit start)
     position += span
     count += 1
   }
 
-  if count > 0 { send(stream.updates[count - 1].ending) }
+  if count > 0 { send(written(stream.updates[count - 1].ending, newlines)) }
   count == stream.updates.size
+}
+
+fn written(bytes: [u8], newlines: Newlines) -> List<u8> {
+  newlines.written_for(bytes) else panic("the tty can carry the stream")
 }
 
 // It yields, or else frames that leave no time to sleep would keep a signal from being noticed.

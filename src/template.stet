@@ -85,6 +85,20 @@ pub fn Template.first_byte(self) -> u8? {
   if @pieces.first() is some(:literal(byte)) { byte } else { none }
 }
 
+// Returns true if some spelling might have a \n that doesn't follow a \r.
+pub fn Template.can_have_bare_newline(self) -> Bool {
+  for index, piece in @pieces {
+    can_be_newline = match piece {
+      :literal(byte) => byte == '\n'
+      :field(field) => field.is_byte and 1 + field.offset <= Int('\n')
+    }
+
+    if can_be_newline and @pieces.get(index - 1) is not some(:literal('\r')) { return true }
+  }
+
+  false
+}
+
 // Returns true if the field can spell every number from 1 to `highest`.
 pub fn Field.reaches(self, highest: Int) -> Bool {
   1 + @offset >= 0 and (not @is_byte or highest <= 255 - @offset)

@@ -74,7 +74,7 @@ pub data Terminal {
   margin: Margin,
   charset: Charset,
   forms: List<Form>,
-  forms_by_action: List<List<Form>>,  // This is `by_action(forms)`.
+  forms_by_action: List<List<Form>>,  // The search uses these, but bytes are read by `forms`.
 }
 
 // Groups forms for the search, which prices commands far too often to look through them all.

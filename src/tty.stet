@@ -1,23 +1,36 @@
-// Keeps a tty from echoing what's typed, which would land in the banner or inside a command.
-import exec { TerminalFlag }
+// Finds what a tty does to a stream, and keeps it from echoing what's typed, which would land in
+// the banner or inside a command.
+import exec { TerminalFlag, TerminalModes }
 import net
 import unix
+import ./newlines { Newlines }
 
 // Line editing goes off with the echo. Otherwise the runtime would take what's typed ahead for a
 // password, and throw it away when the echo came back on.
 const typing_flags = [TerminalFlag.echo, :icanon]
 
-// `flags` are those of them that were on when it was found.
-pub type Tty { line: net.ConnId, flags: List<TerminalFlag> }
+// Standard output's tty, with the settings that it had when it was found.
+pub type Tty { line: net.ConnId, modes: TerminalModes }
 
-// Returns none unless standard output is a tty that echoes, and whose settings are ours to change.
+// Returns none unless standard output is a tty.
 pub fn Tty.find() -> Tty? {
-  if not Terminal.is_terminal(:output) or not is_login_job() { return none }
+  if not Terminal.is_terminal(:output) { return none }
   :ok(line) = Exec.standard_stream(:output) else return none
   :ok(modes) = Exec.modes(line) else return none
-  if not modes.has(:echo) { return none }
+  Tty { line, modes }
+}
 
-  Tty { line, flags: typing_flags.filter(flag => modes.has(flag)) }
+pub fn Tty.newlines(self) -> Newlines {
+  if @modes.has(:opost) and @modes.has(:onlcr) { :get_returns } else { :unchanged }
+}
+
+// `flags` are the typing flags that were on when the tty was found.
+pub type Keyboard { line: net.ConnId, flags: List<TerminalFlag> }
+
+// Returns none unless the tty echoes, and its settings are ours to change.
+pub fn Tty.keyboard(self) -> Keyboard? {
+  if not @modes.has(:echo) or not is_login_job() { return none }
+  Keyboard { line: @line, flags: typing_flags.filter(flag => @modes.has(flag)) }
 }
 
 // A shell takes the tty back as soon as the process that it started ends or stops. If that's a
@@ -28,10 +41,10 @@ fn is_login_job() -> Bool {
   identity.process_group == pid and [pid, identity.parent].has(identity.session)
 }
 
-pub fn Tty.hide_typing(self) { @set_flags(false) }
-pub fn Tty.restore(self) { @set_flags(true) }
+pub fn Keyboard.hide_typing(self) { @set_flags(false) }
+pub fn Keyboard.restore(self) { @set_flags(true) }
 
-fn Tty.set_flags(self, are_on: Bool) {
+fn Keyboard.set_flags(self, are_on: Bool) {
   // A background job gets no keys, and would be stopped if it changed a setting.
   if not (Exec.foreground(@line) is :ok(group) and group == Process.identity().process_group) {
     return
