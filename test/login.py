@@ -144,6 +144,30 @@ def test_typing_is_hidden_just_when_the_login_shell_waits_for_play_itself():
             assert viewer.has_settings_back() != is_hidden, (shell, command)
 
 
+def test_ignored_keys_leave_the_banner_alone():
+    Path("still.anim").write_text("size 20 1\nsprite a\n|hello\nplace a 1 1\nwait 20\n")
+    play = PLAY.replace("moving.anim", "still.anim")
+    for keys in ["\x1c", "\x1a" * 8]:
+        with Viewer(SH) as viewer:
+            viewer.type(f"sh -c \"trap '' QUIT TSTP; exec {play}\"; echo rc=$?\r")
+            viewer.read_until(b"hello")
+            for key in keys:
+                viewer.type(key)
+                time.sleep(0.03)
+            shown = viewer.read_until(PROMPT)
+            assert shown == b"\x1bErc=0\r\n", shown
+
+
+def test_ctrl_backslash_ends_play_with_no_dump():
+    with Viewer(SH) as viewer:
+        viewer.type(f"ulimit -c 0; {PLAY} 2> logged; echo rc=$?\r")
+        viewer.read_until(b"hello")
+        viewer.type("\x1c")
+        assert viewer.read_until(PROMPT).endswith(b"rc=131\r\n")
+        logged = Path("logged").read_text()
+        assert logged in ["", "Quit\n"], logged  # The shell may say so there.
+
+
 for name, test in list(globals().items()):
     if name.startswith("test_"):
         test()
