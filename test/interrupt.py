@@ -3,6 +3,7 @@
 import fcntl
 import os
 import random
+import resource
 import select
 import signal
 import subprocess
@@ -17,8 +18,12 @@ XTERM = PROJECT / "terminals/xterm.term"
 # This is generous, for a busy machine. Whatever isn't stopped goes on for much longer.
 PROMPTLY = 5
 
+# These are all that can be ignored.
+SIGNALS = sorted(signal.valid_signals() - {signal.SIGKILL, signal.SIGSTOP})
+
 HELLO = "size 20 3\nfps 1\nsprite a red\n|hello\nplace a 1 1\n"
 Path("hello.anim").write_text(HELLO + "wait 1\n")
+Path("brief.anim").write_text(HELLO + "wait 3\n")
 Path("paused.anim").write_text(HELLO + "wait 60\nhide a\n")
 
 # Its first frame is more than a tty holds.
@@ -36,12 +41,18 @@ def compiled(*arguments):
     return subprocess.run([PROGRAM, "compile", *arguments], check=True, capture_output=True).stdout
 
 
-def start(*arguments, on_ctrl_c=signal.SIG_DFL):
+def ignore_only(ignored):
+    resource.setrlimit(resource.RLIMIT_CORE, (0, 0))
+    for kind in SIGNALS:
+        signal.signal(kind, signal.SIG_IGN if kind in ignored else signal.SIG_DFL)
+
+
+def start(*arguments, ignored=()):
     return subprocess.Popen(
         [PROGRAM, "play", *arguments],
         stdout=subprocess.PIPE,
         stderr=subprocess.PIPE,
-        preexec_fn=lambda: signal.signal(signal.SIGINT, on_ctrl_c),
+        preexec_fn=lambda: ignore_only(ignored),
     )
 
 
@@ -56,7 +67,7 @@ def outcome(player):
 
 
 def test_compiling_stops_with_nothing_written():
-    for kind in [signal.SIGINT, signal.SIGTERM]:
+    for kind in [signal.SIGINT, signal.SIGTERM, signal.SIGQUIT]:
         player = start("slow.anim", "large.term")
         time.sleep(0.3)
         player.send_signal(kind)
@@ -82,7 +93,7 @@ def test_a_pipeline_that_ctrl_c_has_closed_gets_no_message():
 
 
 def test_a_ctrl_c_that_was_ignored_at_the_start_stays_ignored():
-    player = start("hello.anim", XTERM, on_ctrl_c=signal.SIG_IGN)
+    player = start("hello.anim", XTERM, ignored=[signal.SIGINT])
     wait_for_output(player.stdout)
     player.send_signal(signal.SIGINT)
     assert outcome(player) == (0, compiled("hello.anim", XTERM))
@@ -91,7 +102,7 @@ def test_a_ctrl_c_that_was_ignored_at_the_start_stays_ignored():
 class Tty:
     """An ordinary tty, with `play` in its foreground."""
 
-    def __init__(self, *arguments):
+    def __init__(self, *arguments, ignored=()):
         self.keyboard, self.line = os.openpty()
         self.settings = termios.tcgetattr(self.line)
         self.player = subprocess.Popen(
@@ -100,14 +111,13 @@ class Tty:
             stdout=self.line,
             stderr=self.line,
             start_new_session=True,
-            preexec_fn=self.attach,
+            preexec_fn=lambda: self.attach(ignored),
         )
         wait_for_output(self.keyboard)
 
-    def attach(self):
+    def attach(self, ignored):
         fcntl.ioctl(1, termios.TIOCSCTTY, 0)
-        for kind in [signal.SIGINT, signal.SIGQUIT, signal.SIGHUP]:
-            signal.signal(kind, signal.SIG_DFL)
+        ignore_only(ignored)
 
     def type(self, keys):
         os.write(self.keyboard, keys)
@@ -149,6 +159,45 @@ def test_the_settings_are_restored_however_play_ends():
         tty = Tty("paused.anim", XTERM)
         tty.player.send_signal(kind)
         tty.expect_end(-kind)
+
+
+def test_no_ignored_signal_does_anything_to_a_pipe():
+    players = {kind: start("brief.anim", XTERM, ignored=[kind]) for kind in SIGNALS}
+    expected = (0, compiled("brief.anim", XTERM))
+    for kind, player in players.items():
+        wait_for_output(player.stdout)
+        player.send_signal(kind)
+    for kind, player in players.items():
+        assert outcome(player) == expected, kind
+
+
+def test_no_ignored_signal_does_anything_to_a_tty():
+    # No shell could resume this `play`, so the system ignores Ctrl-Z for it in any case.
+    for ignored, sent in [(SIGNALS, SIGNALS), ([], [signal.SIGTSTP])]:
+        tty = Tty("paused.anim", XTERM, ignored=ignored)
+        shown, settings = tty.read(), termios.tcgetattr(tty.line)
+        for kind in sent:
+            tty.player.send_signal(kind)
+            deadline = time.monotonic() + 0.03
+            while time.monotonic() < deadline:
+                assert termios.tcgetattr(tty.line) == settings, kind
+        shown += tty.read()
+        assert tty.player.poll() is None
+        tty.player.kill()
+        assert shown.endswith(b"hello") and compiled("hello.anim", XTERM).startswith(shown), shown
+
+
+def test_sigquit_ends_play_with_no_message():
+    player = start("paused.anim", XTERM)
+    wait_for_output(player.stdout)
+    player.send_signal(signal.SIGQUIT)
+    assert outcome(player)[0] == -signal.SIGQUIT
+
+    for arguments in [["paused.anim", XTERM], FLOOD]:
+        tty = Tty(*arguments)
+        tty.player.send_signal(signal.SIGQUIT)
+        tty.expect_end(-signal.SIGQUIT)
+        assert compiled(*arguments).startswith(tty.read())
 
 
 def test_a_stalled_frame_is_finished():
