@@ -90,9 +90,11 @@
   and none in its seconds.
 - An interrupted `play` waits for stalled output for as long as it takes, and another SIGTERM
   doesn't hurry it. A Ctrl-C after either signal stops it, in about 200 ms.
-- A signal that was ignored when `play` started, as Ctrl-C is after a script's `&`, stays ignored.
+- A signal that was ignored when `play` started, as Ctrl-C is after a script's `&`, does nothing at
+  all. Nor does Ctrl-Z if `play` is the session's first process, since no shell could resume it.
 - `play` turns echo and line editing off only if its standard output is the tty, it's in the
   foreground, and it's the session's first process or leads a job of that one's. Keys that are typed
   meanwhile are kept for the next program. SIGHUP, SIGQUIT and SIGXCPU turn echo back on, and end it
-  with no ending. SIGHUP can take two seconds if the tty is stalled.
+  with no ending. SIGHUP and SIGQUIT can take two seconds if output is stalled in the middle of a
+  write, and may then say that it was lost. SIGQUIT may then exit with 131, and not by the signal.
 - Ctrl-Z turns echo back on until `fg`, and sends no ending.

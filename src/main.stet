@@ -1,8 +1,10 @@
 // The marquee command.
 import cli
+import cores
 import io
 import sockets
 import system
+import unix { SignalKind }
 import ./animation { Animation, scenes }
 import ./compiler { Unshowable }
 import ./description
@@ -172,7 +174,7 @@ fn compile(
 
   speed = Pace { baud: baud else described.baud, frames_per_second: banner.frames_per_second }
   fitted = newlines.fit(described)
-  compile_banner(script_file, banner, fitted, speed, keep_time) catch reason {
+  compile_banner(script_file, banner, fitted, speed, keep_time) catch Refusal(reason) {
     if fitted == described { fail reason }
 
     // If the banner is at fault and not the tty, this gives the usual reason.
@@ -187,6 +189,19 @@ fn compile_banner(
   speed: Pace,
   keep_time: Bool,
 ) -> Compiled {
+  claim if succeeds {
+    identical((result.banner, result.terminal, result.speed), (banner, described, speed))
+      and (result.unskipped is not none) == keep_time
+  }
+
+  claim if succeeds {
+    any compile_frames(_, compiled, compiled_for, timer) returned whole {
+      identical((compiled, compiled_for), (banner, described))
+        and timer is none
+        and whole == (result.unskipped else result.stream)
+    }
+  }
+
   // Every frame is compiled first, so that one which would be skipped is refused all the same.
   whole = compile_frames(script_file, banner, described, none)
   if not keep_time {
@@ -213,7 +228,8 @@ fn compile_frames(
   described: Terminal,
   timer: Schedule?,
 ) -> Stream {
-  compiler.compile(banner, described, timer) catch failure {
+  // It's done on another thread, so that `play` can answer Ctrl-\ meanwhile.
+  compiled = cores.compute(() => compiler.compile(banner, described, timer)) catch failure {
     fail match failure {
       Mistake(mistake) => refusal(script_file, mistake)
       Unshowable(e) => Refusal {
@@ -221,6 +237,8 @@ fn compile_frames(
       }
     }
   }
+
+  compiled else fail io.error(script_file.path(), :canceled)
 }
 
 fn write_stream(script_file: cli.File, terminal_file: cli.File, options: CompileOptions) {
@@ -274,14 +292,15 @@ fn write_stream(script_file: cli.File, terminal_file: cli.File, options: Compile
   )
 }
 
-fn play(script_file: cli.File, terminal_file: cli.File, options: PlayOptions) {
+fn play(script_file: cli.File, terminal_file: cli.File, options: PlayOptions, output: Tty?) {
   claim before compile(banner_from, terminal_from, name, baud, drop_colors, keep_time, newlines) {
     identical((banner_from, terminal_from, name), (script_file, terminal_file, options.name))
       and (baud, drop_colors, keep_time) == (options.baud, options.drop_colors, options.keep_time)
-      and any Tty.find() returned found { newlines == (found?.newlines() else :unchanged) }
+      and newlines == (output?.newlines() else :unchanged)
   }
 
   claim before io.write_stdout(_) { compile returned _ }
+  claim before player.play(played, _, _, newlines) { newlines.can_carry(played) }
   claim if succeeds {
     any compile(_, _, _, _, _, _, newlines) returned compiled {
       io.printed() is some(out) and compiled.stream.can_stop_with(newlines.received(out))
@@ -295,7 +314,6 @@ fn play(script_file: cli.File, terminal_file: cli.File, options: PlayOptions) {
     }
   }
 
-  output = Tty.find()
   newlines = output?.newlines() else :unchanged
   compiled = compile(
     script_file, terminal_file, options.name, options.baud, options.drop_colors, options.keep_time,
@@ -348,7 +366,13 @@ fn run(command: Command) {
   match command {
     :compile(script_file, terminal_file, options) =>
       write_stream(script_file, terminal_file, options)
-    :play(script_file, terminal_file, options) => play(script_file, terminal_file, options)
+    :play(script_file, terminal_file, options) => {
+      output = Tty.find()
+      interrupt.allow_quit(
+        output?.keyboard(),
+        () => play(script_file, terminal_file, options, output),
+      )
+    }
     :frames(script_file, options) => print_frames(script_file, options)
   }
 }
@@ -374,6 +398,7 @@ fn main() -> u8 {
     return match failure {
       Refusal(reason) => complain(reason.exit_code, reason.message)
       io.Error(reason) => complain(file_failed, message.unescaped("{reason}"))
+      interrupt.Quit(_) => SignalKind.quit.exit_code()
     }
   }
 

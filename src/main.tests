@@ -6,7 +6,6 @@ import server/scenarios {
 import shlex
 import sim
 import tasks
-import unix { SignalKind }
 import ./emulator { Emulator }
 import ./frame { Cell, Frame }
 import ./schedule_model { Load, Timetable }
@@ -177,6 +176,18 @@ test "an interrupted play finishes its frame at once, and ends as a stream does"
     playing.signal(signal)
     expect playing.wait_for_exit(50ms) == Int(signal.exit_code())
     expect playing.stdout().replace("\u{1b}", "^") == "^0^Z^1hi^0\n"
+  })
+}
+
+test "Ctrl-\\ ends play at once, with no more bytes and no message" with scenarios {
+  (baud, sent) = each((10, "\u{1b}"), (1200, "\u{1b}Zhi"))
+  with_tool(() => {
+    write_file("b.anim", "size 4 1\nfps 1\nsprite a\n|hi\nplace a 1 1\nwait 1\nhide a")
+    playing = start_command("play b.anim tiny.term --baud {baud}")
+    _ = tasks.sleep(500ms)
+    playing.signal(:quit)
+    expect playing.wait_for_exit(50ms) == 131
+    expect playing.stdout() == sent and playing.stderr() == ""
   })
 }
 

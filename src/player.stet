@@ -11,6 +11,15 @@ const pieces_per_second = 100
 // A delay up to this long is made up, so that a timer which wakes late doesn't cause drift.
 const max_jitter = 20ms
 
+// Once this has begun, the player fails and writes nothing more, not even the rest of a frame.
+pub shared port Quitting = Latch { begin, has_begun }
+default Quitting = Latch {}
+
+type Latch { is_set: Bool = false }
+
+fn Latch.begin(edit self) { @is_set = true }
+fn Latch.has_begun(self) -> Bool { @is_set }
+
 // A stall makes the later frames late, and so does a heavy frame unless the stream keeps time. It
 // skips only what the stream does. If the task is canceled, the rest of the frame under way goes at
 // once, and then that frame's ending. Returns whether it got through every frame.
@@ -20,7 +29,6 @@ pub fn play(
   keeps_time: Bool = false,
   newlines: Newlines = :unchanged,
 ) -> Bool {
-  proved require newlines.can_carry(stream)
   claim if succeeds {
     io.printed() is some(out) and stream.can_stop_with(newlines.received(out))
   }
@@ -50,12 +58,13 @@ pub fn play(
     count += 1
   }
 
+  fail_if_quitting()
   if count > 0 { send(written(stream.updates[count - 1].ending, newlines)) }
   count == stream.updates.size
 }
 
 fn written(bytes: [u8], newlines: Newlines) -> List<u8> {
-  newlines.written_for(bytes) else panic("the tty can carry the stream")
+  newlines.written_for(bytes) else panic("it's only given a stream that the tty can carry")
 }
 
 // It yields, or else frames that leave no time to sleep would keep a signal from being noticed.
@@ -70,6 +79,7 @@ fn send_frame(bytes: [u8], length: Duration, speed: Pace, edit start: MonotonicT
   while sent < bytes.size {
     invariant io.printed() == bytes[..sent]
 
+    fail_if_quitting()
     piece = if tasks.is_canceled() { bytes[sent..] } else { bytes[sent..].first_items(piece_size) }
     send(piece)
     delay = Clock.monotonic() - (start + speed.time_to_send(sent))
@@ -81,6 +91,10 @@ fn send_frame(bytes: [u8], length: Duration, speed: Pace, edit start: MonotonicT
 
   start += length
   sleep_until(start)
+}
+
+fn fail_if_quitting() {
+  if Quitting.has_begun() { fail io.Error { path: "standard output", reason: :canceled } }
 }
 
 // A cancel mustn't cut a command short, however long the line is stalled.

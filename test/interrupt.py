@@ -188,16 +188,31 @@ def test_no_ignored_signal_does_anything_to_a_tty():
 
 
 def test_sigquit_ends_play_with_no_message():
-    player = start("paused.anim", XTERM)
-    wait_for_output(player.stdout)
-    player.send_signal(signal.SIGQUIT)
-    assert outcome(player)[0] == -signal.SIGQUIT
+    stream = compiled("paused.anim", XTERM)
+    for _ in range(50):  # One way to end by this signal fails now and then.
+        player = start("paused.anim", XTERM, "--baud", "10")
+        wait_for_output(player.stdout)
+        player.send_signal(signal.SIGQUIT)
+        code, printed = outcome(player)
+        assert code == -signal.SIGQUIT and stream.startswith(printed) and b"hello" not in printed
 
-    for arguments in [["paused.anim", XTERM], FLOOD]:
-        tty = Tty(*arguments)
-        tty.player.send_signal(signal.SIGQUIT)
-        tty.expect_end(-signal.SIGQUIT)
-        assert compiled(*arguments).startswith(tty.read())
+    tty = Tty("paused.anim", XTERM)
+    tty.player.send_signal(signal.SIGQUIT)
+    tty.expect_end(-signal.SIGQUIT)
+    assert stream.startswith(tty.read())
+
+
+def test_sigquit_ends_a_stalled_play_with_no_dump():
+    tty = Tty(*FLOOD)
+    time.sleep(0.5)
+    tty.player.send_signal(signal.SIGQUIT)
+
+    # The runtime can't always end by the signal in the middle of a write. A shell sees 131 either way.
+    code = tty.player.wait(timeout=PROMPTLY)
+    assert code in [-signal.SIGQUIT, 131]
+    tty.expect_end(code)
+    shown = tty.read().removesuffix(b"The program couldn't write its standard output.\r\n")
+    assert compiled(*FLOOD).startswith(shown)
 
 
 def test_a_stalled_frame_is_finished():
