@@ -607,6 +607,33 @@ test "a name that the terminal can't show is refused, unless that part is cut of
   })
 }
 
+const wide_greeting = `size 11 1; sprite s; |Hi {name}!; place s 1 1`
+
+test "a name has a ? for each character that the terminal can't show" with scenarios {
+  with_tool(() => {
+    write_script(wide_greeting)
+    write_file("t.term", slow_strip)
+    on_ascii = run_with_name("compile a.anim t.term", "José李")
+    expect on_ascii.exit_code == 0 and on_ascii.stdout == "\u{1a}Hi Jos??!\r"
+    expect on_ascii.stderr.starts_with("frame 1: 10 bytes")
+    expect run_with_name("play a.anim t.term --keep-time", "O’Brien")
+      == CommandResult { stdout: "\u{1a}Hi O?Brien!\r" }
+
+    write_file("t.term", "{slow_strip}charset utf8")
+    on_utf8 = run_with_name("compile a.anim t.term", "José李")
+    expect on_utf8.exit_code == 0 and on_utf8.stdout == "\u{1a}Hi José?!\r"
+    expect on_utf8.stderr.starts_with("frame 1: 11 bytes")
+  })
+}
+
+test "frames shows a name as a UTF-8 terminal would" with scenarios {
+  over_dots = `size 8 1; sprite dots; |........; sprite s; |{name}; place dots 1 1; place s 2 1`
+  with_tool(() => {
+    expect frames_for("é\u{1b}[2J\r", wide_greeting) == "frame 1\n|Hi é?[2J?! |\n"
+    expect frames_for("\te\u{301}😀\n ", over_dots) == "frame 1\n|.?e???..|\n"
+  })
+}
+
 const commands = ["frames a.anim", "compile a.anim t.term", "play a.anim t.term"]
 
 // Each has the code of its first character that doesn't fill one cell.
