@@ -11,7 +11,7 @@ import ./frame { Cell, Frame }
 import ./schedule_model { Load, Timetable }
 import ./script_model { Shot }
 import ./screen { Screen }
-import ./terminal { Margin }
+import ./terminal { Charset, Margin }
 
 const hello = """
   size 4 1
@@ -1128,6 +1128,52 @@ test "with any other options, a name gives just what a copy of the script for th
       result = run_with_name(command, name)
       write_file("a.anim", text.replace(`{name}`, name))
       expect result == run_command(command)
+    }
+  })
+}
+
+// What a name can be made of, and how each piece is shown. None runs into the next.
+table NamePiece | bytes: [u8]        | on_utf8: Str | on_ascii: Str {
+  letter        | "a"                | "a"          | "a"
+  space         | " "                | " "          | " "
+  tilde         | "~"                | "~"          | "~"
+  accented      | "é"                | "é"          | "?"
+  no_break      | "\u{a0}"           | "\u{a0}"     | "?"
+  private_use   | "\u{e0b0}"         | "\u{e0b0}"   | "?"
+  replacement   | "\u{fffd}"         | "\u{fffd}"   | "?"
+  line_end      | "\r\n"             | "??"         | "??"
+  escape        | "\u{1b}"           | "?"          | "?"
+  delete        | "\u{7f}"           | "?"          | "?"
+  high_control  | "\u{9b}"           | "?"          | "?"
+  direction     | "\u{202e}"         | "?"          | "?"
+  combining     | "\u{301}"          | "?"          | "?"
+  wide          | "李😀"             | "??"         | "??"
+  unassigned    | "\u{378}"          | "?"          | "?"
+  like_bad_byte | "\u{10fee9}"       | "?"          | "?"
+  latin1        | [0xe9]             | "?"          | "?"
+  stray         | ['a', 0x80]        | "a?"         | "a?"
+  cut_off       | [0xf0, 0x9f, 0x98] | "???"        | "???"
+  surrogate     | [0xed, 0xa0, 0x80] | "???"        | "???"
+  overlong      | [0xc0, 0xaf]       | "??"         | "??"
+}
+
+type NamePieces = List<NamePiece> where it.size <= 4
+
+test "any name gets the banner and the report of a script that has it written in, with its ?s" (
+  pieces: NamePieces,
+  charset: Charset,
+) with scenarios {
+  name = system.decode_file_name(pieces.flat_map(piece => copy piece.bytes))
+  lines = `size 12 1; sprite s; |<{name}>; place s 1 1; wait 1; move s by -2 0 over 2`
+  with_tool(() => {
+    write_file("t.term", "{slow_strip}charset {charset.name}")
+    for command in commands[..] + ["compile a.anim t.term --keep-time --pace --verbose"] {
+      is_utf8 = charset == :utf8 or command.starts_with("frames")
+      shown = pieces.map(piece => if is_utf8 { piece.on_utf8 } else { piece.on_ascii }).join("")
+      write_script(lines.replace(`{name}`, shown))
+      expected = run_command(command)
+      write_script(lines)
+      expect expected.exit_code == 0 and run_with_name(command, name) == expected
     }
   })
 }
