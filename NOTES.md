@@ -1,11 +1,9 @@
 # Notes
 
 ## Open questions about the spec
-- Should a name that can't be shown still get a banner? The ticket says that a name is shown as it's
-  given, but rules 1 and 5 forbid that if it has a control character, or one that isn't one cell
-  wide, as in 李 or an accent that's typed apart from its letter. For now, a banner that has
-  `{name}` is refused for such a name, and so is José on an ASCII terminal. Showing `?` for those
-  characters would greet everyone, but not by the name that they gave.
+- Is it acceptable that typed keys land in the banner under a second shell, as after `su`? `play`
+  can't tell one from a script that has `set -m`, where turning echo off could leave the viewer
+  without it. For now, the shell comes first, and the tty is left alone in both.
 
 ## Rules that must always hold
 1. Playing the stream on the described terminal shows every frame, cell for cell, whatever was on
@@ -40,14 +38,16 @@
     place and color in them, stay the same.
 15. Without `--name`, `{name}` is six ordinary characters. A script that has none in its rows is
     shown as it is, whatever the name holds.
+16. A name is never refused for its characters. Each that can't be shown, and each byte that isn't
+    part of valid UTF-8, becomes one `?`, and all else works as if it had been given that way.
 
 ## Other rules
 - A terminal's file spells each command out, and that gives its length. `length N` makes a slow one
   longer. A file with any `length` needs a `fill`, even if nothing has to be padded.
 - A character's width is the one that Unicode 17 gives it, with the ambiguous ones as one cell. A
   code that has no character is refused, but one for private use is accepted.
-- A name's characters are held to the same rule as a sprite's, if any row has `{name}`. That's so
-  even if the row is cut off or never shown. A mistake in the script's text is reported first.
+- A name's character becomes `?` just if a sprite couldn't show it on that terminal. That includes
+  line separators, direction marks, and the private codes U+10FE80 to U+10FEFF.
 - The argument after `--name` is the name, even if it looks like an option.
 - "Cell for cell" is strict, so a banner that's too large, or has a color or a character that the
   terminal lacks, is refused. With `--drop-colors`, the frames themselves are rendered without the

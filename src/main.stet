@@ -18,7 +18,7 @@ import ./schedule { Schedule, follows_schedule, is_punctual }
 import ./script { Script }
 import ./source { Mistake }
 import ./stream { Idling, Stream, is_ignored }
-import ./terminal { Baud, Terminal }
+import ./terminal { Baud, Charset, Terminal }
 import ./tty { Tty }
 
 // Compiles text animations into short streams of terminal commands.
@@ -69,32 +69,36 @@ fn refusal(file: cli.File, mistake: Mistake) -> Refusal {
   Refusal { message: "{place}: {mistake.message}" }
 }
 
-fn read_script(file: cli.File, name: cli.AnyText?) -> Script {
-  // It's the script as it was parsed, with the name in it if there is one.
+fn read_script(file: cli.File) -> Script {
   claim if succeeds {
-    any script.parse(_) returned written {
-      if name is some(given) { result.greets(written, given.text()) } else { result == written }
-    }
+    any script.parse(_) returned written { result == written }
+  }
+
+  claim if script.parse(_) returned _ { succeeds }
+
+  text = io.read_text(file.path())
+  script.parse(text) catch mistake { fail refusal(file, mistake) }
+}
+
+// Returns the script as it's shown to this viewer, on a terminal that has this charset.
+fn with_name(name: cli.AnyText?, take written: Script, charset: Charset) -> Script {
+  // No name is refused. It's the same script, with the name in it if there is one.
+  claim succeeds and match name {
+    some(given) =>
+      result.greets(written, script.showable(system.raw_name_bytes(given.text()), charset))
+    none => result == written
   }
 
   // A name never changes how many frames there are, or any sprite's place or color in them.
-  claim if succeeds {
-    any script.parse(_) returned written { scenes(result) == scenes(written) }
-  }
+  claim scenes(result) == scenes(written)
 
   // Whatever the name holds, it makes no difference to a script that doesn't ask for it.
-  claim every script.parse(_) returned written {
-    if not written.asks_for_name() { succeeds and result == written }
-  }
+  claim if not written.asks_for_name() { result == written }
 
-  text = io.read_text(file.path())
-  var banner = script.parse(text) catch mistake { fail refusal(file, mistake) }
-  if name?.text() is some(given) {
-    banner.fill_in_name(given) catch bad {
-      is_utf8 = system.raw_name_bytes(given).utf8() is not none
-      reason = if is_utf8 { bad.explain() } else { "it isn't UTF-8" }
-      fail Refusal { message: "can't show the name: {reason}" }
-    }
+  var banner = written
+  if name is some(given) {
+    shown = script.showable(system.raw_name_bytes(given.text()), charset)
+    banner.fill_in_name(shown) catch _ { panic("a row can hold any name that's showable") }
   }
 
   banner
@@ -136,12 +140,15 @@ fn compile(
 ) -> Compiled {
   // The banner, the terminal and the speed are the ones that were asked for.
   claim if succeeds {
-    any read_script(file, viewer) returned banner {
-      identical((file, viewer), (script_file, name))
-        and result.banner.has_colors_of(
-          banner,
-          color => not drop_colors or result.terminal.forms.any(form => form.color == color),
-        )
+    any read_script(file) returned parsed {
+      any with_name(viewer, written, charset) returned banner {
+        identical((file, viewer, written), (script_file, name, parsed))
+          and charset == result.terminal.charset
+          and result.banner.has_colors_of(
+            banner,
+            color => not drop_colors or result.terminal.forms.any(form => form.color == color),
+          )
+      }
     }
   }
 
@@ -168,8 +175,9 @@ fn compile(
     }
   }
 
-  var banner = read_script(script_file, name)
+  written = read_script(script_file)
   described = read_terminal(terminal_file)
+  var banner = with_name(name, written, described.charset)
   if drop_colors { banner.keep_colors(color => described.has_color(color)) }
 
   speed = Pace { baud: baud else described.baud, frames_per_second: banner.frames_per_second }
@@ -337,7 +345,7 @@ fn play(script_file: cli.File, terminal_file: cli.File, options: PlayOptions, ou
 }
 
 fn print_frames(script_file: cli.File, options: FramesOptions) {
-  banner = read_script(script_file, options.name)
+  banner = with_name(options.name, read_script(script_file), :utf8)
   animation.rehearse(banner) catch mistake { fail refusal(script_file, mistake) }
 
   var frames = Animation(banner), number = 0

@@ -593,16 +593,12 @@ test "--keep-time skips the frames that the name leaves no time for" with scenar
   })
 }
 
-test "a name that the terminal can't show is refused, unless that part is cut off" with scenarios {
+test "a name's ?s are cut off like the rest of it" with scenarios {
   command = "{each("compile", "play")} a.anim t.term"
   with_tool(() => {
     write_script(greeting)
     write_file("t.term", slow_strip)
-    expect run_with_name(command, "José") == CommandResult {
-      exit_code: 1,
-      stderr: "marquee: can't show frame 1: the terminal only shows ASCII, and not `U+00E9`\n",
-    }
-
+    expect run_with_name(command, "José").stdout == "\u{1a}Hi Jos?!\r"
     expect run_with_name(command, "Ana María").stdout == "\u{1a}Hi Ana Mar\r"
   })
 }
@@ -636,34 +632,39 @@ test "frames shows a name as a UTF-8 terminal would" with scenarios {
 
 const commands = ["frames a.anim", "compile a.anim t.term", "play a.anim t.term"]
 
-// Each has the code of its first character that doesn't fill one cell.
+// Each has a character that art can't hold, and comes with how it's shown.
 const bad_names: List<(Text, Text)> = [
-  ("\u{1b}[2J", "001B"),
-  ("Ada\nwait 5", "000A"),
-  ("Ada\r", "000D"),
-  ("\tAda", "0009"),
-  ("A\u{7f}", "007F"),
-  ("\u{9b}2J", "009B"),
-  ("\u{202e}adA", "202E"),
-  ("Jose\u{301}", "0301"),
-  ("李", "674E"),
+  ("\u{1b}[2J", "?[2J"),
+  ("Ada\nwait 5", "Ada?wait 5"),
+  ("Ada\r", "Ada?"),
+  ("\tAda", "?Ada"),
+  ("A\u{7f}", "A?"),
+  ("\u{9b}2J", "?2J"),
+  ("\u{202e}adA", "?adA"),
+  ("Jose\u{301}", "Jose?"),
+  ("李", "?"),
+  (system.decode_file_name(['J', 'o', 's', 0xe9]), "Jos?"),
 ]
 
-test "a name is refused if it has a character that art can't hold" with scenarios {
-  (name, code) = each(bad_names)
-  stderr = "marquee: can't show the name: the character U+{code} doesn't fill one cell\n"
+test "a name that art can't hold works as if it had been given with its ?s" with scenarios {
+  (name, shown) = each(bad_names)
+  command = each(commands)
   with_tool(() => {
     write_script(greeting)
     write_file("t.term", "{slow_strip}charset utf8")
-    expect run_with_name(each(commands), name) == CommandResult { exit_code: 1, stderr }
+    result = run_with_name(command, name)
+    expect result.exit_code == 0 and result == run_with_name(command, shown)
   })
 }
 
-test "a name is refused if it isn't UTF-8" with scenarios {
+test "a script's own characters are still refused, in a row that has the name" with scenarios {
   with_tool(() => {
-    write_script(greeting)
-    expect run_with_name("frames a.anim", system.decode_file_name(['J', 'o', 's', 0xe9]))
-      == CommandResult { exit_code: 1, stderr: "marquee: can't show the name: it isn't UTF-8\n" }
+    write_script(`size 10 1; sprite s; |李 {name}; place s 1 1`)
+    write_file("t.term", "{slow_strip}charset utf8")
+    expect run_with_name(each(commands), "李") == CommandResult {
+      exit_code: 1,
+      stderr: "marquee: a.anim:3: the character U+674E doesn't fill one cell\n",
+    }
   })
 }
 
@@ -1178,21 +1179,21 @@ test "any name gets the banner and the report of a script that has it written in
   })
 }
 
-test "any name is either refused, or shown in its own row with no control character" (name: Text)
+test "any name is shown in its own row, a cell for each character, and with no control" (name: Text)
     with scenarios {
   if name.contains("\u{0}") { return }  // No argument can hold one.
 
+  given = "<{name}{" ".repeat(9)}".char_list()[..10]
   with_tool(() => {
-    write_script(`size 10 2; sprite s; |<{name}; |second; place s 1 1`)
-    result = run_with_name("frames a.anim", name)
-    if result.exit_code == 0 {
-      shown = "<{name}{" ".repeat(9)}".char_list()[..10]
-      expect shown.all(char => not char.is_unsafe_to_print())
-      expect result.stdout == "frame 1\n|{shown.map(char => "{char}").join("")}|\n|second    |\n"
-    } else {
-      expect result.exit_code == 1 and result.stdout == ""
-      expect name.bytes.any(byte => byte is not ' '..='~')
-      expect result.stderr.trim_suffix("\n").bytes.all(byte => byte is ' '..='~')
+    printed = frames_for(
+      system.decode_file_name(name),
+      `size 10 2; sprite s; |<{name}; |second; place s 1 1`,
+    )
+    shown = printed.trim_prefix("frame 1\n|").trim_suffix("|\n|second    |\n").char_list()
+    expect shown.size == given.size
+    for at, char in shown {
+      expect not char.is_unsafe_to_print()
+      expect char == given[at] or (char == '?' and given[at] is not ' '..='~')
     }
   })
 }

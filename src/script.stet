@@ -2,7 +2,9 @@
 import unicode
 import ./frame { Color, Glyph, Side }
 import ./length { is_too_long, max_frames }
+import ./message { is_printable }
 import ./source { Line, Mistake }
+import ./terminal { Charset }
 
 // Keeps the product of a distance and a number of frames inside an Int.
 pub const max_number = 1_000_000_000
@@ -75,6 +77,23 @@ pub spec fn Script.has_colors_of(self, original: Script, is_kept: fn(Color) -> B
 }
 
 const placeholder = `{name}`
+
+// Returns the name with a ? for each character that art can't hold or the charset lacks, and for
+// each byte that isn't part of a character.
+pub fn showable(name: [u8], charset: Charset) -> Text {
+  claim if charset == :ascii { is_printable(result) }
+  claim if is_printable(name) { result.bytes == name }
+
+  var shown = "", at = 0
+  while at < name.size {
+    (char, size) = name.decode_char(at) else ('?', 1)
+    is_kept = char is ' '..='~' or (charset == :utf8 and as_glyph(char) is not none)
+    shown.push_char(if is_kept { char } else { '?' })
+    at += size
+  }
+
+  shown
+}
 
 // Puts a viewer's name in the rows that ask for it. The script has been parsed by now, so nothing
 // in a name can be taken for a statement or a comment. It fails if those rows can't hold the name.
@@ -173,7 +192,7 @@ fn Parser.read_art(edit self, line: Line, art: Str) {
 
 pub data BadChar { char: Char }
 
-pub fn BadChar.explain(self) -> Text {
+fn BadChar.explain(self) -> Text {
   "the character U+{Int(@char).hex(4).upper_ascii()} doesn't fill one cell"
 }
 

@@ -1,5 +1,5 @@
 #!/bin/sh
-# Gives the built program names that a shell can pass: a very long one, and one that isn't UTF-8.
+# Gives the built program names that a shell can pass: a very long one, and ones that aren't UTF-8.
 set -eu
 project=$(dirname "$0")/..
 terminal=$project/terminals/xterm.term
@@ -14,8 +14,11 @@ grep -q 'Ada>' compiled
 "$PROGRAM" play hello.anim "$terminal" --name "$name" > played
 cmp compiled played
 
-status=0
-"$PROGRAM" play hello.anim "$terminal" --name "$(printf 'Jos\351')" > played 2> report || status=$?
-test "$status" -eq 1
-test ! -s played
-grep -q "it isn't UTF-8" report
+"$PROGRAM" play hello.anim "$terminal" --name "$(printf 'Jos\351')" > played
+"$PROGRAM" play hello.anim "$terminal" --name 'Jos?' | cmp - played
+grep -q '<Jos?>' played
+
+# Each byte of this one becomes a ?.
+broken=$(head -c 131071 /dev/zero | LC_ALL=C tr '\0' '\377')
+"$PROGRAM" frames hello.anim --name "$broken" > shown
+printf 'frame 1\n|<???????|\nframe 2\n|?????>  |\n' | cmp - shown
