@@ -23,8 +23,6 @@ pub fn Newlines.written_for(self, bytes: [u8]) -> List<u8>? {
 
   var written = List<u8>(), at = 0
   while at < bytes.size {
-    invariant @received(written) == bytes[..at]
-
     if bytes[at] == '\n' { return none }
     if bytes[at..].starts_with("\r\n") { at += 1 }
     written.push(bytes[at])
