@@ -1049,11 +1049,12 @@ test "play leaves it to the tty to add the \\r before each \\n" with scenarios {
   })
 }
 
-test "play sends the usual stream to a tty that doesn't change \\n" with scenarios {
+test "play sends the usual stream to a pipe, or to a tty that doesn't change \\n" with scenarios {
   var modes = TerminalModes {}
   modes.set([each(:opost, :onlcr)], false)
   with_tool(() => {
     expect play_slant(`carriage_return \r; linefeed \n`, modes).stdout == "\u{1a}a\nb\r\n"
+    expect run_command("play a.anim t.term") == CommandResult { stdout: "\u{1a}a\nb\r\n" }
   })
 }
 
