@@ -140,6 +140,27 @@ test "a terminal may find its first cell by setting the row and the column apart
   })
 }
 
+test "a slow command is padded, and a one-byte field has its number added" with scenarios {
+  lines = `size 12 4; baud 300; margin stay; clear \x1a length 3; fill \0; `
+    + `goto \e={row+31:byte}{column+31:byte}`
+  with_tool(() => {
+    write_script("size 10 3; sprite s; |hi; place s 9 3")
+    write_file("t.term", lines.replace("; ", "\n"))
+    result = run_command("compile a.anim t.term --verbose")
+    expect result.exit_code == 0 and result.stdout == "\u{1a}\u{0}\u{0}\u{1b}=\"(hi\u{1b}=# "
+    expect result.stderr.starts_with("frame 1: 9 bytes (a redraw takes 17), too heavy by 6\n")
+  })
+}
+
+test "a banner that moves up is scrolled by a newline in the last row" with scenarios {
+  lines = `size 5 2; baud 9600; margin stay; clear \x1a; newline \n; carriage_return \r`
+  with_tool(() => {
+    write_script("size 4 2; sprite s; |aaaa; |bbbb; |cccc; place s 1 1; wait 1; move s by 0 -1")
+    write_file("t.term", lines.replace("; ", "\n"))
+    expect run_command("play a.anim t.term") == CommandResult { stdout: "\u{1a}aaaa\nbbbb\ncccc\r" }
+  })
+}
+
 test "--pace fills out each frame's time, if the terminal has a byte for that" with scenarios {
   with_tool(() => {
     expect run_command("compile hello.anim tiny.term --pace") == CommandResult {
@@ -150,6 +171,16 @@ test "--pace fills out each frame's time, if the terminal has a byte for that" w
     write_file("tiny.term", "{tiny}\nfill \\x7f")
     expect run_command("compile hello.anim tiny.term --pace --baud 600").stdout
       == "\u{1b}Zhi\u{7f}\u{7f}\u{1b}Z hi\u{7f}\n"
+  })
+}
+
+test "a banner that can't be shown is refused for that, before --pace is" with scenarios {
+  reason = "can't show frame 1: writing in the bottom right corner would scroll the screen"
+  with_tool(() => {
+    write_script("size 2 1; sprite s; |ab; place s 1 1")
+    write_file("t.term", "size 2 1\nbaud 300\nmargin wrap\nclear \\x1a")
+    expect run_command("compile a.anim t.term --pace")
+      == CommandResult { exit_code: 1, stderr: "marquee: {reason}\n" }
   })
 }
 
@@ -236,9 +267,20 @@ test "--drop-colors drops only the colors that the terminal lacks" with scenario
   })
 }
 
+test "--drop-colors leaves a sprite in the color that the terminal has" with scenarios {
+  with_tool(() => {
+    write_script("size 2 1; sprite a blue; |a; sprite b red; |b; place a 1 1; place b 2 1")
+    write_file("t.term", "{slow_strip}color default \\e0\ncolor red \\e1")
+    result = run_command("compile a.anim t.term --drop-colors")
+    expect result.exit_code == 0 and result.stdout == "\u{1b}0\u{1a}a\u{1b}1b\u{1b}0\r"
+    expect result.stderr.contains("1 frame in 7 bytes")
+  })
+}
+
 test "the stream never overwrites an input" with scenarios {
   with_tool(() => {
-    expect run_command("compile hello.anim tiny.term -o {each("hello.anim", "./tiny.term")}")
+    out = each("hello.anim", "./hello.anim", "./tiny.term")
+    expect run_command("compile hello.anim tiny.term -o {out}")
       == CommandResult { exit_code: 1, stderr: "marquee: --out would overwrite an input\n" }
   })
 }
@@ -433,7 +475,10 @@ test "the speed that --keep-time suggests also fits the frames that it skipped" 
   with_tool(() => {
     write_slow_banner(
       "greetings",
-      "place d 5 1; wait 1; place a 1 1; wait 1; hide a; hide d; place c 1 1",
+      each(
+        "place d 5 1; wait 1; place a 1 1; wait 1; hide a; hide d; place c 1 1",
+        "place d 5 1; wait 1; place a 1 1; hide d; wait 1; hide a; place c 1 1",
+      ),
     )
     stderr = """
       frame 1: 6 bytes, too heavy by 3
@@ -444,6 +489,18 @@ test "the speed that --keep-time suggests also fits the frames that it skipped" 
       """
     expect run_slow_banner("compile", "--keep-time")
       == CommandResult { stdout: "^    D^C\r", stderr }
+  })
+}
+
+test "--keep-time with --pace fills out the frames of a banner that has no heavy one"
+    with scenarios {
+  with_tool(() => {
+    write_slow_banner("a", "place a 1 1; wait 2; place b 2 1")
+    result = run_slow_banner("compile", "--keep-time --pace")
+    expect result.exit_code == 0 and result.stdout == "^a....B..\r"
+    expect result.stderr.ends_with(
+      "no frame is too heavy.\nSkipped 0 of 3 frames, and ends 0.0 s late.\n"
+    )
   })
 }
 
@@ -691,6 +748,10 @@ test "a missing file exits with 2" with scenarios {
   with_tool(() => {
     expect run_command("frames x")
       == CommandResult { exit_code: 2, stderr: "marquee: \"x\": no such file or folder\n" }
+    expect run_command("play hello.anim Û.term") == CommandResult {
+      exit_code: 2,
+      stderr: "marquee: \"U+00DB.term\": no such file or folder\n",
+    }
   })
 }
 
