@@ -8,17 +8,19 @@ import unix { SignalKind }
 import ./animation { Animation, scenes }
 import ./compiler { Unshowable }
 import ./description
+import ./greeting { with_name }
 import ./interrupt
 import ./message { is_printable, is_printable_lines, printable }
 import ./newlines { Newlines }
 import ./pace { Pace }
+import ./palette
 import ./player
 import ./report
 import ./schedule { Schedule, follows_schedule, is_punctual }
 import ./script { Script }
 import ./source { Mistake }
 import ./stream { Idling, Stream, is_ignored }
-import ./terminal { Baud, Charset, Terminal }
+import ./terminal { Baud, Terminal }
 import ./tty { Tty }
 
 // Compiles text animations into short streams of terminal commands.
@@ -80,30 +82,6 @@ fn read_script(file: cli.File) -> Script {
   script.parse(text) catch mistake { fail refusal(file, mistake) }
 }
 
-// Returns the script as it's shown to this viewer, on a terminal that has this charset.
-fn with_name(name: cli.AnyText?, take written: Script, charset: Charset) -> Script {
-  // No name is refused. It's the same script, with the name in it if there is one.
-  claim succeeds and match name {
-    some(given) =>
-      result.greets(written, script.showable(system.raw_name_bytes(given.text()), charset))
-    none => result == written
-  }
-
-  // A name never changes how many frames there are, or any sprite's place or color in them.
-  claim scenes(result) == scenes(written)
-
-  // Whatever the name holds, it makes no difference to a script that doesn't ask for it.
-  claim if not written.asks_for_name() { result == written }
-
-  var banner = written
-  if name is some(given) {
-    shown = script.showable(system.raw_name_bytes(given.text()), charset)
-    banner.fill_in_name(shown) catch _ { panic("a row can hold any name that's showable") }
-  }
-
-  banner
-}
-
 fn read_terminal(file: cli.File) -> Terminal {
   text = io.read_text(file.path())
   description.parse(text) catch mistake { fail refusal(file, mistake) }
@@ -144,7 +122,8 @@ fn compile(
       any with_name(viewer, written, charset) returned banner {
         identical((file, viewer, written), (script_file, name, parsed))
           and charset == result.terminal.charset
-          and result.banner.has_colors_of(
+          and palette.has_colors_of(
+            result.banner,
             banner,
             color => not drop_colors or result.terminal.forms.any(form => form.color == color),
           )
@@ -178,7 +157,9 @@ fn compile(
   written = read_script(script_file)
   described = read_terminal(terminal_file)
   var banner = with_name(name, written, described.charset)
-  if drop_colors { banner.keep_colors(color => described.has_color(color)) }
+  if drop_colors {
+    palette.keep_colors(edit banner, color => described.has_color(color))
+  }
 
   speed = Pace { baud: baud else described.baud, frames_per_second: banner.frames_per_second }
   fitted = newlines.fit(described)

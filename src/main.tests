@@ -572,11 +572,11 @@ fn frames_for(name: Str, lines: Str) -> Text {
   result.stdout
 }
 
-const greeting = `size 10 1; sprite s;   |Hi {name}!; place s 1 1`
+const hi_name = `size 10 1; sprite s;   |Hi {name}!; place s 1 1`
 
 test "--name fills in a row, which is otherwise shown as it's written" with scenarios {
   with_tool(() => {
-    expect frames_for("Ada", greeting) == "frame 1\n|Hi Ada!   |\n"
+    expect frames_for("Ada", hi_name) == "frame 1\n|Hi Ada!   |\n"
     expect run_command("frames a.anim") == CommandResult { stdout: "frame 1\n|Hi \{name}!|\n" }
   })
 }
@@ -616,7 +616,7 @@ test "a row with a name is cut off at the banner's edges" with scenarios {
 test "a name may look like an option" with scenarios {
   name = each("-h", "--help", "--", "-", "--name", "-o x")
   with_tool(() => {
-    expect frames_for(name, greeting) == "frame 1\n|{"Hi {name}!".pad_end(10)}|\n"
+    expect frames_for(name, hi_name) == "frame 1\n|{"Hi {name}!".pad_end(10)}|\n"
     write_file("t.term", slow_strip)
     expect run_with_name("{each("compile", "play")} a.anim t.term", name).stdout
       == "\u{1a}Hi {name}!\r"
@@ -628,7 +628,7 @@ const slow_strip = "size 12 1\nbaud 300\nmargin stay\nclear \\x1a\ncarriage_retu
 
 test "compile sends the name, and counts it in the report" with scenarios {
   with_tool(() => {
-    write_script(greeting)
+    write_script(hi_name)
     write_file("t.term", slow_strip)
     result = run_with_name("compile a.anim t.term", "Bo")
     expect result.exit_code == 0 and result.stdout == "\u{1a}Hi Bo!\r"
@@ -653,18 +653,18 @@ test "--keep-time skips the frames that the name leaves no time for" with scenar
 test "a name's ?s are cut off like the rest of it" with scenarios {
   command = "{each("compile", "play")} a.anim t.term"
   with_tool(() => {
-    write_script(greeting)
+    write_script(hi_name)
     write_file("t.term", slow_strip)
     expect run_with_name(command, "José").stdout == "\u{1a}Hi Jos?!\r"
     expect run_with_name(command, "Ana María").stdout == "\u{1a}Hi Ana Mar\r"
   })
 }
 
-const wide_greeting = `size 11 1; sprite s; |Hi {name}!; place s 1 1`
+const wide_hi_name = `size 11 1; sprite s; |Hi {name}!; place s 1 1`
 
 test "a name has a ? for each character that the terminal can't show" with scenarios {
   with_tool(() => {
-    write_script(wide_greeting)
+    write_script(wide_hi_name)
     write_file("t.term", slow_strip)
     on_ascii = run_with_name("compile a.anim t.term", "José李")
     expect on_ascii.exit_code == 0 and on_ascii.stdout == "\u{1a}Hi Jos??!\r"
@@ -682,7 +682,7 @@ test "a name has a ? for each character that the terminal can't show" with scena
 test "frames shows a name as a UTF-8 terminal would" with scenarios {
   over_dots = `size 8 1; sprite dots; |........; sprite s; |{name}; place dots 1 1; place s 2 1`
   with_tool(() => {
-    expect frames_for("é\u{1b}[2J\r", wide_greeting) == "frame 1\n|Hi é?[2J?! |\n"
+    expect frames_for("é\u{1b}[2J\r", wide_hi_name) == "frame 1\n|Hi é?[2J?! |\n"
     expect frames_for("\te\u{301}😀\n ", over_dots) == "frame 1\n|.?e???..|\n"
   })
 }
@@ -707,7 +707,7 @@ test "a name that art can't hold works as if it had been given with its ?s" with
   (name, shown) = each(bad_names)
   command = each(commands)
   with_tool(() => {
-    write_script(greeting)
+    write_script(hi_name)
     write_file("t.term", "{slow_strip}charset utf8")
     result = run_with_name(command, name)
     expect result.exit_code == 0 and result == run_with_name(command, shown)
@@ -1074,7 +1074,7 @@ test "on an ordinary tty, each bundled terminal shows every frame of each exampl
   text = bundled_examples[each(0..bundled_examples.size)].1.utf8_lossy()
   described = description.parse(terminal_text)
   var banner = script.parse(text)
-  banner.keep_colors(color => described.has_color(color))
+  palette.keep_colors(edit banner, color => described.has_color(color))
   var frames = Animation(banner), pictures = List<Frame>()
   while frames.next() is some(picture) { pictures.push(picture.padded(80, 24)) }
 

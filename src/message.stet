@@ -29,7 +29,7 @@ pub fn printable(bytes: [u8]) -> Text {
   text
 }
 
-fn code(char: Char) -> Text { "U+{Int(char).hex(4).upper_ascii()}" }
+pub fn code(char: Char) -> Text { "U+{Int(char).hex(4).upper_ascii()}" }
 
 // Returns a library's message, with the bytes beyond ASCII that it has escaped put back. It escapes
 // backslashes too, so nothing that it quotes can pass for one of these.

@@ -1,10 +1,9 @@
 // Reads a script. README.md describes the language.
-import unicode
-import ./frame { Color, Glyph, Side }
+import ./art { ArtRow }
+import ./frame { Color, Side }
 import ./length { is_too_long, max_frames }
-import ./message { is_printable }
+import ./message { code }
 import ./source { Line, Mistake }
-import ./terminal { Charset }
 
 // Keeps the product of a distance and a number of frames inside an Int.
 pub const max_number = 1_000_000_000
@@ -15,9 +14,6 @@ pub type Count = Int where 1 <= it <= max_number
 // The top left cell is at 1, 1.
 pub data Point { x: Coordinate, y: Coordinate }
 
-// A sprite hides what's behind it from the first character of each row to the last. `text` is
-// the whole row, as it was written.
-pub data ArtRow { text: Text, indent: Size, glyphs: List<Glyph> }
 pub data Sprite { name: Text, color: Color, rows: List<ArtRow> = [] }
 
 // A move without `over` has no frames, and happens at once.
@@ -44,102 +40,6 @@ pub data Script {
   statements: List<Statement>,
 }
 
-// Changes each color that isn't kept to the default one.
-pub fn Script.keep_colors(edit self, is_kept: fn(Color) -> Bool) {
-  claim @has_colors_of(old self, is_kept)
-
-  for edit sprite in @sprites {
-    if not is_kept(sprite.color) { sprite.color = :default }
-  }
-
-  for edit statement in @statements {
-    if statement.step is :change(sprite, :recolor(color)) and not is_kept(color) {
-      statement.step = :change(sprite, :recolor(:default))
-    }
-  }
-}
-
-// It's the original, but for the colors that aren't kept.
-pub spec fn Script.has_colors_of(self, original: Script, is_kept: fn(Color) -> Bool) -> Bool {
-  self == Script { ..original, sprites: @sprites, statements: @statements }
-    and @sprites == original.sprites.map(sprite => if is_kept(sprite.color) {
-      sprite
-    } else {
-      Sprite { ..sprite, color: :default }
-    })
-    and @statements == original.statements.map(statement => match statement.step {
-      :change(sprite, :recolor(color)) if not is_kept(color) => Statement {
-        ..statement,
-        step: :change(sprite, :recolor(:default)),
-      }
-      else => statement
-    })
-}
-
-const placeholder = `{name}`
-
-// Returns the name with a ? for each character that art can't hold or the charset lacks, and for
-// each byte that isn't part of a character.
-pub fn showable(name: [u8], charset: Charset) -> Text {
-  claim if charset == :ascii { is_printable(result) }
-  claim if is_printable(name) { result.bytes == name }
-
-  var shown = "", at = 0
-  while at < name.size {
-    (char, size) = name.decode_char(at) else ('?', 1)
-    is_kept = char is ' '..='~' or (charset == :utf8 and as_glyph(char) is not none)
-    shown.push_char(if is_kept { char } else { '?' })
-    at += size
-  }
-
-  shown
-}
-
-// Puts a viewer's name in the rows that ask for it. The script has been parsed by now, so nothing
-// in a name can be taken for a statement or a comment. It fails if those rows can't hold the name.
-pub fn Script.fill_in_name(edit self, name: Str) {
-  claim if succeeds { @greets(old self, name) }
-  claim if not (old self).asks_for_name() { succeeds and self == old self }
-
-  for edit sprite in @sprites { sprite.fill_in_name(name) }
-}
-
-fn Sprite.fill_in_name(edit self, name: Str) {
-  claim if succeeds { @greets(old self, name) }
-  claim if not (old self).asks_for_name() { succeeds and self == old self }
-
-  for edit row in @rows {
-    if row.text.contains(placeholder) { row = art_row(row.text.replace(placeholder, name)) }
-  }
-}
-
-// It's the original, but for the rows that have {name} in them, which have the name in its place.
-pub spec fn Script.greets(self, original: Script, name: Str) -> Bool {
-  self == Script { ..original, sprites: @sprites }
-    and @sprites.size == original.sprites.size
-    and every number, sprite in @sprites { sprite.greets(original.sprites[number], name) }
-}
-
-spec fn Sprite.greets(self, original: Sprite, name: Str) -> Bool {
-  self == Sprite { ..original, rows: @rows }
-    and @rows.size == original.rows.size
-    and every down, row in @rows { row.greets(original.rows[down], name) }
-}
-
-spec fn ArtRow.greets(self, original: ArtRow, name: Str) -> Bool {
-  if not original.text.contains(`{name}`) { return self == original }
-
-  @text == original.text.replace(`{name}`, name) and @shows_its_text()
-}
-
-pub spec fn Script.asks_for_name(self) -> Bool {
-  any sprite in @sprites { sprite.asks_for_name() }
-}
-
-spec fn Sprite.asks_for_name(self) -> Bool {
-  any row in @rows { row.text.contains(`{name}`) }
-}
-
 const default_frames_per_second = 10
 
 data OpenRepeat { line: Int, has_wait: Bool = false }
@@ -157,8 +57,8 @@ type Parser {
 pub fn parse(text: Str) -> Script {
   var parser = Parser {}, lines = source.lines(text)
   for edit line in lines {
-    if line.text.trim_start().strip_prefix("|") is some(art) {
-      parser.read_art(line, art)
+    if line.text.trim_start().strip_prefix("|") is some(row) {
+      parser.read_art(line, row)
     } else {
       parser.read_statement(edit line)
     }
@@ -183,44 +83,16 @@ pub fn parse(text: Str) -> Script {
   }
 }
 
-fn Parser.read_art(edit self, line: Line, art: Str) {
+fn Parser.read_art(edit self, line: Line, text: Str) {
   if not @is_reading_art { fail line.mistake("a row of art has to follow `sprite`") }
 
-  row = art_row(art) catch bad { fail line.mistake(bad.explain()) }
-  @sprites[@sprites.size - 1].rows.push(row)
-}
-
-pub data BadChar { char: Char }
-
-fn BadChar.explain(self) -> Text {
-  "the character U+{Int(@char).hex(4).upper_ascii()} doesn't fill one cell"
-}
-
-// The row is the text without the spaces at its ends, and each character keeps its column.
-spec fn ArtRow.shows_its_text(self) -> Bool {
-  @glyphs.map(glyph => Int(glyph)) == utf8_chars(@text.trim_chars(" "))
-    and @indent <= @text.size
-    and (every at in 0..@indent { @text[at] == ' ' })
-    and @text.get(@indent) != ' '
-}
-
-fn art_row(art: Str) -> ArtRow {
-  claim if succeeds { result.text == art and result.shows_its_text() }
-
-  var glyphs = List<Glyph>()
-  for char in art.trim_chars(" ").chars {
-    invariant glyphs.map(glyph => Int(glyph)) + utf8_chars(_rest) == utf8_chars(art.trim_chars(" "))
-
-    glyphs.push(as_glyph(char) else fail BadChar { char })
+  row = ArtRow.of(text) else {
+    char = text.chars.first_where(char => not art.can_hold(char))
+      else panic("a row is only refused for a character")
+    fail line.mistake("the character {code(char)} doesn't fill one cell")
   }
 
-  ArtRow { text: art, indent: art.skip(0, " "), glyphs }
-}
-
-fn as_glyph(char: Char) -> Glyph? {
-  if char.is_unsafe_to_print() or unicode.char_width(char) != 1 { return none }
-  if unicode.category(char) == :unassigned { return none }
-  Glyph.of(char)
+  @sprites[@sprites.size - 1].rows.push(row)
 }
 
 fn Parser.read_statement(edit self, edit line: Line) {
