@@ -10,7 +10,8 @@ import ./schedule { Schedule }
 import ./screen { Screen, Spot, playback_joins }
 import ./script { Script }
 import ./stream {
-  Idling, Stream, Timing, Update, ended, idling_changes_nothing, is_ignored, joined,
+  Idling, Timing, Update, are_unscheduled, ended, idling_changes_nothing, is_ignored, joined,
+  unscheduled,
 }
 import ./terminal { Op, Terminal, colored }
 
@@ -27,7 +28,7 @@ pub type Obstacle =
 pub data Unshowable { frame: Int, obstacle: Obstacle }
 
 // With a schedule, it skips the frames that the line has no time for, and doesn't check them.
-pub fn compile(banner: Script, described: Terminal, schedule: Schedule? = none) -> Stream {
+pub fn compile(banner: Script, described: Terminal, schedule: Schedule? = none) -> List<Update> {
   // The whole stream shows the script's frames, with or without idle bytes between them.
   claim if succeeds {
     every idling: Idling? {
@@ -35,10 +36,10 @@ pub fn compile(banner: Script, described: Terminal, schedule: Schedule? = none) 
     }
   }
 
-  claim if succeeds and schedule is none { result.holds_every_frame() }
-  claim if succeeds and schedule is some(timer) { timer.has_timed(result.updates, scenes(banner)) }
-  claim if succeeds { beats_redraws(result.updates, described) }
-  claim if succeeds { can_end_anywhere(result.updates, described, banner) }
+  claim if succeeds and schedule is none { are_unscheduled(result) }
+  claim if succeeds and schedule is some(timer) { timer.has_timed(result, scenes(banner)) }
+  claim if succeeds { beats_redraws(result, described) }
+  claim if succeeds { can_end_anywhere(result, described, banner) }
 
   var frames = Animation(banner), shown = Screen(described), updates = List<Update>()
   while frames.next() is some(picture) {
@@ -56,7 +57,7 @@ pub fn compile(banner: Script, described: Terminal, schedule: Schedule? = none) 
     invariant can_end_anywhere(updates, described, banner)
 
     spec before = shown
-    timing = schedule?.timing(updates, frames.is_held) else :held
+    timing = schedule?.timing(updates, frames.is_held) else unscheduled
     update = if timing is :skipped(_) {
       Update { bytes: [], redraw_size: 0, ending: ending(described, shown, banner.height), timing }
     } else {
@@ -69,14 +70,13 @@ pub fn compile(banner: Script, described: Terminal, schedule: Schedule? = none) 
     updates.push(update)
   }
 
-  compiled = Stream { updates }
   prove every idling: Idling? {
-    if is_ignored(idling, described) { plays_back(compiled, idling, described, banner) }
+    if is_ignored(idling, described) { plays_back(updates, idling, described, banner) }
   } by {
-    add_ending(compiled, idling, shown, described, banner)
+    add_ending(updates, idling, shown, described, banner)
   }
 
-  compiled
+  updates
 }
 
 // What a terminal shows after these bytes, if nothing was known of it before them.
@@ -88,15 +88,15 @@ spec fn viewed(described: Terminal, bytes: [u8]) -> Screen? {
 // skipped, once and in order, and then leaves the last on a screen that's ready for whatever comes
 // next.
 pub spec fn plays_back(
-  compiled: Stream,
+  updates: [Update],
   idling: Idling?,
   described: Terminal,
   banner: Script,
 ) -> Bool {
-  0 < compiled.updates.size == scenes(banner).size
-    and shows_scenes(compiled.updates, idling, described, banner)
-    and viewed(described, joined(compiled.updates, idling)) is some(last)
-    and viewed(described, compiled.bytes(idling)) is some(after)
+  0 < updates.size == scenes(banner).size
+    and shows_scenes(updates, idling, described, banner)
+    and viewed(described, joined(updates, idling)) is some(last)
+    and viewed(described, ended(updates, idling)) is some(after)
     and is_left_ready(described, last, after, banner.height)
 }
 
@@ -163,7 +163,7 @@ pub fn advance(
   edit shown: Screen,
   described: Terminal,
   picture: Frame,
-  timing: Timing = :held,
+  timing: Timing = unscheduled,
 ) -> Update {
   // The bytes play back as declared commands, and the screen then shows the picture and no more.
   claim if succeeds {

@@ -28,22 +28,22 @@ test obstacle_to {
 test "a stream ends in the default color, below the banner" {
   lines = `margin stay; clear \eZ; newline \n; color default \e0; color red \e1`
   described = terminal_for(picture("  /  /  "), lines)
-  stream = compile(script.parse("size 1 2\nsprite a red\n|a\nplace a 1 1"), described)
-  expect stream.updates.map(update => readable(update.bytes)) == ["^0^Z^1a"]
-  expect readable(stream.updates[0].ending) == "^0\n\n"
+  updates = compile(script.parse("size 1 2\nsprite a red\n|a\nplace a 1 1"), described)
+  expect updates.map(update => readable(update.bytes)) == ["^0^Z^1a"]
+  expect readable(updates[0].ending) == "^0\n\n"
 }
 
 test "each frame has the ending that its own cursor and color need" {
   lines = `margin stay; clear \eZ; newline \n; color default \e0; color red \e1`
   text = "size 1 2\nsprite a red\n|a\nplace a 1 1\nwait 2\ncolor a default\nmove a by 0 1"
-  stream = compile(script.parse(text), terminal_for(picture("  /  /  "), lines))
-  expect stream.updates.map(update => readable(update.ending)) == ["^0\n\n", "^0\n\n", "\n"]
+  updates = compile(script.parse(text), terminal_for(picture("  /  /  "), lines))
+  expect updates.map(update => readable(update.ending)) == ["^0\n\n", "^0\n\n", "\n"]
 }
 
 test "the cursor stays put at the end if the terminal can't get it below the banner" {
   described = terminal_for(picture("  /  "), `margin wrap; clear \eZ`)
-  stream = compile(script.parse("size 1 1\nsprite a\n|a\nplace a 1 1"), described)
-  expect stream.updates[0].ending.is_empty()
+  updates = compile(script.parse("size 1 1\nsprite a\n|a\nplace a 1 1"), described)
+  expect updates[0].ending.is_empty()
 }
 
 test "an ending is rejected if it changes a cell, or leaves a color or the cursor behind" {
@@ -231,6 +231,6 @@ const adm3a: [u8] = embed "../terminals/adm3a.term"
 
 test "an ADM-3A is addressed in its own way" {
   banner = script.parse("size 80 24\nsprite a\n|hi\nplace a 34 11\nmove a by 2 0 over 2")
-  stream = compile(banner, description.parse(adm3a.utf8_lossy()))
-  expect stream.updates.map(update => readable(update.bytes)) == ["\u{1a}^=*Bhi", "\u{8}\u{8} hi"]
+  updates = compile(banner, description.parse(adm3a.utf8_lossy()))
+  expect updates.map(update => readable(update.bytes)) == ["\u{1a}^=*Bhi", "\u{8}\u{8} hi"]
 }

@@ -19,7 +19,7 @@ import ./report
 import ./schedule { Schedule, follows_schedule, is_punctual }
 import ./script { Script }
 import ./source { Mistake }
-import ./stream { Idling, Stream, is_ignored }
+import ./stream { Idling, Stream, Update, are_unscheduled, is_ignored }
 import ./terminal { Baud, Terminal }
 import ./tty { Tty }
 
@@ -88,23 +88,20 @@ fn read_terminal(file: cli.File) -> Terminal {
 }
 
 // A script that's been compiled for a terminal and a line.
-type Compiled {
-  banner: Script,
-  terminal: Terminal,
-  stream: Stream,
-  speed: Pace,
-  unskipped: Stream?,  // If the stream keeps time, this is what it would otherwise have been.
-}
+type Compiled { banner: Script, terminal: Terminal, stream: Stream, speed: Pace }
   claim every idling: Idling? {
-    if is_ignored(idling, @terminal) { compiler.plays_back(@stream, idling, @terminal, @banner) }
+    if is_ignored(idling, @terminal) {
+      compiler.plays_back(@stream.updates, idling, @terminal, @banner)
+    }
   }
-  claim (@unskipped else @stream).holds_every_frame()
+  claim are_unscheduled(@stream.unskipped())
   claim compiler.beats_redraws(@stream.updates, @terminal)
   claim compiler.can_end_anywhere(@stream.updates, @terminal, @banner)
-  claim if @unskipped is some(whole) {
+  claim if @stream.timekeeping is :on(unskipped) {
     follows_schedule(@stream.updates, scenes(@banner), @speed)
       and is_punctual(@stream.updates, scenes(@banner), @speed)
-      and (@stream == whole or any update in whole.updates { @speed.is_heavy(update.bytes.size) })
+      and (@stream.updates == unskipped
+        or any update in unskipped { @speed.is_heavy(update.bytes.size) })
   }
 
 fn compile(
@@ -142,7 +139,7 @@ fn compile(
   claim if succeeds {
     result.speed.baud == (baud else result.terminal.baud)
       and result.speed.frames_per_second == result.banner.frames_per_second
-      and (result.unskipped is not none) == keep_time
+      and result.stream.keeps_time() == keep_time
   }
 
   // Whether or not it keeps time, all of the banner has compiled, as it does with no schedule.
@@ -150,7 +147,7 @@ fn compile(
     any compile_frames(_, banner, described, timer) returned whole {
       identical((banner, described), (result.banner, result.terminal))
         and timer is none
-        and whole == (result.unskipped else result.stream)
+        and whole == result.stream.unskipped()
     }
   }
 
@@ -180,35 +177,36 @@ fn compile_banner(
 ) -> Compiled {
   claim if succeeds {
     identical((result.banner, result.terminal, result.speed), (banner, described, speed))
-      and (result.unskipped is not none) == keep_time
+      and result.stream.keeps_time() == keep_time
   }
 
   claim if succeeds {
     any compile_frames(_, compiled, compiled_for, timer) returned whole {
       identical((compiled, compiled_for), (banner, described))
         and timer is none
-        and whole == (result.unskipped else result.stream)
+        and whole == result.stream.unskipped()
     }
   }
 
   // Every frame is compiled first, so that one which would be skipped is refused all the same.
   whole = compile_frames(script_file, banner, described, none)
   if not keep_time {
-    return Compiled { banner, terminal: described, stream: whole, speed, unskipped: none }
+    return Compiled { banner, terminal: described, stream: Stream { updates: whole }, speed }
   }
 
-  stream = if whole.updates.any(update => speed.is_heavy(update.bytes.size)) {
-    timer = Schedule { speed, frame_count: whole.updates.size }
+  updates = if whole.any(update => speed.is_heavy(update.bytes.size)) {
+    timer = Schedule { speed, frame_count: whole.size }
     timed = compile_frames(script_file, banner, described, timer)
-    proof schedule.timings_follow_schedule(timer, timed.updates, scenes(banner))
+    proof schedule.timings_follow_schedule(timer, timed, scenes(banner))
     timed
   } else {
-    proof schedule.light_frames_follow_schedule(whole.updates, scenes(banner), speed)
+    proof schedule.light_frames_follow_schedule(whole, scenes(banner), speed)
     whole
   }
 
-  proof schedule.schedule_is_punctual(stream.updates, scenes(banner), speed)
-  Compiled { banner, terminal: described, stream, speed, unskipped: whole }
+  proof schedule.schedule_is_punctual(updates, scenes(banner), speed)
+  stream = Stream { updates, timekeeping: :on(whole) }
+  Compiled { banner, terminal: described, stream, speed }
 }
 
 fn compile_frames(
@@ -216,7 +214,7 @@ fn compile_frames(
   banner: Script,
   described: Terminal,
   timer: Schedule?,
-) -> Stream {
+) -> List<Update> {
   // It's done on another thread, so that `play` can answer Ctrl-\ meanwhile.
   compiled = cores.compute(() => compiler.compile(banner, described, timer)) catch failure {
     fail match failure {
@@ -255,9 +253,7 @@ fn write_stream(script_file: cli.File, terminal_file: cli.File, options: Compile
   claim before io.print_error(text) { is_printable_lines(text) }
   claim before io.print_error(text) {
     last compile returned compiled
-      and report.is_report(
-        text, compiled.stream.updates, compiled.speed, options.verbose, compiled.unskipped,
-      )
+      and report.is_report(text, compiled.stream, compiled.speed, options.verbose)
   }
 
   if options.out is some(out)
@@ -276,9 +272,7 @@ fn write_stream(script_file: cli.File, terminal_file: cli.File, options: Compile
   }
 
   compiled.stream.save(idling, options.out?.path())
-  io.print_error(
-    report.describe(compiled.stream, compiled.speed, options.verbose, compiled.unskipped)
-  )
+  io.print_error(report.describe(compiled.stream, compiled.speed, options.verbose))
 }
 
 fn play(script_file: cli.File, terminal_file: cli.File, options: PlayOptions, output: Tty?) {
@@ -289,7 +283,7 @@ fn play(script_file: cli.File, terminal_file: cli.File, options: PlayOptions, ou
   }
 
   claim before io.write_stdout(_) { compile returned _ }
-  claim before player.play(played, _, _, newlines) { newlines.can_carry(played) }
+  claim before player.play(played, _, newlines) { newlines.can_carry(played) }
   claim if succeeds {
     any compile(_, _, _, _, _, _, newlines) returned compiled {
       io.printed() is some(out) and compiled.stream.can_stop_with(newlines.received(out))
@@ -309,9 +303,7 @@ fn play(script_file: cli.File, terminal_file: cli.File, options: PlayOptions, ou
     newlines,
   )
 
-  // A frame that would be skipped counts too, as it does for any other refusal.
-  if not newlines.can_carry(compiled.stream)
-      or (compiled.unskipped is some(whole) and not newlines.can_carry(whole)) {
+  if not newlines.can_carry(compiled.stream) {
     fail Refusal {
       message: "this tty turns \\n into \\r\\n, which would garble the banner (try `stty -opost`)",
       exit_code: file_failed,
@@ -319,10 +311,7 @@ fn play(script_file: cli.File, terminal_file: cli.File, options: PlayOptions, ou
   }
 
   // Until now, a signal has ended the program at once.
-  interrupt.allow(
-    output?.keyboard(),
-    () => player.play(compiled.stream, compiled.speed, options.keep_time, newlines),
-  )
+  interrupt.allow(output?.keyboard(), () => player.play(compiled.stream, compiled.speed, newlines))
 }
 
 fn print_frames(script_file: cli.File, options: FramesOptions) {

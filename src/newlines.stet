@@ -1,6 +1,6 @@
 // Gets a stream through a tty that turns \n into \r\n. A stream is always what the terminal
 // receives, so it's compiled to have no \n but in \r\n, and those \r are left for the tty to add.
-import ./stream { Stream }
+import ./stream { Stream, Update }
 import ./template
 import ./terminal { Form, Terminal, plain }
 
@@ -32,8 +32,14 @@ pub fn Newlines.written_for(self, bytes: [u8]) -> List<u8>? {
   written
 }
 
-pub fn Newlines.can_carry(self, compiled: Stream) -> Bool {
-  compiled.updates.all(update => {
+// A frame that's skipped counts too, as it does for any other refusal.
+pub fn Newlines.can_carry(self, stream: Stream) -> Bool {
+  @can_carry_frames(stream.updates)
+    and (not stream.keeps_time() or @can_carry_frames(stream.unskipped()))
+}
+
+fn Newlines.can_carry_frames(self, updates: [Update]) -> Bool {
+  updates.all(update => {
     @written_for(update.bytes) is not none and @written_for(update.ending) is not none
   })
 }

@@ -23,12 +23,7 @@ fn Latch.has_begun(self) -> Bool { @is_set }
 // A stall makes the later frames late, and so does a heavy frame unless the stream keeps time. It
 // skips only what the stream does. If the task is canceled, the rest of the frame under way goes at
 // once, and then that frame's ending. Returns whether it got through every frame.
-pub fn play(
-  stream: Stream,
-  speed: Pace,
-  keeps_time: Bool = false,
-  newlines: Newlines = :unchanged,
-) -> Bool {
+pub fn play(stream: Stream, speed: Pace, newlines: Newlines = :unchanged) -> Bool {
   claim if succeeds {
     io.printed() is some(out) and stream.can_stop_with(newlines.received(out))
   }
@@ -46,7 +41,7 @@ pub fn play(
 
     update = stream.updates[count]
     span = update.span(count, speed)
-    length = if keeps_time {
+    length = if stream.keeps_time() {
       // Both ends are measured from the first frame, so that rounding doesn't cause drift.
       speed.time_to_send(position + span) - speed.time_to_send(position)
     } else {

@@ -99,9 +99,10 @@ fn arrivals_keeping_time(
     timing,
   })
 
+  stream = Stream { updates, timekeeping: :on(updates) }
   var line = FakeLine { stalls }
   start = Clock.monotonic()
-  with Stdout = edit line { expect play(Stream { updates }, speed, keeps_time: true) }
+  with Stdout = edit line { expect play(stream, speed) }
 
   expect line.text == frames.map(frame => frame.0).join("") + "\n"
   line.arrivals.map(time => time - start)

@@ -3,10 +3,9 @@ import ./message { is_printable_lines }
 import ./pace { Pace }
 import ./stream { Stream, Update, elapsed }
 
-// Has a line for each heavy frame, or for every frame if `is_verbose`, and then the totals. If the
-// stream keeps time, `unskipped` is what it would otherwise have been.
-pub fn describe(stream: Stream, speed: Pace, is_verbose: Bool, unskipped: Stream? = none) -> Text {
-  claim is_report(result, stream.updates, speed, is_verbose, unskipped)
+// Has a line for each heavy frame, or for every frame if `is_verbose`, and then the totals.
+pub fn describe(stream: Stream, speed: Pace, is_verbose: Bool) -> Text {
+  claim is_report(result, stream, speed, is_verbose)
   claim is_printable_lines(result)
 
   var report = "", heavy_count = 0
@@ -31,16 +30,16 @@ pub fn describe(stream: Stream, speed: Pace, is_verbose: Bool, unskipped: Stream
     report.add("no frame is too heavy.")
   } else {
     report.add("{heavy_count.with_noun("frame is", "frames are")} too heavy. ")
-    report.add("All would fit at {speed.baud_needed(heaviest(unskipped else stream))} baud.")
+    report.add("All would fit at {speed.baud_needed(heaviest(stream.unskipped()))} baud.")
   }
 
-  if unskipped is none { report } else { report + "\n" + timekeeping_line(stream, speed) }
+  if stream.keeps_time() { report + "\n" + timekeeping_line(stream, speed) } else { report }
 }
 
-fn heaviest(stream: Stream) -> Size {
-  claim result == largest(stream.updates)
+fn heaviest(updates: [Update]) -> Size {
+  claim result == largest(updates)
 
-  stream.updates.map(update => update.bytes.size).max() else 0
+  updates.map(update => update.bytes.size).max() else 0
 }
 
 fn timekeeping_line(stream: Stream, speed: Pace) -> Text {
@@ -74,18 +73,13 @@ fn frame_line(index: Size, update: Update, speed: Pace, is_verbose: Bool) -> Tex
 fn bytes(size: Int) -> Text { size.with_noun("byte", "bytes") }
 
 // The report flags just the frames that the line can't carry in time, and counts them.
-pub spec fn is_report(
-  text: [u8],
-  updates: [Update],
-  speed: Pace,
-  is_verbose: Bool,
-  unskipped: Stream?,
-) -> Bool {
+pub spec fn is_report(text: [u8], stream: Stream, speed: Pace, is_verbose: Bool) -> Bool {
+  updates = stream.updates
   listing = lines(updates, speed, is_verbose) + totals(updates, speed)
-  text == match unskipped {
-    none => listing + verdict(updates, speed, largest(updates))
-    some(whole) =>
-      listing + verdict(updates, speed, largest(whole.updates)) + "\n" + timekeeping(updates, speed)
+  text == match stream.timekeeping {
+    :off => listing + verdict(updates, speed, largest(updates))
+    :on(unskipped) =>
+      listing + verdict(updates, speed, largest(unskipped)) + "\n" + timekeeping(updates, speed)
   }
 }
 

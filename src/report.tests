@@ -34,8 +34,8 @@ fn timekeeping_of(size: Size) -> Text {
     timing: :sent(0),
   }
 
-  stream = Stream { updates: [update] }
-  report = describe(stream, Pace { baud: 1000, frames_per_second: 10 }, false, stream)
+  stream = Stream { updates: [update], timekeeping: :on([update]) }
+  report = describe(stream, Pace { baud: 1000, frames_per_second: 10 }, false)
   report.lines().last() else panic("it has totals")
 }
 

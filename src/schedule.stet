@@ -1,7 +1,7 @@
 // Decides which frames to skip, so that a banner keeps time on a slow line.
 import ./animation { Scene }
 import ./pace { Pace }
-import ./stream { Timing, Update, elapsed }
+import ./stream { Timing, Update, are_unscheduled, elapsed }
 
 part proofs/schedule
 

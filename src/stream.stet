@@ -7,13 +7,21 @@ import ./terminal { Terminal, plain }
 // A frame's place in the schedule. Its lag is how many bytes of earlier frames the line still has
 // to send when it falls due.
 pub type Timing =
-  | held  // Its time begins when it does, and the next waits for it. So do all without --keep-time.
   | sent(lag: Size)
   | skipped(lag: Size)  // It has no bytes, so the last frame that was sent stays on the screen.
+  | held  // It's a `hold`'s, so its time begins when it does, and the next waits for it.
+
+// With no schedule, a frame isn't due until the line is free, so it never lags.
+pub const unscheduled = Timing.sent(0)
 
 // The bytes that lead to a frame from the one before it. If no frame follows, the ending does. It
 // leaves the terminal ready for whatever comes next, and changes no cell.
-pub data Update { bytes: List<u8>, redraw_size: Size, ending: List<u8>, timing: Timing = :held }
+pub data Update {
+  bytes: List<u8>,
+  redraw_size: Size,
+  ending: List<u8>,
+  timing: Timing = unscheduled,
+}
 
 pub fn Update.is_skipped(self) -> Bool { @timing is :skipped(_) }
 
@@ -30,11 +38,25 @@ pub fn Update.span(self, index: Size, speed: Pace) -> Size {
   @bytes.size + speed.idle_bytes(index, @busy_bytes())
 }
 
-pub data Stream { updates: List<Update> }
+pub spec fn are_unscheduled(updates: [Update]) -> Bool {
+  every update in updates { update.timing is :sent(0) }
+}
 
-// No frame is skipped, or has its time cut short.
-pub spec fn Stream.holds_every_frame(self) -> Bool {
-  every update in @updates { update.timing is :held }
+// Whether a stream keeps time, which is what --keep-time asks for.
+pub type Timekeeping =
+  | off                          // A heavy frame delays the later ones.
+  | on(unskipped: List<Update>)  // These are the frames that it would otherwise have had.
+
+pub data Stream { updates: List<Update>, timekeeping: Timekeeping = :off }
+
+pub fn Stream.keeps_time(self) -> Bool { @timekeeping is :on(_) }
+
+// Returns the frames as they are when none is skipped.
+pub fn Stream.unskipped(self) -> [Update] {
+  match @timekeeping {
+    :off => @updates
+    :on(unskipped) => unskipped
+  }
 }
 
 // Returns how long it is until the last frame has been sent and its time is over, counted in bytes.

@@ -30,21 +30,20 @@ proof fn add_frame(
 
 // With idle bytes, each frame starts from the same screen as without, and so does the ending.
 proof fn add_ending(
-  compiled: Stream,
+  updates: [Update],
   idling: Idling?,
   last: Screen,
   described: Terminal,
   banner: Script,
 ) {
-  require is_ignored(idling, described), 0 < compiled.updates.size == scenes(banner).size
-  require shows_scenes(compiled.updates, none, described, banner)
-  require viewed(described, joined(compiled.updates, none)) == some(last)
-  require compiled.updates.last() is some(final)
+  require is_ignored(idling, described), 0 < updates.size == scenes(banner).size
+  require shows_scenes(updates, none, described, banner)
+  require viewed(described, joined(updates, none)) == some(last)
+  require updates.last() is some(final)
     and last.playback(described, final.ending) is some(after)
     and is_left_ready(described, last, after, banner.height)
-  claim plays_back(compiled, idling, described, banner)
+  claim plays_back(updates, idling, described, banner)
 
-  updates = compiled.updates
   start = Screen(described)
   prove every count in 0..=updates.size {
     viewed(described, joined(updates[..count], idling))

@@ -40,10 +40,8 @@ pub proof fn timings_follow_schedule(schedule: Schedule, updates: [Update], scen
 
 // If no frame is heavy, the line is always free when the next falls due.
 pub proof fn light_frames_follow_schedule(updates: [Update], scenes: [Scene], speed: Pace) {
-  require every update in updates {
-    update.timing is :held and not speed.is_heavy(update.bytes.size)
-  }
-
+  require are_unscheduled(updates),
+    every update in updates { not speed.is_heavy(update.bytes.size) }
   decreases updates.size
   claim follows_schedule(updates, scenes, speed)
   claim times_after(updates, scenes, speed).free <= times_after(updates, scenes, speed).due
