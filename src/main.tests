@@ -5,9 +5,13 @@ import server/scenarios {
 }
 import shlex
 import sim
+import system
 import tasks
+import ./description
 import ./emulator { Emulator }
 import ./frame { Cell, Frame }
+import ./palette
+import ./script
 import ./schedule_model { Load, Timetable }
 import ./script_model { Shot }
 import ./screen { Screen }

@@ -34,6 +34,8 @@ pub fn Newlines.written_for(self, bytes: [u8]) -> List<u8>? {
 
 // A frame that's skipped counts too, as it does for any other refusal.
 pub fn Newlines.can_carry(self, stream: Stream) -> Bool {
+  if self == :unchanged { return true }
+
   @can_carry_frames(stream.updates)
     and (not stream.keeps_time() or @can_carry_frames(stream.unskipped()))
 }
