@@ -1,21 +1,89 @@
-// Lets work finish tidily after Ctrl-C or SIGTERM, and then ends the program by that signal.
-// Ctrl-\ ends it without that.
+// Decides how a signal ends `play`. There are two ways, and both begin by canceling the work.
+//
+// - Ctrl-C and SIGTERM let it finish tidily. Under `finish_on_interrupt`, the player sends the rest
+//   of its frame and an ending, and returns.
+// - Ctrl-\ stops it where it is. Under `stop_on_quit`, the player's next `fail_if_quitting` fails
+//   with Quit, which passes up to main.
+//
+// Either way, the program ends by that signal once main returns. `end_now` is for when it can't
+// wait for that, as when output is stalled.
 import io
 import sockets { SignalQueue }
 import tasks
 import unix { SignalKind }
-import ./player { Quitting }
 import ./tty { Keyboard }
 
-type Outcome = finished | cut_short | failed(io.Error)
+// After Ctrl-\, work that hasn't stopped in this long is taken to be stalled.
+const time_to_stop = 200ms
 
-// A signal cancels the work, which can then take as long as it needs. A second Ctrl-C stops it.
-// The tty doesn't echo meanwhile. The work returns false if it stopped early.
-pub fn allow(keyboard: Keyboard?, work: concurrent fn() -> Bool fails io.Error) {
+// A signal that the program sends itself has had its effect after this long.
+const time_to_deliver = 100ms
+
+// While work is being abandoned, the program sends itself a Ctrl-C this often.
+const repeat_interval = 10ms
+
+// Ctrl-\ has stopped the work.
+pub data Quit {}
+
+// A cancel doesn't say which signal it's for, so this remembers a Ctrl-\.
+shared port Quitting = Latch { begin, has_begun }
+default Quitting = Latch {}
+
+type Latch { is_set: Bool = false }
+
+fn Latch.begin(edit self) { @is_set = true }
+fn Latch.has_begun(self) -> Bool { @is_set }
+
+pub fn fail_if_quitting() {
+  if Quitting.has_begun() { fail Quit {} }
+}
+
+// Runs the work, and fails with Quit if Ctrl-\ comes, unless that was ignored at the start. Left to
+// itself, the runtime would print its stacks in either case. The work has to wait often, or compute
+// on another thread.
+pub fn stop_on_quit<E>(keyboard: Keyboard?, work: fn() fails E) {
+  is_ignored = catch_briefly([:quit]).is_empty()
+  sockets.receive_signals(
+    [:quit],
+    signals => tasks.cancel_when(work, () => watch_for_quit(signals, is_ignored, keyboard)),
+  ) catch failure {
+    fail_if_quitting()  // The cancel may have made the work fail in some other way.
+    fail failure
+  }
+
+  fail_if_quitting()
+}
+
+fn watch_for_quit(signals: SignalQueue, is_ignored: Bool, keyboard: Keyboard?) {
+  while signals.next() is some(signal) {
+    if is_ignored { continue }
+
+    Quitting.begin()
+    tasks.cancel_siblings()
+
+    // Only stalled work is ended from here, since that sometimes exits with 131 and not by the
+    // signal.
+    if tasks.sleep(time_to_stop) is :woke {
+      keyboard?.restore()
+      end_now(signal)
+    }
+  }
+}
+
+type Outcome = finished | cut_short | quit | failed(io.Error)
+
+// Ctrl-C or SIGTERM cancels the work, which can then take as long as it needs. A second Ctrl-C
+// stops it. The tty doesn't echo meanwhile. The work returns false if it stopped early.
+pub fn finish_on_interrupt(
+  keyboard: Keyboard?,
+  work: concurrent fn() -> Bool fails io.Error | Quit,
+) {
   others = if keyboard is none { [] } else { other_signals() }
-  (outcome, signal) = sockets.receive_signals(heeded([:int, :term]), signals => {
+  not_ignored = catch_briefly([:int, :term])
+  (outcome, signal) = sockets.receive_signals(not_ignored, signals => {
     keyboard?.hide_typing()
-    (first, ended) = tasks.race(() => watch(signals, keyboard, others), () => outcome_of(work))
+    (first, ended) =
+      tasks.race(() => watch_for_interrupt(signals, keyboard, others), () => outcome_of(work))
     keyboard?.restore()
     (ended, first else signals.next(wait: 0s))
   })
@@ -24,54 +92,31 @@ pub fn allow(keyboard: Keyboard?, work: concurrent fn() -> Bool fails io.Error) 
     (:finished, none) => {}
     (:finished | :cut_short, some(kind)) => Signals.exit_with_signal(kind)
     (:cut_short, none) => panic("only a signal cancels the work")
+    (:quit, none) => fail Quit {}
     (:failed(error), none) => fail error
     // Ctrl-C also ends the rest of a pipeline, so a closed pipe isn't worth a message.
-    (:failed(_), some(kind)) => end_by(kind)
+    (:quit | :failed(_), some(kind)) => end_now(kind)
   }
 }
 
-// The program is to end by SIGQUIT, once main returns.
-pub data Quit {}
-
-// Ctrl-\ stops the work, unless it was ignored at the start. Left to itself, the runtime would
-// print its stacks in either case. The work has to wait often, or compute on another thread.
-pub fn allow_quit<E>(keyboard: Keyboard?, work: fn() fails E) {
-  is_heeded = heeded([:quit]).has(:quit)
-  sockets.receive_signals([:quit], signals => tasks.cancel_when(work, () => {
-    while signals.next() is some(signal) {
-      if not is_heeded { continue }
-
-      Quitting.begin()
-      tasks.cancel_siblings()
-
-      // Quitting is only for stalled work, since it sometimes exits with 131 and not by the signal.
-      if tasks.sleep(200ms) is :woke {
-        keyboard?.restore()
-        end_by(signal)
-      }
-    }
-  })) catch failure {
-    quit_if_asked()
-    fail failure
-  }
-
-  quit_if_asked()
-}
-
-fn quit_if_asked() {
-  if not Quitting.has_begun() { return }
-  Signals.exit_with_signal(:quit)
-  fail Quit {}
-}
-
-fn outcome_of(work: fn() -> Bool fails io.Error) -> Outcome {
+fn outcome_of(work: fn() -> Bool fails io.Error | Quit) -> Outcome {
   _ = tasks.sleep(0s)  // The watcher has to begin first.
-  is_finished = work() catch error { return :failed(error) }
+  is_finished = work() catch failure {
+    return match failure {
+      Quit(_) => :quit
+      io.Error(error) => :failed(error)
+    }
+  }
+
   if is_finished { :finished } else { :cut_short }
 }
 
 // Runs until the work is over, and returns the signal that interrupted it.
-fn watch(signals: SignalQueue, keyboard: Keyboard?, others: [SignalKind]) -> SignalKind? {
+fn watch_for_interrupt(
+  signals: SignalQueue,
+  keyboard: Keyboard?,
+  others: [SignalKind],
+) -> SignalKind? {
   first = try next_signal(signals, keyboard, others)
   tasks.cancel_siblings()
   while next_signal(signals, keyboard, others) is some(signal) {
@@ -94,10 +139,10 @@ fn pass_on(others: [SignalKind], keyboard: Keyboard) {
   while sockets.receive_signals(others, signals => signals.next()) is some(signal) {
     if signal != :cont {
       keyboard.restore()
-      if signal == :hup { end_by(signal) }  // The runtime drops a repeated hangup.
+      if signal == :hup { end_now(signal) }  // The runtime drops a repeated hangup.
 
       // Nothing catches it here, so it has its usual effect during the sleep.
-      if raise(signal) { _ = tasks.sleep(100ms) }
+      if raise(signal) { _ = tasks.sleep(time_to_deliver) }
     }
 
     keyboard.hide_typing()
@@ -106,7 +151,8 @@ fn pass_on(others: [SignalKind], keyboard: Keyboard) {
 
 // Returns those to pass on. One that would do nothing is left out, or echo would come on for it.
 fn other_signals() -> List<SignalKind> {
-  heeded([:hup, :xcpu]) + if can_be_suspended() { [SignalKind.tstp, :cont] } else { [:cont] }
+  not_ignored = catch_briefly([:hup, :xcpu])
+  not_ignored + if can_be_suspended() { [SignalKind.tstp, :cont] } else { [:cont] }
 }
 
 // Ctrl-Z does nothing to a session's first process, since no shell could resume it. The runtime
@@ -120,10 +166,12 @@ fn can_be_suspended() -> Bool {
   (ignored >> (SignalKind.tstp.number - 1)) & 1 == 0
 }
 
-// Leaves out those that were ignored at the start, as Ctrl-C is after a shell script's `&`.
-fn heeded(signals: [SignalKind]) -> List<SignalKind> {
+// Catches these signals for a moment, and returns those that it could. That leaves out any that
+// were ignored at the start, as Ctrl-C is after a shell script's `&`. One that comes in that moment
+// ends the program, as it would have if it hadn't been caught.
+fn catch_briefly(signals: [SignalKind]) -> List<SignalKind> {
   :held(level, caught) = Signals.catch(signals, false, 0) else return signals
-  if Signals.release(level, false) is some(signal) { end_by(signal) }
+  if Signals.release(level, false) is some(signal) { end_now(signal) }
   caught
 }
 
@@ -132,10 +180,10 @@ fn heeded(signals: [SignalKind]) -> List<SignalKind> {
 // finish, as it should if a parent has only passed the first Ctrl-C on.
 fn abandon_work() -> never {
   _ = sockets.until_signal([:int], forever, () => tasks.uncanceled(forever, () => {
-    while raise(:int) and tasks.sleep(10ms) is :woke {}
+    while raise(:int) and tasks.sleep(repeat_interval) is :woke {}
   }))
 
-  end_by(:int)
+  end_now(:int)
 }
 
 // Returns false if it can't, as when this is a container's first process.
@@ -144,7 +192,10 @@ fn raise(signal: SignalKind) -> Bool {
   pid > 1 and ProcessControl.signal(pid, signal) is :done
 }
 
-fn end_by(signal: SignalKind) -> never {
+// Has the program end by this signal once main returns, and gives the code for main to return.
+pub fn end_after_main(signal: SignalKind) -> u8 {
   Signals.exit_with_signal(signal)
-  tasks.quit(signal.exit_code())
+  signal.exit_code()
 }
+
+fn end_now(signal: SignalKind) -> never { tasks.quit(end_after_main(signal)) }

@@ -2,7 +2,6 @@
 import cli
 import io
 import sockets
-import unix { SignalKind }
 import ./animation { Animation }
 import ./greeting { with_name }
 import ./input { Refusal, file_failed, read_script, refusal }
@@ -126,10 +125,16 @@ fn play(script_file: cli.File, terminal_file: cli.File, options: StreamOptions, 
   }
 
   newlines = output?.newlines() else :unchanged
-  compiled = prepare(Request { script_file, terminal_file, options, newlines })
+  keyboard = output?.keyboard()
+  interrupt.stop_on_quit(keyboard, () => {
+    compiled = prepare(Request { script_file, terminal_file, options, newlines })
 
-  // Until now, a signal has ended the program at once.
-  interrupt.allow(output?.keyboard(), () => player.play(compiled.stream, compiled.speed, newlines))
+    // Until now, Ctrl-C or SIGTERM has ended the program at once.
+    interrupt.finish_on_interrupt(
+      keyboard,
+      () => player.play(compiled.stream, compiled.speed, newlines),
+    )
+  })
 }
 
 fn print_frames(script_file: cli.File, options: FramesOptions) {
@@ -162,13 +167,8 @@ fn run(command: Command) {
   match command {
     :compile(script_file, terminal_file, options) =>
       write_stream(script_file, terminal_file, options)
-    :play(script_file, terminal_file, options) => {
-      output = Tty.find()
-      interrupt.allow_quit(
-        output?.keyboard(),
-        () => play(script_file, terminal_file, options, output),
-      )
-    }
+    :play(script_file, terminal_file, options) =>
+      play(script_file, terminal_file, options, Tty.find())
     :frames(script_file, options) => print_frames(script_file, options)
   }
 }
@@ -194,7 +194,7 @@ fn main() -> u8 {
     return match failure {
       Refusal(reason) => complain(reason.exit_code, reason.message)
       io.Error(reason) => complain(file_failed, message.unescaped("{reason}"))
-      interrupt.Quit(_) => SignalKind.quit.exit_code()
+      interrupt.Quit(_) => interrupt.end_after_main(:quit)
     }
   }
 

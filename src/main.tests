@@ -7,6 +7,7 @@ import shlex
 import sim
 import system
 import tasks
+import unix { SignalKind }
 import ./description
 import ./emulator { Emulator }
 import ./frame { Cell, Frame }

@@ -1,6 +1,7 @@
 // Shows a stream as someone at the other end of the line would see it.
 import io
 import tasks
+import ./interrupt { fail_if_quitting }
 import ./newlines { Newlines }
 import ./pace { Pace }
 import ./stream { Stream, joined }
@@ -11,18 +12,10 @@ const pieces_per_second = 100
 // A delay up to this long is made up, so that a timer which wakes late doesn't cause drift.
 const max_jitter = 20ms
 
-// Once this has begun, the player fails and writes nothing more, not even the rest of a frame.
-pub shared port Quitting = Latch { begin, has_begun }
-default Quitting = Latch {}
-
-type Latch { is_set: Bool = false }
-
-fn Latch.begin(edit self) { @is_set = true }
-fn Latch.has_begun(self) -> Bool { @is_set }
-
 // A stall makes the later frames late, and so does a heavy frame unless the stream keeps time. It
 // skips only what the stream does. If the task is canceled, the rest of the frame under way goes at
-// once, and then that frame's ending. Returns whether it got through every frame.
+// once, and then that frame's ending. After Ctrl-\, it fails and writes nothing more, not even the
+// rest of a frame. Returns whether it got through every frame.
 pub fn play(stream: Stream, speed: Pace, newlines: Newlines = :unchanged) -> Bool {
   claim if succeeds {
     io.printed() is some(out) and stream.can_stop_with(newlines.received(out))
@@ -86,10 +79,6 @@ fn send_frame(bytes: [u8], length: Duration, speed: Pace, edit start: MonotonicT
 
   start += length
   sleep_until(start)
-}
-
-fn fail_if_quitting() {
-  if Quitting.has_begun() { fail io.Error { path: "standard output", reason: :canceled } }
 }
 
 // A cancel mustn't cut a command short, however long the line is stalled.

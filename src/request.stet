@@ -2,11 +2,11 @@
 // function below it adds one thing: the tty, the line's speed, and then the frames themselves.
 import cli
 import cores
-import io
 import ./animation { scenes }
 import ./compiler { Unshowable }
 import ./greeting { with_name }
 import ./input { Refusal, file_failed, read_script, read_terminal, refusal }
+import ./interrupt { Quit }
 import ./newlines { Newlines }
 import ./pace { Pace }
 import ./palette { has_colors_of, keep_colors }
@@ -181,5 +181,5 @@ fn draw_frames(
     }
   }
 
-  updates else fail io.error(script_file.path(), :canceled)
+  updates else fail Quit {}  // Only Ctrl-\ cancels it.
 }
