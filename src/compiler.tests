@@ -1,7 +1,8 @@
 import random { Rng }
 import ./description
-import ./emulator { Emulator }
+import ./emulator
 import ./frame { Cell }
+import ./machine { Machine }
 import ./redraw_model
 import ./terminal { Margin }
 import ./helpers { picture, readable, showing, terminal_for }
@@ -57,9 +58,6 @@ test "an ending is rejected if it changes a cell, or leaves a color or the curso
   expect not is_left_ready(described, before, wrong, 1)
 }
 
-// A made-up terminal, whose commands are listed with the length that each is padded to.
-data Machine { width: Side, height: Side, margin: Margin, lengths: Map<Text, Int> }
-
 fn random_machine(edit rng: Rng) -> Machine {
   var lengths = Map<Text, Int>()
   richness = 2 + rng.below(9)
@@ -77,6 +75,7 @@ fn random_machine(edit rng: Rng) -> Machine {
     width: 1 + rng.below(24),
     height: 1 + rng.below(7),
     margin: Margin.all[rng.below(3)],
+    baud: 300,
     lengths,
   }
 }
@@ -85,12 +84,7 @@ fn Machine.has(self, action: Str) -> Bool {
   @lengths.any((command, _) => command.starts_with("{action} "))
 }
 
-fn Machine.terminal(self) -> Terminal {
-  settings = "size {@width} {@height}\nbaud 300\nmargin {@margin.name}\ncharset utf8\nfill \\0\n"
-  description.parse(
-    settings + @lengths.map((command, length) => "{command} length {length}").join("\n")
-  )
-}
+fn Machine.terminal(self) -> Terminal { description.parse(@file()) }
 
 // Changes a frame as an animation might: it paints a run, or moves a band of rows or of columns.
 fn Machine.disturb(self, edit cells: List<Cell>, edit rng: Rng) {
@@ -153,13 +147,7 @@ fn check_random_animation(seed: u64) -> Set<Text> {
   var rng = random.new(seed)
   machine = random_machine(edit rng)
   described = machine.terminal()
-  var viewer = Emulator(
-    machine.width,
-    machine.height,
-    machine.margin,
-    if machine.has("color") { :blue } else { :default },
-    machine.lengths,
-  )
+  var viewer = machine.viewer(if machine.has("color") { :blue } else { :default })
   var shown = Screen(described), cells = Frame.empty(machine.width, machine.height).cells
   for _ in 0..12 {
     for _ in 0..=rng.below(2) { machine.disturb(edit cells, edit rng) }

@@ -11,6 +11,7 @@ import unix { SignalKind }
 import ./description
 import ./emulator { Emulator }
 import ./frame { Cell, Frame }
+import ./machine { Machine }
 import ./palette
 import ./script
 import ./schedule_model { Load, Timetable }
@@ -778,25 +779,18 @@ fn without_blue(picture: Frame) -> Frame {
 }
 
 // A terminal that fits the random scripts, and has all of the emulator's commands but `color blue`.
-// At the default ten frames a second, its line carries `budget` bytes a frame.
-data Setup { width: Int, height: Int, margin: Margin, lengths: Map<Text, Int>, budget: Int }
-
-fn random_setup(edit rng: random.Rng, margin: Margin) -> Setup {
+fn random_machine(edit rng: random.Rng, margin: Margin) -> Machine {
   (width, height) = (script_model.width + rng.below(2), script_model.height + rng.below(2))
   var lengths = Map<Text, Int>()
   for command in emulator.commands { lengths[command] = 1 + rng.below(6) }
   for command in emulator.colors[..2] { lengths[command] = 1 + rng.below(6) }
-  Setup { width, height, margin, lengths, budget: 1 + rng.below(20) }
+  Machine { width, height, margin, baud: 100 * (1 + rng.below(20)), lengths }
 }
 
-fn Setup.file(self) -> Text {
-  "size {@width} {@height}\nbaud {100 * @budget}\nmargin {@margin.name}\ncharset utf8\nfill \\0\n"
-    + @lengths.map((command, length) => "{command} length {length}").join("\n")
-}
+// Returns the bytes that its line carries in a frame, at the default ten frames a second.
+fn Machine.budget(self) -> Int { @baud / 100 }
 
-fn Setup.viewer(self) -> Emulator { Emulator(@width, @height, @margin, :red, @lengths) }
-
-fn Setup.expect_ending(self, shown: Emulator, bytes: [u8]) {
+fn Machine.expect_ending(self, shown: Emulator, bytes: [u8]) {
   var viewer = copy shown
   viewer.receive(bytes)
   expect viewer.has_same_cells(shown) and viewer.pen == :default
@@ -810,10 +804,10 @@ test "any script's saved stream shows its frames in an emulator, on time unless 
 ) with scenarios {
   var rng = random.new(seed)
   (text, frames) = script_model.random_script(edit rng)
-  setup = random_setup(edit rng, margin)
+  machine = random_machine(edit rng, margin)
   with_tool(() => {
     write_file("a.anim", text)
-    write_file("a.term", setup.file())
+    write_file("a.term", machine.file())
     pacing = if is_paced { " --pace" } else { "" }
     result = run_command("compile a.anim a.term -o out --verbose --drop-colors{pacing}")
     pictures = frames else {
@@ -826,19 +820,19 @@ test "any script's saved stream shows its frames in an emulator, on time unless 
     listed = listed_frames(result.stderr)
     expect result.exit_code == 0 and listed.size == pictures.size
 
-    var viewer = setup.viewer(), at = 0
+    var viewer = machine.viewer(:red), at = 0
     for index, (size, is_flagged) in listed {
-      expect is_flagged == (size > setup.budget)
-      end = at + if is_paced { max(size, setup.budget) } else { size }
+      expect is_flagged == (size > machine.budget())
+      end = at + if is_paced { max(size, machine.budget()) } else { size }
       for part in [sent[at..at + size], sent[at + size..end]] {
         viewer.receive(part)
-        expect viewer.shows(without_blue(pictures[index]).padded(setup.width, setup.height))
+        expect viewer.shows(without_blue(pictures[index]).padded(machine.width, machine.height))
       }
 
       at = end
     }
 
-    setup.expect_ending(viewer, sent[at..])
+    machine.expect_ending(viewer, sent[at..])
   })
 }
 
@@ -855,18 +849,18 @@ test "with --keep-time, any script's frames are skipped or shown in an emulator 
 ) with scenarios {
   var rng = random.new(seed)
   (text, some(shots)) = script_model.random_script_with_holds(edit rng) else return
-  setup = random_setup(edit rng, margin)
-  baud = 20 + rng.below(100 * setup.budget)  // A frame may last less than a byte.
+  machine = random_machine(edit rng, margin)
+  baud = 20 + rng.below(machine.baud)  // A frame may last less than a byte.
   with_tool(() => {
     write_file("a.anim", text)
-    write_file("a.term", setup.file())
+    write_file("a.term", machine.file())
     options = "a.anim a.term --keep-time --drop-colors --baud {baud}"
     summary = run_command("compile {options} -o paced --pace --verbose").stderr
     paced = read_file_bytes("paced") else panic("it's saved")
     listed = listed_frames(summary)
     expected = timetable_for(shots, listed.map(entry => entry.0), baud)
 
-    var viewer = setup.viewer(), at = 0, unpaced = List<u8>()
+    var viewer = machine.viewer(:red), at = 0, unpaced = List<u8>()
     for index, (size, is_flagged) in listed {
       expect summary.contains("frame {index + 1}: skipped") == (expected.beginnings[index] is none)
       expect is_flagged == (size * 100 > baud)
@@ -875,11 +869,11 @@ test "with --keep-time, any script's frames are skipped or shown in an emulator 
       at = beginning + size
       viewer.receive(paced[beginning..at])
       unpaced.extend(paced[beginning..at])
-      expect viewer.shows(without_blue(shots[index].picture).padded(setup.width, setup.height))
+      expect viewer.shows(without_blue(shots[index].picture).padded(machine.width, machine.height))
     }
 
     expect paced[at..expected.end].all(byte => byte == 0)
-    setup.expect_ending(viewer, paced[expected.end..])
+    machine.expect_ending(viewer, paced[expected.end..])
     unpaced.extend(paced[expected.end..])
     expect run_command("compile {options} -o out --verbose").stderr == summary
     expect read_file_bytes("out") == unpaced
@@ -897,12 +891,12 @@ test "with --keep-time, play begins each of any script's frames within a byte of
 ) with scenarios {
   var rng = random.new(seed)
   (text, some(shots)) = script_model.random_script_with_holds(edit rng) else return
-  setup = random_setup(edit rng, margin)
+  machine = random_machine(edit rng, margin)
   baud = 20 + rng.below(980)  // At these speeds, `play` writes a byte at a time.
   with_tool(() => {
     sim.set_max_delay(0ms)
     write_file("a.anim", text)
-    write_file("a.term", setup.file())
+    write_file("a.term", machine.file())
     options = "a.anim a.term --keep-time --drop-colors --baud {baud}"
     sizes = listed_frames(run_command("compile {options} -o out -v").stderr).map(entry => entry.0)
     whole = read_file_bytes("out") else panic("it's saved")
@@ -938,10 +932,10 @@ test "at the speed that the report suggests, --keep-time changes nothing in any 
 ) with scenarios {
   var rng = random.new(seed)
   (text, some(pictures)) = script_model.random_script(edit rng) else return
-  setup = random_setup(edit rng, margin)
+  machine = random_machine(edit rng, margin)
   with_tool(() => {
     write_file("a.anim", text)
-    write_file("a.term", setup.file())
+    write_file("a.term", machine.file())
     command = "compile a.anim a.term --drop-colors{if is_paced { " --pace" } else { "" }}"
     advice = run_command("{command} --keep-time --baud 1").stderr.cut_text("would fit at ").1
     baud = advice?.words().first() else panic("the first frame is too heavy")
@@ -960,22 +954,22 @@ test "whenever play is interrupted, it leaves the frame under way whole, and the
   var rng = random.new(seed)
   (text, some(shots)) = script_model.random_script_with_holds(edit rng) else return
   keeps_time = each(false, true)
-  setup = random_setup(edit rng, margin)
+  machine = random_machine(edit rng, margin)
   signal = [SignalKind.int, :term][rng.below(2)]
   with_tool(() => {
     sim.set_max_delay(0ms)  // A signal that came late could find the next frame under way.
     write_file("a.anim", text)
-    write_file("a.term", setup.file())
+    write_file("a.term", machine.file())
     options = "a.anim a.term --drop-colors{if keeps_time { " --keep-time" } else { "" }}"
     sizes = listed_frames(run_command("compile {options} -o out -v").stderr).map(entry => entry.0)
     whole = read_file_bytes("out") else panic("it's saved")
     length = if keeps_time {
-      timetable_for(shots, sizes, 100 * setup.budget).end
+      timetable_for(shots, sizes, machine.baud).end
     } else {
-      sizes.sum(size => max(size, setup.budget))
+      sizes.sum(size => max(size, machine.budget()))
     }
 
-    length_ms = length * 100 / setup.budget
+    length_ms = length * 100 / machine.budget()
 
     playing = start_command("play {options}")
     if rng.below(10) > 0 { _ = tasks.sleep(Duration.from_ms(rng.below(length_ms - 10))) }
@@ -993,10 +987,12 @@ test "whenever play is interrupted, it leaves the frame under way whole, and the
 
     end = sizes[..begun].sum()
     expect sent.starts_with(whole[..end])
-    var viewer = setup.viewer()
+    var viewer = machine.viewer(:red)
     viewer.receive(sent[..end])
-    expect viewer.shows(without_blue(shots[begun - 1].picture).padded(setup.width, setup.height))
-    setup.expect_ending(viewer, sent[end..])
+    expect viewer.shows(
+      without_blue(shots[begun - 1].picture).padded(machine.width, machine.height)
+    )
+    machine.expect_ending(viewer, sent[end..])
   })
 }
 
@@ -1033,19 +1029,19 @@ test "on an ordinary tty, any terminal shows each of any script's frames, or is 
   (text, some(pictures)) = script_model.random_script(edit rng) else return
 
   // It has some of the commands, and its line feed is cheap enough to be tempting.
-  var setup = random_setup(edit rng, margin)
+  var machine = random_machine(edit rng, margin)
   richness = 2 + rng.below(8)
-  setup.lengths.retain((command, _) => command.starts_with("color") or rng.below(10) < richness)
-  if rng.below(2) == 0 { setup.lengths[`carriage_return \r`] = 1 }
-  setup.lengths.swap_remove(`linefeed \n`)
-  without_linefeed = setup.file()
-  setup.lengths[`linefeed \n`] = 1 + rng.below(2)
+  machine.lengths.retain((command, _) => command.starts_with("color") or rng.below(10) < richness)
+  if rng.below(2) == 0 { machine.lengths[`carriage_return \r`] = 1 }
+  machine.lengths.swap_remove(`linefeed \n`)
+  without_linefeed = machine.file()
+  machine.lengths[`linefeed \n`] = 1 + rng.below(2)
 
   with_tool(() => {
     write_file("a.anim", text)
     write_file("a.term", without_linefeed)
     needs_linefeed = run_command("compile a.anim a.term --drop-colors").exit_code != 0
-    write_file("a.term", setup.file())
+    write_file("a.term", machine.file())
     compiled = run_command("compile a.anim a.term --drop-colors")
 
     (played, arrivals) = play_through_tty(pictures.size)
@@ -1057,15 +1053,15 @@ test "on an ordinary tty, any terminal shows each of any script's frames, or is 
       expect played.stdout() == "" and played.stderr().contains("`stty -opost`")
     } else {
       expect played.exit_code() == 0
-      var viewer = setup.viewer()
+      var viewer = machine.viewer(:red)
       for index, picture in pictures {
         viewer.receive(arrivals[index])
-        expect viewer.shows(without_blue(picture).padded(setup.width, setup.height))
+        expect viewer.shows(without_blue(picture).padded(machine.width, machine.height))
       }
 
       viewer.receive(arrivals[pictures.size])
       expect viewer.shows(
-        without_blue(pictures[pictures.size - 1]).padded(setup.width, setup.height)
+        without_blue(pictures[pictures.size - 1]).padded(machine.width, machine.height)
       )
     }
   })
@@ -1181,11 +1177,11 @@ test "with any other options, a name gives just what a copy of the script for th
   var rng = random.new(seed)
   name = script_model.random_name(edit rng)
   (text, _) = script_model.random_script(edit rng)
-  setup = random_setup(edit rng, margin)
+  machine = random_machine(edit rng, margin)
   for_play: List<Text> = ["--drop-colors", "--keep-time", "--baud 450"]
   for_compile = for_play + ["--pace", "--verbose"]
   with_tool(() => {
-    write_file("a.term", setup.file())
+    write_file("a.term", machine.file())
     for (verb, options) in [("compile", for_compile), ("play", for_play)] {
       var command = "{verb} a.anim a.term"
       for option in options {
