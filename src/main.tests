@@ -19,41 +19,46 @@ import ./script_model { Shot }
 import ./screen { Screen }
 import ./terminal { Charset, Margin }
 
-const hello = """
-  size 4 1
-  sprite hi
-    |hi
-  place hi 1 1
-  wait 1
-  place hi 2 1
-  """
+const hello = "size 4 1; sprite hi;   |hi; place hi 1 1; wait 1; place hi 2 1"
+const tiny = `size 4 2; baud 1200; margin stay; clear \eZ; newline \n`
 
-const tiny = """
-  size 4 2
-  baud 1200
-  margin stay
-  clear \\eZ
-  newline \\n
-  """
+// A terminal of one row, whose line carries three bytes a frame.
+const strip = `size 12 1; baud 300; margin stay; clear \x1a; carriage_return \r; fill \0`
 
-// Runs a test's commands on a machine that has the sample files.
+// A terminal can have these added.
+const red_commands = `color default \e0; color red \e1`
+
+// Runs a test's commands on a machine where a.anim is `hello` and a.term is `tiny`.
 fn with_tool(scene: fn()) {
-  scenarios.run(main, autostart: false, files: [("hello.anim", hello), ("tiny.term", tiny)], scene)
+  (script_text, terminal_text) = (in_lines(hello), in_lines(tiny))
+  files = [("a.anim", script_text.bytes), ("a.term", terminal_text.bytes)]
+  scenarios.run(main, autostart: false, files: files, scene)
 }
+
+// These replace a.anim and a.term. A test may write "; " between a file's lines.
+fn write_script(lines: Str) { write_file("a.anim", in_lines(lines)) }
+fn write_terminal(lines: Str) { write_file("a.term", in_lines(lines)) }
+
+fn write_inputs(script_lines: Str, terminal_lines: Str) {
+  write_script(script_lines)
+  write_terminal(terminal_lines)
+}
+
+fn in_lines(lines: Str) -> Text { lines.replace("; ", "\n") }
 
 test "frames prints each frame" with scenarios {
   with_tool(() => {
-    expect run_command("frames hello.anim")
+    expect run_command("frames a.anim")
       == CommandResult { stdout: "frame 1\n|hi  |\nframe 2\n| hi |\n" }
   })
 }
 
 test "frames prints nothing if a later statement is refused" with scenarios {
   with_tool(() => {
-    write_file("b.anim", "size 5 1\nsprite a\n|hi\nplace a 1 1\nwait 2\nhide a\nmove a by 1 0\n")
-    expect run_command("frames b.anim") == CommandResult {
+    write_script("size 5 1; sprite a; |hi; place a 1 1; wait 2; hide a; move a by 1 0")
+    expect run_command("frames a.anim") == CommandResult {
       exit_code: 1,
-      stderr: "marquee: b.anim:7: a sprite has to be placed before it can move\n",
+      stderr: "marquee: a.anim:7: a sprite has to be placed before it can move\n",
     }
   })
 }
@@ -64,7 +69,7 @@ test "frames prints all of any script's frames, or else nothing" (seed: u64) wit
   pictures = frames else []
   sketches = List.filled_by(pictures.size, index => "frame {index + 1}\n{pictures[index].sketch()}")
   with_tool(() => {
-    write_file("a.anim", text)
+    write_script(text)
     result = run_command("frames a.anim")
     expect result.exit_code == Int(frames is none) and result.stdout == sketches.join("")
   })
@@ -74,24 +79,24 @@ const hello_stream = "\u{1b}Zhi\u{1b}Z hi\n"
 
 test "compile prints the stream, or saves it" with scenarios {
   with_tool(() => {
-    expect run_command("compile hello.anim tiny.term").stdout == hello_stream
-    expect run_command("compile hello.anim tiny.term -o out").stdout == ""
+    expect run_command("compile a.anim a.term").stdout == hello_stream
+    expect run_command("compile a.anim a.term -o out").stdout == ""
     expect read_file("out") == hello_stream
   })
 }
 
 test "heavy frames are flagged, and the stream is still written" with scenarios {
   with_tool(() => {
-    expect run_command("compile hello.anim tiny.term").stderr.ends_with("no frame is too heavy.\n")
+    expect run_command("compile a.anim a.term").stderr.ends_with("no frame is too heavy.\n")
     stderr = """
       frame 2: 5 bytes, too heavy by 1
       2 frames in 9 bytes. Redrawing each would take 9.
       400 baud carries 4 bytes a frame, so 1 frame is too heavy. All would fit at 500 baud.
 
       """
-    expect run_command("compile hello.anim tiny.term --baud 400")
+    expect run_command("compile a.anim a.term --baud 400")
       == CommandResult { stdout: hello_stream, stderr }
-    expect run_command("compile hello.anim tiny.term --baud 0").exit_code == 2
+    expect run_command("compile a.anim a.term --baud 0").exit_code == 2
   })
 }
 
@@ -99,9 +104,8 @@ const xterm: [u8] = embed "../terminals/xterm.term"
 
 // Compiles one row of text at a position, and returns the stream and the report's first line.
 fn compile_text(text: Str, column: Int, row: Int, terminal_lines: Str) -> (Text, Text) {
-  write_file("b.anim", "size 5 {row}\nsprite a\n|{text}\nplace a {column} {row}")
-  write_file("t.term", terminal_lines.replace("; ", "\n"))
-  result = run_command("compile b.anim t.term --verbose")
+  write_inputs("size 5 {row}; sprite a; |{text}; place a {column} {row}", terminal_lines)
+  result = run_command("compile a.anim a.term --verbose")
   expect result.exit_code == 0
   (result.stdout.replace("\u{1b}", "^"), result.stderr.lines()[0])
 }
@@ -109,7 +113,7 @@ fn compile_text(text: Str, column: Int, row: Int, terminal_lines: Str) -> (Text,
 test "a frame and its redraw begin with the wipe that's shortest in the end" with scenarios {
   ansi = `size 80 24; baud 300; margin deferred; clear \e[H\e[2J; erase_all \e[2J; `
     + `goto \e[{row};{column}H; carriage_return \r; linefeed \n`
-  strip = `size 5 1; baud 300; margin wrap; home \x1e; `
+  wrapping = `size 5 1; baud 300; margin wrap; home \x1e; `
     + `erase_all \e[2J; erase_below \e[J; erase_right \e[K`
   colored = `size 80 24; baud 9600; margin deferred; home \e[H; newline \eE; erase_all \e[2J; `
     + `erase_below \e[J; color default \e[m`
@@ -118,7 +122,7 @@ test "a frame and its redraw begin with the wipe that's shortest in the end" wit
       == ("^[H^[2Jhi\r\n", "frame 1: 9 bytes (a redraw takes 9), too heavy by 6")
     expect compile_text("hi", 1, 20, ansi)
       == ("^[2J^[20;1Hhi\r\n", "frame 1: 13 bytes (a redraw takes 13), too heavy by 10")
-    expect compile_text("##", 2, 1, strip).1
+    expect compile_text("##", 2, 1, wrapping).1
       == "frame 1: 7 bytes (a redraw takes 7), too heavy by 4"
     expect compile_text("hi", 1, 1, colored).1 == "frame 1: 11 bytes (a redraw takes 11)"
     expect compile_text("hi", 1, 1, xterm.utf8_lossy()).1 == "frame 1: 11 bytes (a redraw takes 11)"
@@ -150,9 +154,8 @@ test "a slow command is padded, and a one-byte field has its number added" with 
   lines = `size 12 4; baud 300; margin stay; clear \x1a length 3; fill \0; `
     + `goto \e={row+31:byte}{column+31:byte}`
   with_tool(() => {
-    write_script("size 10 3; sprite s; |hi; place s 9 3")
-    write_file("t.term", lines.replace("; ", "\n"))
-    result = run_command("compile a.anim t.term --verbose")
+    write_inputs("size 10 3; sprite s; |hi; place s 9 3", lines)
+    result = run_command("compile a.anim a.term --verbose")
     expect result.exit_code == 0 and result.stdout == "\u{1a}\u{0}\u{0}\u{1b}=\"(hi\u{1b}=# "
     expect result.stderr.starts_with("frame 1: 9 bytes (a redraw takes 17), too heavy by 6\n")
   })
@@ -161,21 +164,23 @@ test "a slow command is padded, and a one-byte field has its number added" with 
 test "a banner that moves up is scrolled by a newline in the last row" with scenarios {
   lines = `size 5 2; baud 9600; margin stay; clear \x1a; newline \n; carriage_return \r`
   with_tool(() => {
-    write_script("size 4 2; sprite s; |aaaa; |bbbb; |cccc; place s 1 1; wait 1; move s by 0 -1")
-    write_file("t.term", lines.replace("; ", "\n"))
-    expect run_command("play a.anim t.term") == CommandResult { stdout: "\u{1a}aaaa\nbbbb\ncccc\r" }
+    write_inputs(
+      "size 4 2; sprite s; |aaaa; |bbbb; |cccc; place s 1 1; wait 1; move s by 0 -1",
+      lines,
+    )
+    expect run_command("play a.anim a.term") == CommandResult { stdout: "\u{1a}aaaa\nbbbb\ncccc\r" }
   })
 }
 
 test "--pace fills out each frame's time, if the terminal has a byte for that" with scenarios {
   with_tool(() => {
-    expect run_command("compile hello.anim tiny.term --pace") == CommandResult {
+    expect run_command("compile a.anim a.term --pace") == CommandResult {
       exit_code: 1,
       stderr: "marquee: --pace needs a terminal that has `fill`\n",
     }
 
-    write_file("tiny.term", "{tiny}\nfill \\x7f")
-    expect run_command("compile hello.anim tiny.term --pace --baud 600").stdout
+    write_terminal("{tiny}; fill \\x7f")
+    expect run_command("compile a.anim a.term --pace --baud 600").stdout
       == "\u{1b}Zhi\u{7f}\u{7f}\u{1b}Z hi\u{7f}\n"
   })
 }
@@ -183,9 +188,11 @@ test "--pace fills out each frame's time, if the terminal has a byte for that" w
 test "a banner that can't be shown is refused for that, before --pace is" with scenarios {
   reason = "can't show frame 1: writing in the bottom right corner would scroll the screen"
   with_tool(() => {
-    write_script("size 2 1; sprite s; |ab; place s 1 1")
-    write_file("t.term", "size 2 1\nbaud 300\nmargin wrap\nclear \\x1a")
-    expect run_command("compile a.anim t.term --pace")
+    write_inputs(
+      "size 2 1; sprite s; |ab; place s 1 1",
+      "size 2 1; baud 300; margin wrap; clear \\x1a",
+    )
+    expect run_command("compile a.anim a.term --pace")
       == CommandResult { exit_code: 1, stderr: "marquee: {reason}\n" }
   })
 }
@@ -194,8 +201,7 @@ test "play takes a frame's time for each frame, or longer on a slow line" with s
   (baud, expected) = each((1200, 200ms), (10, 9s))
   with_tool(() => {
     start = Clock.monotonic()
-    expect run_command("play hello.anim tiny.term --baud {baud}")
-      == CommandResult { stdout: hello_stream }
+    expect run_command("play a.anim a.term --baud {baud}") == CommandResult { stdout: hello_stream }
     expect expected <= Clock.monotonic() - start < expected + 50ms
   })
 }
@@ -206,9 +212,11 @@ test "an interrupted play finishes its frame at once, and ends as a stream does"
   // At a byte a second, that's inside the first command, or in the pause after the frame.
   baud = each(10, 1200)
   with_tool(() => {
-    write_file("tiny.term", "{tiny}\ncolor default \\e0\ncolor red \\e1")
-    write_file("b.anim", "size 4 1\nfps 1\nsprite a red\n|hi\nplace a 1 1\nwait 1\nhide a")
-    playing = start_command("play b.anim tiny.term --baud {baud}")
+    write_inputs(
+      "size 4 1; fps 1; sprite a red; |hi; place a 1 1; wait 1; hide a",
+      "{tiny}; {red_commands}",
+    )
+    playing = start_command("play a.anim a.term --baud {baud}")
     _ = tasks.sleep(500ms)
     playing.signal(signal)
     expect playing.wait_for_exit(50ms) == Int(signal.exit_code())
@@ -219,8 +227,8 @@ test "an interrupted play finishes its frame at once, and ends as a stream does"
 test "Ctrl-\\ ends play at once, with no more bytes and no message" with scenarios {
   (baud, sent) = each((10, "\u{1b}"), (1200, "\u{1b}Zhi"))
   with_tool(() => {
-    write_file("b.anim", "size 4 1\nfps 1\nsprite a\n|hi\nplace a 1 1\nwait 1\nhide a")
-    playing = start_command("play b.anim tiny.term --baud {baud}")
+    write_script("size 4 1; fps 1; sprite a; |hi; place a 1 1; wait 1; hide a")
+    playing = start_command("play a.anim a.term --baud {baud}")
     _ = tasks.sleep(500ms)
     playing.signal(:quit)
     expect playing.wait_for_exit(50ms) == 131
@@ -230,12 +238,11 @@ test "Ctrl-\\ ends play at once, with no more bytes and no message" with scenari
 
 test "nothing is written if a later frame can't be shown" with scenarios {
   with_tool(() => {
-    write_file("red.anim", "{hello}\ncolor hi red")
+    write_script("{hello}; color hi red")
     write_file("out", "old")
     stderr = "marquee: can't show frame 2: the terminal has no `color red` (try --drop-colors)\n"
-    expect run_command("compile red.anim tiny.term") == CommandResult { exit_code: 1, stderr }
-    expect run_command("compile red.anim tiny.term -o out")
-      == CommandResult { exit_code: 1, stderr }
+    expect run_command("compile a.anim a.term") == CommandResult { exit_code: 1, stderr }
+    expect run_command("compile a.anim a.term -o out") == CommandResult { exit_code: 1, stderr }
     expect read_file("out") == "old"
   })
 }
@@ -253,21 +260,19 @@ test "a banner that a terminal can't show is refused with the reason" with scena
   )
 
   with_tool(() => {
-    write_file("b.anim", "size 2 1\nsprite a\n|{art}\nplace a 1 1")
-    write_file("t.term", "baud 300; {lines}".replace("; ", "\n"))
-    expect run_command("{each("compile", "play")} b.anim t.term")
+    write_inputs("size 2 1; sprite a; |{art}; place a 1 1", "baud 300; {lines}")
+    expect run_command("{each("compile", "play")} a.anim a.term")
       == CommandResult { exit_code: 1, stderr: "marquee: can't show frame 1: {reason}\n" }
   })
 }
 
 test "--drop-colors drops only the colors that the terminal lacks" with scenarios {
   with_tool(() => {
-    write_file("tiny.term", "{tiny}\ncolor default \\e0\ncolor red \\e1")
-    write_file(
-      "x.anim",
-      "size 1 1\nsprite x blue\n|x\nplace x 1 1\nwait 1\ncolor x red\nwait 1\ncolor x cyan",
+    write_inputs(
+      "size 1 1; sprite x blue; |x; place x 1 1; wait 1; color x red; wait 1; color x cyan",
+      "{tiny}; {red_commands}",
     )
-    expect run_command("{each("compile", "play")} x.anim tiny.term --drop-colors").stdout
+    expect run_command("{each("compile", "play")} a.anim a.term --drop-colors").stdout
         .replace("\u{1b}", "^")
       == "^0^Zx^Z^1x^Z^0x\n"
   })
@@ -275,9 +280,11 @@ test "--drop-colors drops only the colors that the terminal lacks" with scenario
 
 test "--drop-colors leaves a sprite in the color that the terminal has" with scenarios {
   with_tool(() => {
-    write_script("size 2 1; sprite a blue; |a; sprite b red; |b; place a 1 1; place b 2 1")
-    write_file("t.term", "{slow_strip}color default \\e0\ncolor red \\e1")
-    result = run_command("compile a.anim t.term --drop-colors")
+    write_inputs(
+      "size 2 1; sprite a blue; |a; sprite b red; |b; place a 1 1; place b 2 1",
+      "{strip}; {red_commands}",
+    )
+    result = run_command("compile a.anim a.term --drop-colors")
     expect result.exit_code == 0 and result.stdout == "\u{1b}0\u{1a}a\u{1b}1b\u{1b}0\r"
     expect result.stderr.contains("1 frame in 7 bytes")
   })
@@ -285,8 +292,8 @@ test "--drop-colors leaves a sprite in the color that the terminal has" with sce
 
 test "the stream never overwrites an input" with scenarios {
   with_tool(() => {
-    out = each("hello.anim", "./hello.anim", "./tiny.term")
-    expect run_command("compile hello.anim tiny.term -o {out}")
+    out = each("a.anim", "./a.anim", "./a.term")
+    expect run_command("compile a.anim a.term -o {out}")
       == CommandResult { exit_code: 1, stderr: "marquee: --out would overwrite an input\n" }
   })
 }
@@ -294,21 +301,20 @@ test "the stream never overwrites an input" with scenarios {
 test "a mistake is reported with its file and line, and can't reach the terminal raw"
     with scenarios {
   with_tool(() => {
-    write_file("bad.anim", "size 1 1\n\u{1b}c")
-    expect run_command("frames bad.anim")
-      == CommandResult { exit_code: 1, stderr: "marquee: bad.anim:2: `\\x1bc` isn't a statement\n" }
+    write_script("size 1 1; \u{1b}c")
+    expect run_command("frames a.anim")
+      == CommandResult { exit_code: 1, stderr: "marquee: a.anim:2: `\\x1bc` isn't a statement\n" }
   })
 }
 
 test "a refusal gives a character beyond ASCII by its code" with scenarios {
   with_tool(() => {
-    write_file("t.term", slow_strip)
-    write_script("size 5 1; Û2J")
-    expect run_command("play a.anim t.term")
+    write_inputs("size 5 1; Û2J", strip)
+    expect run_command("play a.anim a.term")
       == CommandResult { exit_code: 1, stderr: "marquee: a.anim:2: `U+00DB2J` isn't a statement\n" }
 
     write_script(`size 11 1; sprite s; |Ú {name}; place s 1 1`)
-    expect run_command("compile a.anim t.term --name Ada") == CommandResult {
+    expect run_command("compile a.anim a.term --name Ada") == CommandResult {
       exit_code: 1,
       stderr: "marquee: can't show frame 1: the terminal only shows ASCII, and not `U+00DA`\n",
     }
@@ -325,10 +331,10 @@ fn messages_about(word: Str) -> List<Text> {
   command_lines: List<List<Text>> = [
     ["frames", "word.anim"],
     ["frames", "color.anim"],
-    ["play", "hello.anim", "word.term"],
+    ["play", "a.anim", "word.term"],
     ["frames", argument],
     ["frames", "{argument}.anim"],
-    ["compile", "hello.anim", "tiny.term", "-o", "no/{argument}"],
+    ["compile", "a.anim", "a.term", "-o", "no/{argument}"],
     ["frames", "--{argument}"],
     [argument],
   ]
@@ -356,24 +362,20 @@ test "that goes for the characters that the libraries escape in their own way" w
   with_tool(() => expect_printable_messages(char))
 }
 
-// Has a sprite to play with, on the terminal in strip.term.
-fn write_banner(statements: Str) {
-  write_file("b.anim", "size 5 1\nsprite a\n|hi\nplace a 1 1\n{statements.replace("; ", "\n")}")
-  write_file("strip.term", "size 5 1\nbaud 300\nmargin stay\nclear \\x1a\ncarriage_return \\r")
-}
+const placed = "size 5 1; sprite a; |hi; place a 1 1"
 
 const too_long = CommandResult {
   exit_code: 1,
-  stderr: "marquee: b.anim: a script may have at most 100,000 frames\n",
+  stderr: "marquee: a.anim: a script may have at most 100,000 frames\n",
 }
 
 test "a script of over 100,000 frames is refused" with scenarios {
   with_tool(() => {
-    write_banner(
+    statements =
       each("wait 100001", "wait 60000; hold 40001", "repeat 1000; wait 100; end; move a by 1 0")
-    )
+    write_inputs("{placed}; {statements}", strip)
     write_file("out", "old")
-    expect run_command("compile b.anim strip.term -o out") == too_long
+    expect run_command("compile a.anim a.term -o out") == too_long
     expect read_file("out") == "old"
   })
 }
@@ -386,21 +388,20 @@ test "every command refuses an endless script, however large its screen" with sc
     "repeat 1000000000; repeat 1000000000; {shaking}; end; end",
   )
 
-  command = each("compile b.anim huge.term", "play b.anim huge.term", "frames b.anim")
+  command = each("compile a.anim a.term", "play a.anim a.term", "frames a.anim")
   with_tool(() => {
-    write_file(
-      "b.anim",
-      "size 1000 1000; sprite a; |hi; place a 1 1; {statements}".replace("; ", "\n"),
+    write_inputs(
+      "size 1000 1000; sprite a; |hi; place a 1 1; {statements}",
+      xterm.utf8_lossy().replace("size 80 24", "size 1000 1000"),
     )
-    write_file("huge.term", xterm.utf8_lossy().replace("size 80 24", "size 1000 1000"))
     expect run_command(command) == too_long
   })
 }
 
 test "a script of just 100,000 frames is compiled" with scenarios {
   with_tool(() => {
-    write_banner("wait 100000")
-    result = run_command("compile b.anim strip.term")
+    write_inputs("{placed}; wait 100000", strip)
+    result = run_command("compile a.anim a.term")
     expect result.exit_code == 0 and result.stdout == "\u{1a}hi\r"
     expect result.stderr.starts_with("100,000 frames in 3 bytes")
   })
@@ -408,23 +409,21 @@ test "a script of just 100,000 frames is compiled" with scenarios {
 
 test "a long move that's cut short counts only for the frames that were shown" with scenarios {
   with_tool(() => {
-    write_banner("move a to 1000000 1 over 1000000000; wait 2; place a 3 1")
-    expect run_command("frames b.anim")
+    write_inputs("{placed}; move a to 1000000 1 over 1000000000; wait 2; place a 3 1", strip)
+    expect run_command("frames a.anim")
       == CommandResult { stdout: "frame 1\n|hi   |\nframe 2\n|hi   |\nframe 3\n|  hi |\n" }
   })
 }
 
-// Writes a banner whose sprites are a word, B, C, D and a red R, on a line of three bytes a frame.
-fn write_slow_banner(word: Str, statements: Str) {
+// Returns a script whose sprites are a word, B, C, D and a red R.
+fn letters(word: Str, statements: Str) -> Text {
   sprites = "sprite a; |{word}; sprite b; |B; sprite c; |C; sprite d; |D; sprite r red; |R"
-  write_file("s.anim", "size 12 1; fps 10; {sprites}; {statements}".replace("; ", "\n"))
-  lines = `size 12 1; baud 300; margin stay; clear \x1a; carriage_return \r; fill \0`
-  write_file("t.term", lines.replace("; ", "\n"))
+  "size 12 1; fps 10; {sprites}; {statements}"
 }
 
-// Runs a command on that banner. In what it prints, ^ is a `clear` and a dot is a `fill`.
-fn run_slow_banner(command: Str, options: Str) -> CommandResult {
-  result = run_command("{command} s.anim t.term {options}")
+// In what the command prints, ^ is the strip's `clear` and a dot is its `fill`.
+fn run_on_strip(command: Str, options: Str) -> CommandResult {
+  result = run_command("{command} a.anim a.term {options}")
   CommandResult { ..result, stdout: result.stdout.replace("\u{1a}", "^").replace("\u{0}", ".") }
 }
 
@@ -434,7 +433,7 @@ const word_b_c = "{word_then_b}; hide b; place c 1 1"
 test "--keep-time skips a frame whose time is all taken, and draws the next without it"
     with scenarios {
   with_tool(() => {
-    write_slow_banner("hello", "{word_b_c}; wait 1")
+    write_inputs(letters("hello", "{word_b_c}; wait 1"), strip)
     stderr = """
       frame 1: 6 bytes (a redraw takes 6), too heavy by 3
       frame 2: skipped
@@ -444,7 +443,7 @@ test "--keep-time skips a frame whose time is all taken, and draws the next with
       Skipped 1 of 3 frames, and ends 0.0 s late.
 
       """
-    expect run_slow_banner("compile", "--keep-time --verbose")
+    expect run_on_strip("compile", "--keep-time --verbose")
       == CommandResult { stdout: "^hello^C\r", stderr }
   })
 }
@@ -452,8 +451,8 @@ test "--keep-time skips a frame whose time is all taken, and draws the next with
 test "--keep-time sends a frame that's only late, and fills only where the line is idle"
     with scenarios {
   with_tool(() => {
-    write_slow_banner("hell", "{word_then_b}; place c 2 1; wait 1")
-    result = run_slow_banner("compile", "--keep-time --pace")
+    write_inputs(letters("hell", "{word_then_b}; place c 2 1; wait 1"), strip)
+    result = run_on_strip("compile", "--keep-time --pace")
     expect result.exit_code == 0 and result.stdout == "^hell^BC.\r"
     expect result.stderr.ends_with("\nSkipped 0 of 3 frames, and ends 0.0 s late.\n")
   })
@@ -461,8 +460,8 @@ test "--keep-time sends a frame that's only late, and fills only where the line 
 
 test "--keep-time sends the last frame, however late it is" with scenarios {
   with_tool(() => {
-    write_slow_banner("greetings", word_b_c)
-    result = run_slow_banner("compile", "--keep-time --pace")
+    write_inputs(letters("greetings", word_b_c), strip)
+    result = run_on_strip("compile", "--keep-time --pace")
     expect result.exit_code == 0 and result.stdout == "^greetings^C\r"
     expect result.stderr.ends_with("\nSkipped 1 of 3 frames, and ends 0.1 s late.\n")
   })
@@ -470,8 +469,8 @@ test "--keep-time sends the last frame, however late it is" with scenarios {
 
 test "a held frame has all of its time, and moves the schedule back" with scenarios {
   with_tool(() => {
-    write_slow_banner("greetings", "{word_b_c}; hold 2; place d 2 1; wait 1")
-    result = run_slow_banner("compile", "--keep-time --pace")
+    write_inputs(letters("greetings", "{word_b_c}; hold 2; place d 2 1; wait 1"), strip)
+    result = run_on_strip("compile", "--keep-time --pace")
     expect result.exit_code == 0 and result.stdout == "^greetings^C....D..\r"
     expect result.stderr.ends_with("\nSkipped 1 of 5 frames, and ends 0.2 s late.\n")
   })
@@ -479,13 +478,12 @@ test "a held frame has all of its time, and moves the schedule back" with scenar
 
 test "the speed that --keep-time suggests also fits the frames that it skipped" with scenarios {
   with_tool(() => {
-    write_slow_banner(
-      "greetings",
-      each(
-        "place d 5 1; wait 1; place a 1 1; wait 1; hide a; hide d; place c 1 1",
-        "place d 5 1; wait 1; place a 1 1; hide d; wait 1; hide a; place c 1 1",
-      ),
+    statements = each(
+      "place d 5 1; wait 1; place a 1 1; wait 1; hide a; hide d; place c 1 1",
+      "place d 5 1; wait 1; place a 1 1; hide d; wait 1; hide a; place c 1 1",
     )
+
+    write_inputs(letters("greetings", statements), strip)
     stderr = """
       frame 1: 6 bytes, too heavy by 3
       2 frames in 8 bytes. Redrawing each would take 8.
@@ -493,16 +491,15 @@ test "the speed that --keep-time suggests also fits the frames that it skipped" 
       Skipped 1 of 3 frames, and ends 0.0 s late.
 
       """
-    expect run_slow_banner("compile", "--keep-time")
-      == CommandResult { stdout: "^    D^C\r", stderr }
+    expect run_on_strip("compile", "--keep-time") == CommandResult { stdout: "^    D^C\r", stderr }
   })
 }
 
 test "--keep-time with --pace fills out the frames of a banner that has no heavy one"
     with scenarios {
   with_tool(() => {
-    write_slow_banner("a", "place a 1 1; wait 2; place b 2 1")
-    result = run_slow_banner("compile", "--keep-time --pace")
+    write_inputs(letters("a", "place a 1 1; wait 2; place b 2 1"), strip)
+    result = run_on_strip("compile", "--keep-time --pace")
     expect result.exit_code == 0 and result.stdout == "^a....B..\r"
     expect result.stderr.ends_with(
       "no frame is too heavy.\nSkipped 0 of 3 frames, and ends 0.0 s late.\n"
@@ -512,22 +509,25 @@ test "--keep-time with --pace fills out the frames of a banner that has no heavy
 
 test "without --keep-time, a hold is a wait" with scenarios {
   with_tool(() => {
-    write_slow_banner("greetings", "{word_b_c}; repeat 2; hold 1; end; place d 2 1")
-    result = run_slow_banner("compile", "--pace")
+    write_inputs(letters("greetings", "{word_b_c}; repeat 2; hold 1; end; place d 2 1"), strip)
+    result = run_on_strip("compile", "--pace")
     expect result.exit_code == 0 and result.stdout == "^greetings^B.^C....D..\r"
     expect result.stderr.contains("5 frames in 15 bytes")
 
-    write_slow_banner("greetings", "{word_b_c}; repeat 2; wait 1; end; place d 2 1")
-    expect run_slow_banner("compile", "--pace") == result
+    write_inputs(letters("greetings", "{word_b_c}; repeat 2; wait 1; end; place d 2 1"), strip)
+    expect run_on_strip("compile", "--pace") == result
   })
 }
 
 test "play --keep-time skips by the line speed that's asked for, and ends on time" with scenarios {
   with_tool(() => {
     sim.set_max_delay(0ms)
-    write_slow_banner("hell", "place d 1 1; wait 2; hide d; {word_b_c}; wait 1; place d 2 1")
+    write_inputs(
+      letters("hell", "place d 1 1; wait 2; hide d; {word_b_c}; wait 1; place d 2 1"),
+      strip,
+    )
     start = Clock.monotonic()
-    expect run_slow_banner("play", "--keep-time --baud 250")
+    expect run_on_strip("play", "--keep-time --baud 250")
       == CommandResult { stdout: "^D^hell^CD\r" }
     expect 600ms <= Clock.monotonic() - start < 640ms
   })
@@ -537,10 +537,12 @@ test "play --keep-time lasts as long as a heavy last frame, even if its ending i
     with scenarios {
   with_tool(() => {
     sim.set_max_delay(0ms)
-    write_slow_banner("greetings", "place a 1 1")
-    write_file("t.term", "size 12 1\nbaud 50\nmargin stay\nclear \\x1a")
+    write_inputs(
+      letters("greetings", "place a 1 1"),
+      "size 12 1; baud 50; margin stay; clear \\x1a",
+    )
     start = Clock.monotonic()
-    expect run_slow_banner("play", "--keep-time") == CommandResult { stdout: "^greetings" }
+    expect run_on_strip("play", "--keep-time") == CommandResult { stdout: "^greetings" }
     expect 2s <= Clock.monotonic() - start < 2040ms
   })
 }
@@ -556,15 +558,12 @@ test "--keep-time refuses a banner for the same reason, even over a frame that i
   )
 
   with_tool(() => {
-    write_slow_banner("hello", statements)
-    result = run_slow_banner(each("compile", "play"), "--keep-time")
+    write_inputs(letters("hello", statements), strip)
+    result = run_on_strip(each("compile", "play"), "--keep-time")
     expect result.exit_code == 1 and result.stdout == "" and result.stderr.contains(reason)
-    expect result == run_slow_banner("compile", "")
+    expect result == run_on_strip("compile", "")
   })
 }
-
-// Writes a script, from lines with "; " between them.
-fn write_script(lines: Str) { write_file("a.anim", lines.replace("; ", "\n")) }
 
 fn run_with_name(command: Str, name: Str) -> CommandResult {
   run_command("{command} --name {shlex.join([name])}")
@@ -623,23 +622,19 @@ test "a name may look like an option" with scenarios {
   name = each("-h", "--help", "--", "-", "--name", "-o x")
   with_tool(() => {
     expect frames_for(name, hi_name) == "frame 1\n|{"Hi {name}!".pad_end(10)}|\n"
-    write_file("t.term", slow_strip)
-    expect run_with_name("{each("compile", "play")} a.anim t.term", name).stdout
+    write_terminal(strip)
+    expect run_with_name("{each("compile", "play")} a.anim a.term", name).stdout
       == "\u{1a}Hi {name}!\r"
   })
 }
 
-// It carries three bytes a frame.
-const slow_strip = "size 12 1\nbaud 300\nmargin stay\nclear \\x1a\ncarriage_return \\r\nfill \\0\n"
-
 test "compile sends the name, and counts it in the report" with scenarios {
   with_tool(() => {
-    write_script(hi_name)
-    write_file("t.term", slow_strip)
-    result = run_with_name("compile a.anim t.term", "Bo")
+    write_inputs(hi_name, strip)
+    result = run_with_name("compile a.anim a.term", "Bo")
     expect result.exit_code == 0 and result.stdout == "\u{1a}Hi Bo!\r"
     expect result.stderr.starts_with("frame 1: 7 bytes, too heavy by 4\n")
-    expect run_command("{each("compile", "play")} a.anim t.term").stdout == "\u{1a}Hi \{name}!\r"
+    expect run_command("{each("compile", "play")} a.anim a.term").stdout == "\u{1a}Hi \{name}!\r"
   })
 }
 
@@ -649,18 +644,17 @@ test "--keep-time skips the frames that the name leaves no time for" with scenar
       `size 10 1; sprite s; |Hi {name}; sprite dot; |.; `
         + `place s 1 1; wait 1; place dot 7 1; wait 1; hide dot; wait 1`
     )
-    write_file("t.term", slow_strip)
-    expect run_with_name("play a.anim t.term --keep-time", "Ada")
+    write_terminal(strip)
+    expect run_with_name("play a.anim a.term --keep-time", "Ada")
       == CommandResult { stdout: "\u{1a}Hi Ada\r" }
-    expect run_with_name("play a.anim t.term --keep-time", "A").stdout.contains(".")
+    expect run_with_name("play a.anim a.term --keep-time", "A").stdout.contains(".")
   })
 }
 
 test "a name's ?s are cut off like the rest of it" with scenarios {
-  command = "{each("compile", "play")} a.anim t.term"
+  command = "{each("compile", "play")} a.anim a.term"
   with_tool(() => {
-    write_script(hi_name)
-    write_file("t.term", slow_strip)
+    write_inputs(hi_name, strip)
     expect run_with_name(command, "José").stdout == "\u{1a}Hi Jos?!\r"
     expect run_with_name(command, "Ana María").stdout == "\u{1a}Hi Ana Mar\r"
   })
@@ -670,16 +664,15 @@ const wide_hi_name = `size 11 1; sprite s; |Hi {name}!; place s 1 1`
 
 test "a name has a ? for each character that the terminal can't show" with scenarios {
   with_tool(() => {
-    write_script(wide_hi_name)
-    write_file("t.term", slow_strip)
-    on_ascii = run_with_name("compile a.anim t.term", "José李")
+    write_inputs(wide_hi_name, strip)
+    on_ascii = run_with_name("compile a.anim a.term", "José李")
     expect on_ascii.exit_code == 0 and on_ascii.stdout == "\u{1a}Hi Jos??!\r"
     expect on_ascii.stderr.starts_with("frame 1: 10 bytes")
-    expect run_with_name("play a.anim t.term --keep-time", "O’Brien")
+    expect run_with_name("play a.anim a.term --keep-time", "O’Brien")
       == CommandResult { stdout: "\u{1a}Hi O?Brien!\r" }
 
-    write_file("t.term", "{slow_strip}charset utf8")
-    on_utf8 = run_with_name("compile a.anim t.term", "José李")
+    write_terminal("{strip}; charset utf8")
+    on_utf8 = run_with_name("compile a.anim a.term", "José李")
     expect on_utf8.exit_code == 0 and on_utf8.stdout == "\u{1a}Hi José?!\r"
     expect on_utf8.stderr.starts_with("frame 1: 11 bytes")
   })
@@ -693,7 +686,7 @@ test "frames shows a name as a UTF-8 terminal would" with scenarios {
   })
 }
 
-const commands = ["frames a.anim", "compile a.anim t.term", "play a.anim t.term"]
+const commands = ["frames a.anim", "compile a.anim a.term", "play a.anim a.term"]
 
 // Each has a character that art can't hold, and comes with how it's shown.
 const bad_names: List<(Text, Text)> = [
@@ -713,8 +706,7 @@ test "a name that art can't hold works as if it had been given with its ?s" with
   (name, shown) = each(bad_names)
   command = each(commands)
   with_tool(() => {
-    write_script(hi_name)
-    write_file("t.term", "{slow_strip}charset utf8")
+    write_inputs(hi_name, "{strip}; charset utf8")
     result = run_with_name(command, name)
     expect result.exit_code == 0 and result == run_with_name(command, shown)
   })
@@ -722,8 +714,7 @@ test "a name that art can't hold works as if it had been given with its ?s" with
 
 test "a script's own characters are still refused, in a row that has the name" with scenarios {
   with_tool(() => {
-    write_script(`size 10 1; sprite s; |李 {name}; place s 1 1`)
-    write_file("t.term", "{slow_strip}charset utf8")
+    write_inputs(`size 10 1; sprite s; |李 {name}; place s 1 1`, "{strip}; charset utf8")
     expect run_with_name(each(commands), "李") == CommandResult {
       exit_code: 1,
       stderr: "marquee: a.anim:3: the character U+674E doesn't fill one cell\n",
@@ -734,9 +725,8 @@ test "a script's own characters are still refused, in a row that has the name" w
 test "a script that doesn't ask for the name is shown as it is, whatever the name" with scenarios {
   name = each(["Ada", system.decode_file_name([0xe9])] + bad_names.map(bad => bad.0))
   with_tool(() => {
-    write_script(`size 10 1; sprite s  # no {name} here; |hi; place s 1 1`)
-    write_file("t.term", slow_strip)
-    expect run_with_name("compile a.anim t.term", name).stdout == "\u{1a}hi\r"
+    write_inputs(`size 10 1; sprite s  # no {name} here; |hi; place s 1 1`, strip)
+    expect run_with_name("compile a.anim a.term", name).stdout == "\u{1a}hi\r"
     for command in commands { expect run_with_name(command, name) == run_command(command) }
   })
 }
@@ -754,7 +744,7 @@ test "a missing file exits with 2" with scenarios {
   with_tool(() => {
     expect run_command("frames x")
       == CommandResult { exit_code: 2, stderr: "marquee: \"x\": no such file or folder\n" }
-    expect run_command("play hello.anim Û.term") == CommandResult {
+    expect run_command("play a.anim Û.term") == CommandResult {
       exit_code: 2,
       stderr: "marquee: \"U+00DB.term\": no such file or folder\n",
     }
@@ -806,8 +796,7 @@ test "any script's saved stream shows its frames in an emulator, on time unless 
   (text, frames) = script_model.random_script(edit rng)
   machine = random_machine(edit rng, margin)
   with_tool(() => {
-    write_file("a.anim", text)
-    write_file("a.term", machine.file())
+    write_inputs(text, machine.file())
     pacing = if is_paced { " --pace" } else { "" }
     result = run_command("compile a.anim a.term -o out --verbose --drop-colors{pacing}")
     pictures = frames else {
@@ -852,8 +841,7 @@ test "with --keep-time, any script's frames are skipped or shown in an emulator 
   machine = random_machine(edit rng, margin)
   baud = 20 + rng.below(machine.baud)  // A frame may last less than a byte.
   with_tool(() => {
-    write_file("a.anim", text)
-    write_file("a.term", machine.file())
+    write_inputs(text, machine.file())
     options = "a.anim a.term --keep-time --drop-colors --baud {baud}"
     summary = run_command("compile {options} -o paced --pace --verbose").stderr
     paced = read_file_bytes("paced") else panic("it's saved")
@@ -895,8 +883,7 @@ test "with --keep-time, play begins each of any script's frames within a byte of
   baud = 20 + rng.below(980)  // At these speeds, `play` writes a byte at a time.
   with_tool(() => {
     sim.set_max_delay(0ms)
-    write_file("a.anim", text)
-    write_file("a.term", machine.file())
+    write_inputs(text, machine.file())
     options = "a.anim a.term --keep-time --drop-colors --baud {baud}"
     sizes = listed_frames(run_command("compile {options} -o out -v").stderr).map(entry => entry.0)
     whole = read_file_bytes("out") else panic("it's saved")
@@ -934,8 +921,7 @@ test "at the speed that the report suggests, --keep-time changes nothing in any 
   (text, some(pictures)) = script_model.random_script(edit rng) else return
   machine = random_machine(edit rng, margin)
   with_tool(() => {
-    write_file("a.anim", text)
-    write_file("a.term", machine.file())
+    write_inputs(text, machine.file())
     command = "compile a.anim a.term --drop-colors{if is_paced { " --pace" } else { "" }}"
     advice = run_command("{command} --keep-time --baud 1").stderr.cut_text("would fit at ").1
     baud = advice?.words().first() else panic("the first frame is too heavy")
@@ -958,8 +944,7 @@ test "whenever play is interrupted, it leaves the frame under way whole, and the
   signal = [SignalKind.int, :term][rng.below(2)]
   with_tool(() => {
     sim.set_max_delay(0ms)  // A signal that came late could find the next frame under way.
-    write_file("a.anim", text)
-    write_file("a.term", machine.file())
+    write_inputs(text, machine.file())
     options = "a.anim a.term --drop-colors{if keeps_time { " --keep-time" } else { "" }}"
     sizes = listed_frames(run_command("compile {options} -o out -v").stderr).map(entry => entry.0)
     whole = read_file_bytes("out") else panic("it's saved")
@@ -1038,10 +1023,9 @@ test "on an ordinary tty, any terminal shows each of any script's frames, or is 
   machine.lengths[`linefeed \n`] = 1 + rng.below(2)
 
   with_tool(() => {
-    write_file("a.anim", text)
-    write_file("a.term", without_linefeed)
+    write_inputs(text, without_linefeed)
     needs_linefeed = run_command("compile a.anim a.term --drop-colors").exit_code != 0
-    write_file("a.term", machine.file())
+    write_terminal(machine.file())
     compiled = run_command("compile a.anim a.term --drop-colors")
 
     (played, arrivals) = play_through_tty(pictures.size)
@@ -1080,8 +1064,7 @@ test "on an ordinary tty, each bundled terminal shows every frame of each exampl
   while frames.next() is some(picture) { pictures.push(picture.padded(80, 24)) }
 
   with_tool(() => {
-    write_file("a.anim", text)
-    write_file("a.term", terminal_text)
+    write_inputs(text, terminal_text)
     (played, arrivals) = play_through_tty(pictures.size, banner.frames_per_second)
     expect played.exit_code() == 0
 
@@ -1099,9 +1082,9 @@ test "on an ordinary tty, each bundled terminal shows every frame of each exampl
 fn play_slant(commands_declared: Str, modes: TerminalModes, options: Str = "") -> CommandResult {
   write_script("size 2 2; sprite s; |a; | b; place s 1 1")
   lines = "size 12 12; baud 9600; margin stay; clear \\x1a; {commands_declared}"
-  write_file("t.term", lines.replace("; ", "\n"))
+  write_terminal(lines)
   set_tty(modes)
-  run_command("play a.anim t.term {options}", has_terminal: true)
+  run_command("play a.anim a.term {options}", has_terminal: true)
 }
 
 test "play leaves it to the tty to add the \\r before each \\n" with scenarios {
@@ -1116,7 +1099,7 @@ test "play sends the usual stream to a pipe, or to a tty that doesn't change \\n
   modes.set([each(:opost, :onlcr)], false)
   with_tool(() => {
     expect play_slant(`carriage_return \r; linefeed \n`, modes).stdout == "\u{1a}a\nb\r\n"
-    expect run_command("play a.anim t.term") == CommandResult { stdout: "\u{1a}a\nb\r\n" }
+    expect run_command("play a.anim a.term") == CommandResult { stdout: "\u{1a}a\nb\r\n" }
   })
 }
 
@@ -1164,7 +1147,7 @@ test "with a name, any script has the frames that the plain model gives" (seed: 
   pictures = (shots else []).map(shot => shot.picture)
   sketches = List.filled_by(pictures.size, index => "frame {index + 1}\n{pictures[index].sketch()}")
   with_tool(() => {
-    write_file("a.anim", text)
+    write_script(text)
     result = run_with_name("frames a.anim", name)
     expect result.exit_code == Int(shots is none) and result.stdout == sketches.join("")
   })
@@ -1181,16 +1164,16 @@ test "with any other options, a name gives just what a copy of the script for th
   for_play: List<Text> = ["--drop-colors", "--keep-time", "--baud 450"]
   for_compile = for_play + ["--pace", "--verbose"]
   with_tool(() => {
-    write_file("a.term", machine.file())
+    write_terminal(machine.file())
     for (verb, options) in [("compile", for_compile), ("play", for_play)] {
       var command = "{verb} a.anim a.term"
       for option in options {
         if rng.below(3) > 0 { command.add(" {option}") }
       }
 
-      write_file("a.anim", text)
+      write_script(text)
       result = run_with_name(command, name)
-      write_file("a.anim", text.replace(`{name}`, name))
+      write_script(text.replace(`{name}`, name))
       expect result == run_command(command)
     }
   })
@@ -1230,8 +1213,8 @@ test "any name gets the banner and the report of a script that has it written in
   name = system.decode_file_name(pieces.flat_map(piece => copy piece.bytes))
   lines = `size 12 1; sprite s; |<{name}>; place s 1 1; wait 1; move s by -2 0 over 2`
   with_tool(() => {
-    write_file("t.term", "{slow_strip}charset {charset.name}")
-    for command in commands[..] + ["compile a.anim t.term --keep-time --pace --verbose"] {
+    write_terminal("{strip}; charset {charset.name}")
+    for command in commands[..] + ["compile a.anim a.term --keep-time --pace --verbose"] {
       is_utf8 = charset == :utf8 or command.starts_with("frames")
       shown = pieces.map(piece => if is_utf8 { piece.on_utf8 } else { piece.on_ascii }).join("")
       write_script(lines.replace(`{name}`, shown))
