@@ -762,14 +762,25 @@ fn listed_frames(text: Str) -> List<(Int, Bool)> {
   })
 }
 
-fn without_blue(picture: Frame) -> Frame {
-  cells =
-    picture.cells.map(cell => if cell.color == :blue { Cell(cell.glyph, :default) } else { cell })
-  Frame { ..picture, cells }
+// A random script, and a random terminal that fits it. A test can draw its other choices from
+// `rng`. The script has no shots if it moves a hidden sprite, and so is refused.
+data Trial { rng: random.Rng, text: Text, shots: List<Shot>, machine: Machine }
+
+fn Trial.new(seed: u64, margin: Margin) -> Trial {
+  var rng = random.new(seed)
+  (text, shots) = script_model.random_script_with_holds(edit rng)
+  machine = fitting_machine(edit rng, margin)
+  Trial { rng, text, shots: shots else [], machine }
 }
 
-// A terminal that fits the random scripts, and has all of the emulator's commands but `color blue`.
-fn random_machine(edit rng: random.Rng, margin: Margin) -> Machine {
+// Returns none if the script is refused.
+fn Trial.accepted(seed: u64, margin: Margin) -> Trial? {
+  trial = Trial(seed, margin)
+  if trial.shots.is_empty() { none } else { trial }
+}
+
+// It has all of the emulator's commands but `color blue`.
+fn fitting_machine(edit rng: random.Rng, margin: Margin) -> Machine {
   (width, height) = (script_model.width + rng.below(2), script_model.height + rng.below(2))
   var lengths = Map<Text, Int>()
   for command in emulator.commands { lengths[command] = 1 + rng.below(6) }
@@ -777,14 +788,45 @@ fn random_machine(edit rng: random.Rng, margin: Margin) -> Machine {
   Machine { width, height, margin, baud: 100 * (1 + rng.below(20)), lengths }
 }
 
-// Returns the bytes that its line carries in a frame, at the default ten frames a second.
-fn Machine.budget(self) -> Int { @baud / 100 }
+// Runs a test's commands with the script as a.anim, and the terminal as a.term.
+fn Trial.run(self, scene: fn()) {
+  with_tool(() => {
+    write_inputs(@text, @machine.file())
+    scene()
+  })
+}
 
-fn Machine.expect_ending(self, shown: Emulator, bytes: [u8]) {
+// Returns the bytes that the line carries in a frame, at the default ten frames a second.
+fn Trial.budget(self) -> Int { @machine.baud / 100 }
+
+fn Trial.viewer(self) -> Emulator { @machine.viewer(:red) }
+
+// Returns the whole screen, as it should be at this frame with --drop-colors.
+fn Trial.screen_at(self, index: Int) -> Frame {
+  picture = @shots[index].picture
+  cells =
+    picture.cells.map(cell => if cell.color == :blue { Cell(cell.glyph, :default) } else { cell })
+  Frame { ..picture, cells }.padded(@machine.width, @machine.height)
+}
+
+fn Trial.expect_ending(self, shown: Emulator, bytes: [u8]) {
   var viewer = copy shown
   viewer.receive(bytes)
   expect viewer.has_same_cells(shown) and viewer.pen == :default
-  expect viewer.is_at(min(script_model.height, @height - 1), 0)
+  expect viewer.is_at(min(script_model.height, @machine.height - 1), 0)
+}
+
+// Returns when the model would send the frames, if they have these sizes.
+fn Trial.timetable(self, sizes: [Int], baud: Int) -> Timetable {
+  expect sizes.size == @shots.size
+  loads = List.filled_by(sizes.size, at => Load { size: sizes[at], is_held: @shots[at].is_held })
+  schedule_model.timetable(loads, baud, 10)
+}
+
+// Returns the stream that `compile` saves for these arguments, and each frame's size.
+fn saved_stream(arguments: Str) -> (List<u8>, List<Int>) {
+  sizes = listed_frames(run_command("compile {arguments} -o out -v").stderr).map(entry => entry.0)
+  (read_file_bytes("out") else panic("it's saved"), sizes)
 }
 
 test "any script's saved stream shows its frames in an emulator, on time unless they're flagged" (
@@ -792,14 +834,11 @@ test "any script's saved stream shows its frames in an emulator, on time unless 
   margin: Margin,
   is_paced: Bool,
 ) with scenarios {
-  var rng = random.new(seed)
-  (text, frames) = script_model.random_script(edit rng)
-  machine = random_machine(edit rng, margin)
-  with_tool(() => {
-    write_inputs(text, machine.file())
+  trial = Trial(seed, margin)
+  trial.run(() => {
     pacing = if is_paced { " --pace" } else { "" }
     result = run_command("compile a.anim a.term -o out --verbose --drop-colors{pacing}")
-    pictures = frames else {
+    if trial.shots.is_empty() {
       expect result.exit_code == 1 and result.stderr.contains("has to be placed before it can move")
       expect read_file_bytes("out") is none
       return
@@ -807,48 +846,38 @@ test "any script's saved stream shows its frames in an emulator, on time unless 
 
     sent = read_file_bytes("out") else panic("it's saved")
     listed = listed_frames(result.stderr)
-    expect result.exit_code == 0 and listed.size == pictures.size
+    expect result.exit_code == 0 and listed.size == trial.shots.size
 
-    var viewer = machine.viewer(:red), at = 0
+    var viewer = trial.viewer(), at = 0
     for index, (size, is_flagged) in listed {
-      expect is_flagged == (size > machine.budget())
-      end = at + if is_paced { max(size, machine.budget()) } else { size }
+      expect is_flagged == (size > trial.budget())
+      end = at + if is_paced { max(size, trial.budget()) } else { size }
       for part in [sent[at..at + size], sent[at + size..end]] {
         viewer.receive(part)
-        expect viewer.shows(without_blue(pictures[index]).padded(machine.width, machine.height))
+        expect viewer.shows(trial.screen_at(index))
       }
 
       at = end
     }
 
-    machine.expect_ending(viewer, sent[at..])
+    trial.expect_ending(viewer, sent[at..])
   })
-}
-
-// Returns when the model would send the frames, if they have these sizes.
-fn timetable_for(shots: [Shot], sizes: [Int], baud: Int) -> Timetable {
-  expect sizes.size == shots.size
-  loads = List.filled_by(shots.size, at => Load { size: sizes[at], is_held: shots[at].is_held })
-  schedule_model.timetable(loads, baud, 10)
 }
 
 test "with --keep-time, any script's frames are skipped or shown in an emulator when a model says" (
   seed: u64,
   margin: Margin,
 ) with scenarios {
-  var rng = random.new(seed)
-  (text, some(shots)) = script_model.random_script_with_holds(edit rng) else return
-  machine = random_machine(edit rng, margin)
-  baud = 20 + rng.below(machine.baud)  // A frame may last less than a byte.
-  with_tool(() => {
-    write_inputs(text, machine.file())
+  var trial = Trial.accepted(seed, margin) else return
+  baud = 20 + trial.rng.below(trial.machine.baud)  // A frame may last less than a byte.
+  trial.run(() => {
     options = "a.anim a.term --keep-time --drop-colors --baud {baud}"
     summary = run_command("compile {options} -o paced --pace --verbose").stderr
     paced = read_file_bytes("paced") else panic("it's saved")
     listed = listed_frames(summary)
-    expected = timetable_for(shots, listed.map(entry => entry.0), baud)
+    expected = trial.timetable(listed.map(entry => entry.0), baud)
 
-    var viewer = machine.viewer(:red), at = 0, unpaced = List<u8>()
+    var viewer = trial.viewer(), at = 0, unpaced = List<u8>()
     for index, (size, is_flagged) in listed {
       expect summary.contains("frame {index + 1}: skipped") == (expected.beginnings[index] is none)
       expect is_flagged == (size * 100 > baud)
@@ -857,11 +886,11 @@ test "with --keep-time, any script's frames are skipped or shown in an emulator 
       at = beginning + size
       viewer.receive(paced[beginning..at])
       unpaced.extend(paced[beginning..at])
-      expect viewer.shows(without_blue(shots[index].picture).padded(machine.width, machine.height))
+      expect viewer.shows(trial.screen_at(index))
     }
 
     expect paced[at..expected.end].all(byte => byte == 0)
-    machine.expect_ending(viewer, paced[expected.end..])
+    trial.expect_ending(viewer, paced[expected.end..])
     unpaced.extend(paced[expected.end..])
     expect run_command("compile {options} -o out --verbose").stderr == summary
     expect read_file_bytes("out") == unpaced
@@ -869,7 +898,7 @@ test "with --keep-time, any script's frames are skipped or shown in an emulator 
     skipped = expected.beginnings.count(beginning => beginning is none)
     seconds = (F64(expected.late_by * 100) / F64(baud)).ceil() / 10
     expect summary.lines().last()
-      == "Skipped {skipped} of {shots.size} frames, and ends {seconds.to_fixed(1)} s late."
+      == "Skipped {skipped} of {trial.shots.size} frames, and ends {seconds.to_fixed(1)} s late."
   })
 }
 
@@ -877,17 +906,13 @@ test "with --keep-time, play begins each of any script's frames within a byte of
   seed: u64,
   margin: Margin,
 ) with scenarios {
-  var rng = random.new(seed)
-  (text, some(shots)) = script_model.random_script_with_holds(edit rng) else return
-  machine = random_machine(edit rng, margin)
-  baud = 20 + rng.below(980)  // At these speeds, `play` writes a byte at a time.
-  with_tool(() => {
+  var trial = Trial.accepted(seed, margin) else return
+  baud = 20 + trial.rng.below(980)  // At these speeds, `play` writes a byte at a time.
+  trial.run(() => {
     sim.set_max_delay(0ms)
-    write_inputs(text, machine.file())
     options = "a.anim a.term --keep-time --drop-colors --baud {baud}"
-    sizes = listed_frames(run_command("compile {options} -o out -v").stderr).map(entry => entry.0)
-    whole = read_file_bytes("out") else panic("it's saved")
-    expected = timetable_for(shots, sizes, baud)
+    (whole, sizes) = saved_stream(options)
+    expected = trial.timetable(sizes, baud)
 
     start = Clock.monotonic()
     playing = start_command("play {options}")
@@ -917,18 +942,15 @@ test "at the speed that the report suggests, --keep-time changes nothing in any 
   margin: Margin,
   is_paced: Bool,
 ) with scenarios {
-  var rng = random.new(seed)
-  (text, some(pictures)) = script_model.random_script(edit rng) else return
-  machine = random_machine(edit rng, margin)
-  with_tool(() => {
-    write_inputs(text, machine.file())
+  trial = Trial.accepted(seed, margin) else return
+  trial.run(() => {
     command = "compile a.anim a.term --drop-colors{if is_paced { " --pace" } else { "" }}"
     advice = run_command("{command} --keep-time --baud 1").stderr.cut_text("would fit at ").1
     baud = advice?.words().first() else panic("the first frame is too heavy")
     usual = run_command("{command} --baud {baud}")
     expect usual.stderr.ends_with("no frame is too heavy.\n")
 
-    stderr = "{usual.stderr}Skipped 0 of {pictures.size} frames, and ends 0.0 s late.\n"
+    stderr = "{usual.stderr}Skipped 0 of {trial.shots.size} frames, and ends 0.0 s late.\n"
     expect run_command("{command} --baud {baud} --keep-time") == CommandResult { ..usual, stderr }
   })
 }
@@ -937,24 +959,21 @@ test "whenever play is interrupted, it leaves the frame under way whole, and the
   seed: u64,
   margin: Margin,
 ) with scenarios {
-  var rng = random.new(seed)
-  (text, some(shots)) = script_model.random_script_with_holds(edit rng) else return
+  trial = Trial.accepted(seed, margin) else return
   keeps_time = each(false, true)
-  machine = random_machine(edit rng, margin)
+  var rng = copy trial.rng
   signal = [SignalKind.int, :term][rng.below(2)]
-  with_tool(() => {
+  trial.run(() => {
     sim.set_max_delay(0ms)  // A signal that came late could find the next frame under way.
-    write_inputs(text, machine.file())
     options = "a.anim a.term --drop-colors{if keeps_time { " --keep-time" } else { "" }}"
-    sizes = listed_frames(run_command("compile {options} -o out -v").stderr).map(entry => entry.0)
-    whole = read_file_bytes("out") else panic("it's saved")
+    (whole, sizes) = saved_stream(options)
     length = if keeps_time {
-      timetable_for(shots, sizes, machine.baud).end
+      trial.timetable(sizes, trial.machine.baud).end
     } else {
-      sizes.sum(size => max(size, machine.budget()))
+      sizes.sum(size => max(size, trial.budget()))
     }
 
-    length_ms = length * 100 / machine.budget()
+    length_ms = length * 100 / trial.budget()
 
     playing = start_command("play {options}")
     if rng.below(10) > 0 { _ = tasks.sleep(Duration.from_ms(rng.below(length_ms - 10))) }
@@ -972,12 +991,10 @@ test "whenever play is interrupted, it leaves the frame under way whole, and the
 
     end = sizes[..begun].sum()
     expect sent.starts_with(whole[..end])
-    var viewer = machine.viewer(:red)
+    var viewer = trial.viewer()
     viewer.receive(sent[..end])
-    expect viewer.shows(
-      without_blue(shots[begun - 1].picture).padded(machine.width, machine.height)
-    )
-    machine.expect_ending(viewer, sent[end..])
+    expect viewer.shows(trial.screen_at(begun - 1))
+    trial.expect_ending(viewer, sent[end..])
   })
 }
 
@@ -1010,25 +1027,24 @@ test "on an ordinary tty, any terminal shows each of any script's frames, or is 
   seed: u64,
   margin: Margin,
 ) with scenarios {
-  var rng = random.new(seed)
-  (text, some(pictures)) = script_model.random_script(edit rng) else return
+  var trial = Trial.accepted(seed, margin) else return
 
   // It has some of the commands, and its line feed is cheap enough to be tempting.
-  var machine = random_machine(edit rng, margin)
+  edit rng = trial.rng
+  edit lengths = trial.machine.lengths
   richness = 2 + rng.below(8)
-  machine.lengths.retain((command, _) => command.starts_with("color") or rng.below(10) < richness)
-  if rng.below(2) == 0 { machine.lengths[`carriage_return \r`] = 1 }
-  machine.lengths.swap_remove(`linefeed \n`)
-  without_linefeed = machine.file()
-  machine.lengths[`linefeed \n`] = 1 + rng.below(2)
+  lengths.retain((command, _) => command.starts_with("color") or rng.below(10) < richness)
+  if rng.below(2) == 0 { lengths[`carriage_return \r`] = 1 }
+  lengths[`linefeed \n`] = 1 + rng.below(2)
 
-  with_tool(() => {
-    write_inputs(text, without_linefeed)
-    needs_linefeed = run_command("compile a.anim a.term --drop-colors").exit_code != 0
-    write_terminal(machine.file())
+  var without_linefeed = copy trial.machine
+  without_linefeed.lengths.swap_remove(`linefeed \n`)
+  trial.run(() => {
+    write_file("without.term", without_linefeed.file())
+    needs_linefeed = run_command("compile a.anim without.term --drop-colors").exit_code != 0
     compiled = run_command("compile a.anim a.term --drop-colors")
 
-    (played, arrivals) = play_through_tty(pictures.size)
+    (played, arrivals) = play_through_tty(trial.shots.size)
     if compiled.exit_code != 0 {
       expect played.exit_code() == 1
         and played.stdout() == ""
@@ -1037,16 +1053,11 @@ test "on an ordinary tty, any terminal shows each of any script's frames, or is 
       expect played.stdout() == "" and played.stderr().contains("`stty -opost`")
     } else {
       expect played.exit_code() == 0
-      var viewer = machine.viewer(:red)
-      for index, picture in pictures {
-        viewer.receive(arrivals[index])
-        expect viewer.shows(without_blue(picture).padded(machine.width, machine.height))
+      var viewer = trial.viewer()
+      for index, arrived in arrivals {
+        viewer.receive(arrived)
+        expect viewer.shows(trial.screen_at(min(index, trial.shots.size - 1)))
       }
-
-      viewer.receive(arrivals[pictures.size])
-      expect viewer.shows(
-        without_blue(pictures[pictures.size - 1]).padded(machine.width, machine.height)
-      )
     }
   })
 }
@@ -1157,23 +1168,21 @@ test "with any other options, a name gives just what a copy of the script for th
   seed: u64,
   margin: Margin,
 ) with scenarios {
-  var rng = random.new(seed)
+  trial = Trial(seed, margin)
+  var rng = copy trial.rng
   name = script_model.random_name(edit rng)
-  (text, _) = script_model.random_script(edit rng)
-  machine = random_machine(edit rng, margin)
   for_play: List<Text> = ["--drop-colors", "--keep-time", "--baud 450"]
   for_compile = for_play + ["--pace", "--verbose"]
-  with_tool(() => {
-    write_terminal(machine.file())
+  trial.run(() => {
     for (verb, options) in [("compile", for_compile), ("play", for_play)] {
       var command = "{verb} a.anim a.term"
       for option in options {
         if rng.below(3) > 0 { command.add(" {option}") }
       }
 
-      write_script(text)
+      write_script(trial.text)
       result = run_with_name(command, name)
-      write_script(text.replace(`{name}`, name))
+      write_script(trial.text.replace(`{name}`, name))
       expect result == run_command(command)
     }
   })
