@@ -688,27 +688,50 @@ test "frames shows a name as a UTF-8 terminal would" with scenarios {
 
 const commands = ["frames a.anim", "compile a.anim a.term", "play a.anim a.term"]
 
-// Each has a character that art can't hold, and comes with how it's shown.
-const bad_names: List<(Text, Text)> = [
-  ("\u{1b}[2J", "?[2J"),
-  ("Ada\nwait 5", "Ada?wait 5"),
-  ("Ada\r", "Ada?"),
-  ("\tAda", "?Ada"),
-  ("A\u{7f}", "A?"),
-  ("\u{9b}2J", "?2J"),
-  ("\u{202e}adA", "?adA"),
-  ("Jose\u{301}", "Jose?"),
-  ("李", "?"),
-  (system.decode_file_name(['J', 'o', 's', 0xe9]), "Jos?"),
-]
+// What a name can be made of, and how each piece is shown. None runs into the next.
+table NamePiece | bytes: [u8]        | on_utf8: Str | on_ascii: Str {
+  letter        | "a"                | "a"          | "a"
+  space         | " "                | " "          | " "
+  tilde         | "~"                | "~"          | "~"
+  accented      | "é"                | "é"          | "?"
+  no_break      | "\u{a0}"           | "\u{a0}"     | "?"
+  private_use   | "\u{e0b0}"         | "\u{e0b0}"   | "?"
+  replacement   | "\u{fffd}"         | "\u{fffd}"   | "?"
+  tab           | "\t"               | "?"          | "?"
+  line_feed     | "\n"               | "?"          | "?"
+  lone_return   | "\r"               | "?"          | "?"
+  line_end      | "\r\n"             | "??"         | "??"
+  escape        | "\u{1b}"           | "?"          | "?"
+  delete        | "\u{7f}"           | "?"          | "?"
+  high_control  | "\u{9b}"           | "?"          | "?"
+  direction     | "\u{202e}"         | "?"          | "?"
+  combining     | "\u{301}"          | "?"          | "?"
+  wide          | "李😀"             | "??"         | "??"
+  unassigned    | "\u{378}"          | "?"          | "?"
+  like_bad_byte | "\u{10fee9}"       | "?"          | "?"
+  latin1        | [0xe9]             | "?"          | "?"
+  stray         | ['a', 0x80]        | "a?"         | "a?"
+  cut_off       | [0xf0, 0x9f, 0x98] | "???"        | "???"
+  surrogate     | [0xed, 0xa0, 0x80] | "???"        | "???"
+  overlong      | [0xc0, 0xaf]       | "??"         | "??"
+}
+
+// Chooses each piece, both alone and beside text that it could turn into a command or a statement.
+// Returns the name, and how a UTF-8 terminal shows it.
+fn each_odd_name() -> (Text, Text) {
+  piece = each(NamePiece.all)
+  (before, after) = each(("", ""), ("Ada", ""), ("", "[2J"), ("Ada", "wait 5"))
+  (system.decode_file_name(concat([before, piece.bytes, after])), "{before}{piece.on_utf8}{after}")
+}
 
 test "a name that art can't hold works as if it had been given with its ?s" with scenarios {
-  (name, shown) = each(bad_names)
-  command = each(commands)
+  (name, shown) = each_odd_name()
   with_tool(() => {
     write_inputs(hi_name, "{strip}; charset utf8")
-    result = run_with_name(command, name)
-    expect result.exit_code == 0 and result == run_with_name(command, shown)
+    for command in commands {
+      result = run_with_name(command, name)
+      expect result.exit_code == 0 and result == run_with_name(command, shown)
+    }
   })
 }
 
@@ -723,7 +746,7 @@ test "a script's own characters are still refused, in a row that has the name" w
 }
 
 test "a script that doesn't ask for the name is shown as it is, whatever the name" with scenarios {
-  name = each(["Ada", system.decode_file_name([0xe9])] + bad_names.map(bad => bad.0))
+  (name, _) = each_odd_name()
   with_tool(() => {
     write_inputs(`size 10 1; sprite s  # no {name} here; |hi; place s 1 1`, strip)
     expect run_with_name("compile a.anim a.term", name).stdout == "\u{1a}hi\r"
@@ -1186,31 +1209,6 @@ test "with any other options, a name gives just what a copy of the script for th
       expect result == run_command(command)
     }
   })
-}
-
-// What a name can be made of, and how each piece is shown. None runs into the next.
-table NamePiece | bytes: [u8]        | on_utf8: Str | on_ascii: Str {
-  letter        | "a"                | "a"          | "a"
-  space         | " "                | " "          | " "
-  tilde         | "~"                | "~"          | "~"
-  accented      | "é"                | "é"          | "?"
-  no_break      | "\u{a0}"           | "\u{a0}"     | "?"
-  private_use   | "\u{e0b0}"         | "\u{e0b0}"   | "?"
-  replacement   | "\u{fffd}"         | "\u{fffd}"   | "?"
-  line_end      | "\r\n"             | "??"         | "??"
-  escape        | "\u{1b}"           | "?"          | "?"
-  delete        | "\u{7f}"           | "?"          | "?"
-  high_control  | "\u{9b}"           | "?"          | "?"
-  direction     | "\u{202e}"         | "?"          | "?"
-  combining     | "\u{301}"          | "?"          | "?"
-  wide          | "李😀"             | "??"         | "??"
-  unassigned    | "\u{378}"          | "?"          | "?"
-  like_bad_byte | "\u{10fee9}"       | "?"          | "?"
-  latin1        | [0xe9]             | "?"          | "?"
-  stray         | ['a', 0x80]        | "a?"         | "a?"
-  cut_off       | [0xf0, 0x9f, 0x98] | "???"        | "???"
-  surrogate     | [0xed, 0xa0, 0x80] | "???"        | "???"
-  overlong      | [0xc0, 0xaf]       | "??"         | "??"
 }
 
 type NamePieces = List<NamePiece> where it.size <= 4
