@@ -2,7 +2,7 @@
 import sim
 import tasks
 import server/scenarios { CommandResult, read_file_bytes, run_command, start_command }
-import ../main { hello, strip, with_tool, write_inputs }
+import ../main { strip, with_tool, write_inputs }
 import ../terminal { Margin }
 import ./trial { Trial, saved_stream, listed_frames }
 
