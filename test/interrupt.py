@@ -1,9 +1,7 @@
 #!/usr/bin/env python3
 """Interrupts the built program with real signals, and with keys that are typed at a tty."""
-import fcntl
 import os
 import random
-import resource
 import select
 import signal
 import subprocess
@@ -11,15 +9,10 @@ import termios
 import time
 from pathlib import Path
 
-PROJECT = Path(__file__).resolve().parent.parent
-PROGRAM = os.environ["PROGRAM"]
-XTERM = PROJECT / "terminals/xterm.term"
+from harness import PROGRAM, SIGNALS, XTERM, Tty, ignore_only, run_tests
 
 # This is generous, for a busy machine. Whatever isn't stopped goes on for much longer.
 PROMPTLY = 5
-
-# These are all that can be ignored.
-SIGNALS = sorted(signal.valid_signals() - {signal.SIGKILL, signal.SIGSTOP})
 
 HELLO = "size 20 3\nfps 1\nsprite a red\n|hello\nplace a 1 1\n"
 Path("hello.anim").write_text(HELLO + "wait 1\n")
@@ -39,12 +32,6 @@ FLOOD = ["noise.anim", "large.term", "--baud", "1000000000"]
 
 def compiled(*arguments):
     return subprocess.run([PROGRAM, "compile", *arguments], check=True, capture_output=True).stdout
-
-
-def ignore_only(ignored):
-    resource.setrlimit(resource.RLIMIT_CORE, (0, 0))
-    for kind in SIGNALS:
-        signal.signal(kind, signal.SIG_IGN if kind in ignored else signal.SIG_DFL)
 
 
 def start(*arguments, ignored=()):
@@ -99,65 +86,43 @@ def test_a_ctrl_c_that_was_ignored_at_the_start_stays_ignored():
     assert outcome(player) == (0, compiled("hello.anim", XTERM))
 
 
-class Tty:
-    """An ordinary tty, with `play` in its foreground."""
+class Playing(Tty):
+    """A tty with `play` in its foreground, which has begun to write."""
 
     def __init__(self, *arguments, ignored=()):
-        self.keyboard, self.line = os.openpty()
-        self.settings = termios.tcgetattr(self.line)
-        self.player = subprocess.Popen(
-            [PROGRAM, "play", *arguments],
-            stdin=subprocess.DEVNULL,
-            stdout=self.line,
-            stderr=self.line,
-            start_new_session=True,
-            preexec_fn=lambda: self.attach(ignored),
-        )
+        super().__init__([PROGRAM, "play", *arguments], ignored, takes_input=False)
         wait_for_output(self.keyboard)
 
-    def attach(self, ignored):
-        fcntl.ioctl(1, termios.TIOCSCTTY, 0)
-        ignore_only(ignored)
-
-    def type(self, keys):
-        os.write(self.keyboard, keys)
-
-    def read(self):
-        shown = b""
-        while select.select([self.keyboard], [], [], 0.2)[0]:
-            shown += os.read(self.keyboard, 4096)
-        return shown
-
     def expect_end(self, code):
-        assert self.player.wait(timeout=PROMPTLY) == code
-        assert termios.tcgetattr(self.line) == self.settings
+        assert self.process.wait(timeout=PROMPTLY) == code
+        assert self.has_settings_back()
 
 
 def test_nothing_that_is_typed_gets_into_the_stream():
-    tty = Tty("paused.anim", XTERM, "--baud", "10")
+    tty = Playing("paused.anim", XTERM, "--baud", "10")
     shown = tty.read()
-    tty.type(b"x\r")
+    tty.type("x\r")
     shown += tty.read()
-    tty.type(b"\x03")
+    tty.type("\x03")
     tty.expect_end(-signal.SIGINT)
     shown += tty.read()
     assert shown == compiled("hello.anim", XTERM), shown
 
 
 def test_what_is_typed_ahead_is_kept_for_the_next_program():
-    tty = Tty("hello.anim", XTERM)
-    tty.type(b"mail\r")
+    tty = Playing("hello.anim", XTERM)
+    tty.type("mail\r")
     tty.expect_end(0)
     assert select.select([tty.line], [], [], PROMPTLY)[0]
     assert os.read(tty.line, 100) == b"mail\n"
 
 
 def test_the_settings_are_restored_however_play_ends():
-    Tty("hello.anim", XTERM).expect_end(0)
+    Playing("hello.anim", XTERM).expect_end(0)
 
     for kind in [signal.SIGTERM, signal.SIGHUP, signal.SIGQUIT]:
-        tty = Tty("paused.anim", XTERM)
-        tty.player.send_signal(kind)
+        tty = Playing("paused.anim", XTERM)
+        tty.process.send_signal(kind)
         tty.expect_end(-kind)
 
 
@@ -174,16 +139,16 @@ def test_no_ignored_signal_does_anything_to_a_pipe():
 def test_no_ignored_signal_does_anything_to_a_tty():
     # No shell could resume this `play`, so the system ignores Ctrl-Z for it in any case.
     for ignored, sent in [(SIGNALS, SIGNALS), ([], [signal.SIGTSTP])]:
-        tty = Tty("paused.anim", XTERM, ignored=ignored)
+        tty = Playing("paused.anim", XTERM, ignored=ignored)
         shown, settings = tty.read(), termios.tcgetattr(tty.line)
         for kind in sent:
-            tty.player.send_signal(kind)
+            tty.process.send_signal(kind)
             deadline = time.monotonic() + 0.03
             while time.monotonic() < deadline:
                 assert termios.tcgetattr(tty.line) == settings, kind
         shown += tty.read()
-        assert tty.player.poll() is None
-        tty.player.kill()
+        assert tty.process.poll() is None
+        tty.process.kill()
         assert shown.endswith(b"hello") and compiled("hello.anim", XTERM).startswith(shown), shown
 
 
@@ -196,19 +161,19 @@ def test_sigquit_ends_play_with_no_message():
         code, printed = outcome(player)
         assert code == -signal.SIGQUIT and stream.startswith(printed) and b"hello" not in printed
 
-    tty = Tty("paused.anim", XTERM)
-    tty.player.send_signal(signal.SIGQUIT)
+    tty = Playing("paused.anim", XTERM)
+    tty.process.send_signal(signal.SIGQUIT)
     tty.expect_end(-signal.SIGQUIT)
     assert stream.startswith(tty.read())
 
 
 def test_sigquit_ends_a_stalled_play_with_no_dump():
-    tty = Tty(*FLOOD)
+    tty = Playing(*FLOOD)
     time.sleep(0.5)
-    tty.player.send_signal(signal.SIGQUIT)
+    tty.process.send_signal(signal.SIGQUIT)
 
     # The runtime can't always end by the signal in the middle of a write. A shell sees 131 either way.
-    code = tty.player.wait(timeout=PROMPTLY)
+    code = tty.process.wait(timeout=PROMPTLY)
     assert code in [-signal.SIGQUIT, 131]
     tty.expect_end(code)
     shown = tty.read().removesuffix(b"The program couldn't write its standard output.\r\n")
@@ -216,27 +181,25 @@ def test_sigquit_ends_a_stalled_play_with_no_dump():
 
 
 def test_a_stalled_frame_is_finished():
-    tty = Tty(*FLOOD)
+    tty = Playing(*FLOOD)
     for _ in range(2):
-        tty.player.send_signal(signal.SIGTERM)
+        tty.process.send_signal(signal.SIGTERM)
         time.sleep(3)  # The runtime's usual time for cleaning up is five seconds.
-    assert tty.player.poll() is None
+    assert tty.process.poll() is None
     assert tty.read() == compiled(*FLOOD)
     tty.expect_end(-signal.SIGTERM)
 
 
 def test_a_second_ctrl_c_stops_a_stalled_frame():
     for gap in [0.1, 0.5]:
-        tty = Tty(*FLOOD)
-        tty.player.send_signal(signal.SIGINT)  # The key would also empty the stalled line.
+        tty = Playing(*FLOOD)
+        tty.process.send_signal(signal.SIGINT)  # The key would also empty the stalled line.
         time.sleep(gap)
-        assert tty.player.poll() is None
-        tty.player.send_signal(signal.SIGINT)
-        tty.player.wait(timeout=1.5)
+        assert tty.process.poll() is None
+        tty.process.send_signal(signal.SIGINT)
+        tty.process.wait(timeout=1.5)
         tty.expect_end(-signal.SIGINT)
         assert compiled(*FLOOD).startswith(tty.read())
 
 
-for name, test in list(globals().items()):
-    if name.startswith("test_"):
-        test()
+run_tests(globals())

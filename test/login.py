@@ -1,20 +1,14 @@
 #!/usr/bin/env python3
 """Runs the built program as a login does: on an ordinary tty, under a viewer's shell."""
 import contextlib
-import fcntl
 import itertools
 import os
-import select
 import shlex
 import signal
-import subprocess
-import termios
 import time
 from pathlib import Path
 
-PROJECT = Path(__file__).resolve().parent.parent
-PROGRAM = os.environ["PROGRAM"]
-XTERM = PROJECT / "terminals/xterm.term"
+from harness import PROGRAM, XTERM, Tty, run_tests
 
 # Neither edits lines itself, so the tty's settings at a prompt are those that a command would get.
 SH = ["sh", "-i"]
@@ -34,27 +28,11 @@ def write_login_script(text):
     Path("login.sh").chmod(0o755)
 
 
-class Viewer:
+class Viewer(Tty):
     """Someone who has logged in, and is at their shell's prompt."""
 
     def __init__(self, shell):
-        self.keyboard, self.line = os.openpty()
-        self.settings = termios.tcgetattr(self.line)
-        self.unread = b""
-        self.shell = subprocess.Popen(
-            shell,
-            env={"PATH": os.environ["PATH"], "PS1": PROMPT, "HISTFILE": ""},
-            stdin=self.line,
-            stdout=self.line,
-            stderr=self.line,
-            start_new_session=True,
-            preexec_fn=self.attach,
-        )
-
-    def attach(self):
-        fcntl.ioctl(0, termios.TIOCSCTTY, 0)
-        for kind in signal.valid_signals() - {signal.SIGKILL, signal.SIGSTOP}:
-            signal.signal(kind, signal.SIG_DFL)
+        super().__init__(shell, env={"PATH": os.environ["PATH"], "PS1": PROMPT, "HISTFILE": ""})
 
     def __enter__(self):
         self.read_until(PROMPT)
@@ -64,27 +42,11 @@ class Viewer:
         """Ends all that the shell started, since a banner can outlive its script."""
         for pid in [int(entry.name) for entry in Path("/proc").glob("[0-9]*")]:
             with contextlib.suppress(ProcessLookupError):
-                if os.getsid(pid) == self.shell.pid:
+                if os.getsid(pid) == self.process.pid:
                     os.kill(pid, signal.SIGKILL)
-        self.shell.wait()
+        self.process.wait()
         os.close(self.keyboard)
         os.close(self.line)
-
-    def type(self, keys):
-        os.write(self.keyboard, keys.encode())
-
-    def read_until(self, text):
-        """Returns what the terminal gets before the text."""
-        deadline = time.monotonic() + 20
-        while text not in self.unread:
-            assert time.monotonic() < deadline, (text, self.unread)
-            if select.select([self.keyboard], [], [], 0.1)[0]:
-                self.unread += os.read(self.keyboard, 4096)
-        before, _, self.unread = self.unread.partition(text)
-        return before
-
-    def has_settings_back(self):
-        return termios.tcgetattr(self.line) == self.settings
 
 
 def test_a_script_that_times_out_after_ctrl_s_leaves_the_echo_on():
@@ -168,6 +130,4 @@ def test_ctrl_backslash_ends_play_with_no_dump():
         assert logged in ["", "Quit\n"], logged  # The shell may say so there.
 
 
-for name, test in list(globals().items()):
-    if name.startswith("test_"):
-        test()
+run_tests(globals())

@@ -14,8 +14,7 @@ import time
 import tty
 from pathlib import Path
 
-PROJECT = Path(__file__).resolve().parent.parent
-PROGRAM = os.environ["PROGRAM"]
+from harness import PROGRAM, PROJECT, XTERM
 
 # The text is pushed further than the rest of its row is long.
 LEAP = """size 80 1
@@ -66,7 +65,7 @@ def random_terminal(rng, width, height):
     """xterm.term, often without some of its commands, so that the dearer ones are used too."""
     share = rng.choice([0.6, 1])
     lines = [f"size {width} {height}"]
-    for line in (PROJECT / "terminals/xterm.term").read_text().splitlines():
+    for line in XTERM.read_text().splitlines():
         is_needed = line.startswith(("baud ", "margin ", "charset ", "goto ", "color "))
         if is_needed or (not line.startswith("size ") and rng.random() < share):
             lines.append(line)
@@ -146,7 +145,7 @@ def start_in_shell(script, *options, suffix=""):
     path = tmux("new-window", "-P", "-F", "#{pane_tty}", "env ENV= PS1='> ' sh -i").strip()
     tmux("resize-window", "-x", "80", "-y", "24")
     wait_for(">", "the shell")
-    command = [PROGRAM, "play", script.resolve(), PROJECT / "terminals/xterm.term", *options]
+    command = [PROGRAM, "play", script.resolve(), XTERM, *options]
     type_in(shlex.join(map(str, command)) + suffix, "Enter")
     return os.open(path, os.O_RDONLY | os.O_NOCTTY)
 
