@@ -5,6 +5,7 @@ import itertools
 import os
 import shlex
 import signal
+import termios
 import time
 from pathlib import Path
 
@@ -21,6 +22,10 @@ Path("moving.anim").write_text(
     "repeat 300\nwait 1\nmove a by 1 0\nwait 1\nmove a by -1 0\nend\n"
 )
 PLAY = shlex.join([PROGRAM, "play", "moving.anim", str(XTERM)])
+
+# It writes once, and then pauses for a minute.
+Path("paused.anim").write_text("size 20 3\nfps 1\nsprite a red\n|hello\nplace a 1 1\nwait 60\n")
+PLAY_PAUSED = PLAY.replace("moving.anim", "paused.anim")
 
 
 def write_login_script(text):
@@ -47,6 +52,12 @@ class Viewer(Tty):
         self.process.wait()
         os.close(self.keyboard)
         os.close(self.line)
+
+    def wait_for_echo(self, is_on):
+        deadline = time.monotonic() + 10
+        while bool(termios.tcgetattr(self.line)[3] & termios.ECHO) != is_on:
+            assert time.monotonic() < deadline, f"echo stayed {'off' if is_on else 'on'}"
+            time.sleep(0.01)
 
 
 def test_a_script_that_times_out_after_ctrl_s_leaves_the_echo_on():
@@ -104,6 +115,27 @@ def test_typing_is_hidden_just_when_the_login_shell_waits_for_play_itself():
             viewer.type(f"{command}\r")
             viewer.read_until(b"hello")
             assert viewer.has_settings_back() != is_hidden, (shell, command)
+
+
+def test_ctrl_z_turns_echo_on_until_fg():
+    with Viewer(SH) as viewer:  # It doesn't mend a tty's settings, as bash would.
+        viewer.type(f"{PLAY_PAUSED}\r")
+        viewer.read_until(b"hello")
+        for _ in range(2):
+            viewer.type("\x1a")
+            viewer.read_until(PROMPT)
+            viewer.wait_for_echo(True)
+            viewer.type("fg\r")
+            viewer.wait_for_echo(False)
+        viewer.type("\x03")
+        viewer.wait_for_echo(True)
+
+
+def test_a_background_job_plays_and_leaves_the_tty_alone():
+    with Viewer(SH) as viewer:
+        viewer.type(f"{PLAY_PAUSED} & wait\r")  # The wait keeps a prompt out of the banner.
+        viewer.read_until(b"hello")
+        assert viewer.has_settings_back()
 
 
 def test_ignored_keys_leave_the_banner_alone():

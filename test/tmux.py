@@ -1,7 +1,7 @@
 #!/usr/bin/env python3
 """Plays banners in a real terminal emulator, and compares its text after each frame.
 
-It also interrupts `play` there, under a shell."""
+It also looks at the screen that Ctrl-C leaves, with a shell's prompt on it."""
 import os
 import random
 import re
@@ -140,13 +140,13 @@ def wait_until(name, is_so, patience=10):
         time.sleep(0.01)
 
 
-def start_in_shell(script, *options, suffix=""):
+def start_in_shell(script, *options):
     """Runs `play` in a new window. Its shell doesn't mend a tty's settings, as bash would."""
     path = tmux("new-window", "-P", "-F", "#{pane_tty}", "env ENV= PS1='> ' sh -i").strip()
     tmux("resize-window", "-x", "80", "-y", "24")
     wait_for(">", "the shell")
     command = [PROGRAM, "play", script.resolve(), XTERM, *options]
-    type_in(shlex.join(map(str, command)) + suffix, "Enter")
+    type_in(shlex.join(map(str, command)), "Enter")
     return os.open(path, os.O_RDONLY | os.O_NOCTTY)
 
 
@@ -177,25 +177,6 @@ def interrupt_a_heavy_frame():
     expect_prompt_below(frames_of(script)[0], 14, line)
 
 
-def suspend_and_resume():
-    line = start_in_shell(saved("hello.anim", HELLO))
-    wait_for("hello", "hello.anim")
-    for _ in range(2):
-        type_in("C-z")
-        wait_until("Ctrl-Z", lambda: echoes(line) and tmux("capture-pane", "-p").rstrip().endswith(">"))
-        type_in("fg", "Enter")
-        wait_until("fg", lambda: not echoes(line))
-    type_in("C-c")
-    wait_until("Ctrl-C after fg", lambda: echoes(line))
-
-
-def play_in_the_background():
-    line = start_in_shell(saved("hello.anim", HELLO), suffix=" &")
-    wait_until("a background job", lambda: tmux("capture-pane", "-p").startswith("hello"))
-    assert echoes(line)
-    type_in("kill $!", "Enter")
-
-
 if not shutil.which("tmux"):
     Path(os.environ["SKIP_FILE"]).write_text("tmux isn't installed")
     sys.exit(0)
@@ -218,7 +199,5 @@ try:
     play_on_an_ordinary_tty(PROJECT / "examples/credits.anim", PROJECT / "terminals/vt100.term")
     interrupt_a_pause()
     interrupt_a_heavy_frame()
-    suspend_and_resume()
-    play_in_the_background()
 finally:
     tmux("kill-server")
