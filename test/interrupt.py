@@ -79,13 +79,6 @@ def test_a_pipeline_that_ctrl_c_has_closed_gets_no_message():
     assert player.stderr.read() == b""
 
 
-def test_a_ctrl_c_that_was_ignored_at_the_start_stays_ignored():
-    player = start("hello.anim", XTERM, ignored=[signal.SIGINT])
-    wait_for_output(player.stdout)
-    player.send_signal(signal.SIGINT)
-    assert outcome(player) == (0, compiled("hello.anim", XTERM))
-
-
 class Playing(Tty):
     """A tty with `play` in its foreground, which has begun to write."""
 

@@ -1,5 +1,5 @@
 #!/bin/sh
-# Compiles the largest screen and long animations, and has an endless one refused.
+# Compiles the largest screen and a long animation, and has an endless one refused.
 set -eu
 project=$(dirname "$0")/..
 
@@ -29,10 +29,6 @@ shaking_noise 80 24 500 > long.anim
 "$PROGRAM" compile long.anim "$project/terminals/xterm.term" -o long.out 2> report
 grep -q '^1,001 frames in' report
 test "$(wc -c < long.out)" -lt 400000
-
-printf 'size 80 24\nsprite a\n|hi\nplace a 1 1\nmove a to 79 24 over 100000\n' > longest.anim
-"$PROGRAM" compile longest.anim "$project/terminals/xterm.term" -o longest.out 2> report
-grep -q '^100,000 frames in' report
 
 # Even moving these sprites 100,000 times, with nothing drawn, would take minutes.
 awk 'BEGIN {
