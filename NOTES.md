@@ -34,7 +34,6 @@
 ## Other rules
 
 ### Scripts and names
-- A screen or a banner is at most 1000 by 1000, since several copies of it are kept in memory.
 - A `place`, a `hide` or another `move` ends a move that's under way. Moving a hidden sprite is a
   mistake, and so is moving one more than a billion cells from the banner.
 - A move with `over` shows its sprite in the cell nearest to a straight line at an even speed. A tie
@@ -54,9 +53,8 @@
 - If a terminal's moves can't reach the rows after a wipe, a simple redraw may write every cell
   after it, and so wrap to them.
 - The first frame resets the color, and blanks all of the screen that's outside the banner.
-- A stream ends in the default color, with the cursor at the start of the row below the banner. If
-  the banner reaches the last row, the cursor goes to the start of that one, so nothing scrolls. If
-  the terminal's moves can't get there, the cursor stays where the last frame left it.
+- A stream ends with the cursor at the start of the row below the banner, or of the last row if the
+  banner reaches it. If the terminal's moves can't get there, it stays where the last frame left it.
 - With `margin wrap`, a character in the screen's bottom right corner needs `insert_chars`, since
   writing it there would scroll. Without that command, or a move to the cell beside the corner, the
   banner is refused. A simple redraw that has to blank that corner does so by the shortest of
