@@ -51,6 +51,7 @@ pub fn compile(banner: Script, described: Terminal, schedule: Schedule? = none) 
         and is_left_ready(described, shown, after, banner.height)
     }
 
+    // Each of the claims above holds of the frames so far.
     invariant if schedule is some(timer) { timer.has_timed(updates, scenes(banner)) }
     invariant shows_scenes(updates, none, described, banner)
     invariant beats_redraws(updates, described)
